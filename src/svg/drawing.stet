@@ -1,0 +1,137 @@
+// Finds the lines in an SVG file. Whatever would show in a viewer and isn't read is either refused
+// or warned of, so that the puzzle never silently differs from the drawing.
+import html { Tag }
+import scan
+import ../curves { Outline }
+import ./shapes { Shape }
+import ./transforms { Transform }
+
+pub data Drawing { outlines: List<Outline> = [], warnings: List<Text> = [] }
+pub data ReadError { line: Int, message: Text }
+
+type Role = group | shape(Shape) | unsupported | not_drawn
+
+fn role_of(name: Str) -> Role {
+  if Shape.from_name(name) is some(shape) { return :shape(shape) }
+  match name {
+    "g" | "a" => :group
+    "text" | "flowroot" | "image" | "use" | "svg" | "switch" | "foreignobject" => :unsupported
+    else => :not_drawn  // This covers <defs>, <title>, and what editors add for their own use.
+  }
+}
+
+// These change how a shape looks, but it can still be drawn without them.
+const ignored_properties: List<Text> = [
+  "clip-path", "mask", "marker", "marker-start", "marker-mid", "marker-end", "transform-origin",
+]
+
+// An element that hasn't been closed yet, with what its children inherit.
+data Element {
+  name: Text = "",
+  transform: Transform = Transform {},
+  is_drawn: Bool = true,
+  is_visible: Bool = true,
+  has_stroke: Bool = false,
+  has_fill: Bool = true,
+}
+
+// The `style` attribute wins over a property's own attribute.
+fn property(tag: Tag, name: Str) -> Text? {
+  var value = tag.get(name)
+  for declaration in (tag.get("style") else "").split(';') {
+    if declaration.cut(':') is (key, some(given)) and key.trim() == name { value = given }
+  }
+
+  trimmed = (try value).trim().trim_suffix("!important").trim()
+  if trimmed == "inherit" { none } else { trimmed }
+}
+
+// A white fill with no stroke is a background or an eraser, and has no outline to see.
+fn is_ink(fill: Str) -> Bool {
+  fill.lower_ascii().replace(" ", "") is not ("none" | "transparent" | "white" | "#fff" | "#ffffff"
+    | "rgb(255,255,255)")
+}
+
+fn Element.child(self, name: Str, role: Role, tag: Tag) -> Element {
+  is_drawn = @is_drawn
+    and role is not :not_drawn
+    and property(tag, "display") != "none"
+    and property(tag, "opacity")?.to_float() != 0.0
+  if not is_drawn { return Element { name, is_drawn } }
+
+  Element {
+    name,
+    transform: @transform.after(transforms.read(property(tag, "transform") else "")),
+    is_visible: property(tag, "visibility").map(value => value == "visible") else @is_visible,
+    has_stroke: property(tag, "stroke").map(paint => paint != "none") else @has_stroke,
+    has_fill: property(tag, "fill").map(paint => is_ink(paint)) else @has_fill,
+  }
+}
+
+// Adds what the element itself draws.
+fn Drawing.add(edit self, element: Element, role: Role, tag: Tag) {
+  if not element.is_drawn { return }
+  for name in ignored_properties {
+    if property(tag, name) is some(value) and value != "none" {
+      @warnings.push_unique("{name} is ignored, so check the answer page")
+    }
+  }
+
+  if role is :unsupported {
+    fail scan.new("").error("it isn't made of lines and arcs. Convert it to a path, or remove it")
+  }
+
+  if role is :shape(shape) and element.is_visible and (element.has_stroke or element.has_fill) {
+    for outline in shapes.outlines(shape, tag) {
+      @outlines.push(outline.map(curve => element.transform.apply(curve)))
+    }
+  }
+}
+
+fn error_at(text: Str, offset: Size, message: Str) -> ReadError {
+  ReadError { line: scan.position(text, offset).line, message }
+}
+
+pub fn read(text: Str) -> Drawing {
+  var drawing = Drawing {}, open = List<Element>(), tokens = html.tokenizer(text)
+
+  // A style sheet could give any shape a stroke, so none is dropped for seeming to lack one.
+  has_style_sheet = text.contains("<style") or text.contains("<svg:style")
+  if has_style_sheet {
+    drawing.warnings.push("style sheets are ignored, so check the answer page")
+  }
+
+  document = Element { has_stroke: has_style_sheet }
+
+  loop {
+    offset = tokens.position
+    token = tokens.next() else {
+      last = open.last() else fail error_at(text, 0, "this isn't an SVG file")
+      fail error_at(text, text.size, "the file ends before <{last.name}> is closed")
+    }
+
+    match token {
+      :start(tag) => {
+        name = tag.name.trim_prefix("svg:")
+        if open.is_empty() and name != "svg" {
+          fail error_at(text, offset, "this isn't an SVG file")
+        }
+
+        role = if open.is_empty() { Role.group } else { role_of(name) }
+        {
+          element = (open.last() else document).child(name, role, tag)
+          drawing.add(element, role, tag)
+          if not tag.is_self_closing { open.push(element) }
+        } catch e {
+          fail error_at(text, offset, "<{name}>: {e.message}")
+        }
+      }
+      :end(name) => if open.pop()?.name != name.trim_prefix("svg:") {
+        fail error_at(text, offset, "</{name}> doesn't close the last tag that was opened")
+      }
+      :text(_) | :comment(_) => continue
+    }
+
+    if open.is_empty() { return drawing }
+  }
+}

@@ -1,0 +1,82 @@
+import tasks
+import ../fitting
+
+// Lists where each outline starts.
+fn starts(body: Str) -> Text {
+  points = read("<svg>{body}</svg>").outlines.map(outline => outline[0].point_at(0.0))
+  points.map(point => "{point.x},{point.y}").join(" ")
+}
+
+fn complaint(text: Str) -> Text {
+  _ = read(text) catch e { return "{e.line}: {e.message}" }
+  "accepted"
+}
+
+const from_an_editor = """
+  <?xml version="1.0" encoding="UTF-8"?>
+  <!DOCTYPE svg PUBLIC "-//W3C//DTD SVG 1.1//EN" "svg11.dtd">
+  <!-- <line x2="9"/> -->
+  <svg xmlns="http://www.w3.org/2000/svg" width="210mm" viewBox="0 0 20 20">
+    <title>Fish &amp; chips</title>
+    <sodipodi:namedview id="base"><inkscape:grid/></sodipodi:namedview>
+    <defs><linearGradient id="a"></linearGradient><circle id="b" r="1"/></defs>
+    <rect width="100%" height="100%" fill="#FFF"/>
+    <g transform="rotate(10) translate(1,2)" style="fill:none; stroke:#000">
+      <path d="m1 1h4v2a2 1 30 1 0-4 0q1 1 2 0t1 1c1 1 2 1 3 0s1 1 2 0z"/>
+      <rect x="1" width="8" height="4" rx="1"></rect>
+      <ellipse cx="3" rx="2" ry="1"/><polygon points="0,0 1,5 3,3"/>
+    </g>
+  </svg>
+  """
+
+test "a file from an editor gives just its visible shapes" {
+  drawing = read(from_an_editor)
+  expect drawing.outlines.size == 4 and drawing.warnings.is_empty()
+}
+
+test "a group's transform reaches its own children, and no further" {
+  expect starts(
+    "<g transform='translate(10)'><line transform='scale(2)' x1='1'/></g><line x1='1'/>"
+  ) == "12,0 1,0"
+}
+
+test "what a viewer wouldn't show is left out" {
+  expect starts("<g display='none'><line display='inline'/><text>a</text></g>") == ""
+  expect starts("<g style='opacity: 0'><line/></g>") == ""
+  expect starts("<g visibility='hidden'><line/><line x1='1' visibility='visible'/></g>") == "1,0"
+  expect starts("<g fill='none'><line/><line x1='1' stroke='white'/></g>") == "1,0"
+  expect starts("<line fill='none' stroke='red' style='stroke:none'/>") == ""
+}
+
+test "what's ignored is warned of, once" {
+  drawing = read("""
+    <svg fill='none'><style>.a \{ stroke: red }</style>
+    <line class='a' clip-path='url(#b)'/><line clip-path='url(#b)' mask='none'/></svg>
+    """)
+  expect drawing.outlines.size == 2
+  expect drawing.warnings == [
+    "style sheets are ignored, so check the answer page",
+    "clip-path is ignored, so check the answer page",
+  ]
+}
+
+test "a mistake is named, with its line" {
+  expect complaint(each("", "a cat", "<html></html>")) == "1: this isn't an SVG file"
+  expect complaint("<svg>\n<g>\n<line/>") == "3: the file ends before <g> is closed"
+  expect complaint("<svg>\n<g></svg>") == "2: </svg> doesn't close the last tag that was opened"
+  expect complaint("<svg>\n\n<path d='M1'/></svg>") == "3: <path>: expected a number"
+  expect complaint("<svg>\n<text>Cat</text></svg>")
+    == "2: <text>: it isn't made of lines and arcs. Convert it to a path, or remove it"
+}
+
+test "a file that's cut short is never taken for a whole drawing" {
+  expect read(from_an_editor[..each(0..from_an_editor.size)]) fails ReadError { .. }
+}
+
+test "a damaged file never causes a panic or a hang" (position: u16, new_byte: u8) {
+  var damaged = copy from_an_editor.bytes
+  damaged[Int(position) % damaged.size] = new_byte
+  _ = tasks.isolated(limits: tasks.Limits { cpu: :total(5s), memory: 1 << 28 }, () => {
+    fitting.fit(read(damaged.utf8_lossy()).outlines, 6).size catch _ { 0 }
+  })
+}
