@@ -1,0 +1,138 @@
+// Draws a puzzle's pages as SVG, in millimeters. Nothing here sees the drawing's file, so its name
+// and title can't give the subject away.
+import markup
+import vectors { vec2 }
+import ./curves { Vector }
+import ./grid { Square }
+import ./layout { Layout }
+import ./puzzle { Puzzle }
+import ./tiles { Tile }
+
+pub type Page = tiles | grid | answer
+
+fn mm(length: F64) -> Text { "{length.round_to(2)}" }
+
+fn pair(point: Vector) -> Text { "{mm(point.x)},{mm(point.y)}" }
+
+fn heading(title: Str, lines: [Text]) -> Html {
+  x = mm(layout.margin)
+  var html: Html = "<text x='{x}' y='22' font-size='7' font-weight='bold'>{title}</text>\n"
+  for i, line in lines {
+    html.add("<text x='{x}' y='{mm(29.5 + 5.2 * F64(i))}' font-size='3.7'>{line}</text>\n")
+  }
+
+  html
+}
+
+fn label_size(plan: Layout) -> F64 { min(0.24 * plan.side, 4.5) }
+
+fn label(text: Str, at: Vector, anchor: Str, plan: Layout) -> Html {
+  """
+    <text x='{mm(at.x)}' y='{mm(at.y)}' font-size='{mm(label_size(plan))}' font-weight='bold' text-anchor='{anchor}'>{text}</text>
+
+    """
+}
+
+// Frames are thin and pale, so that ink can't be mistaken for one.
+fn frame(corner: Vector, plan: Layout) -> Html {
+  side = mm(plan.side)
+  """
+    <rect x='{mm(corner.x)}' y='{mm(corner.y)}' width='{side}' height='{side}' fill='none' stroke='#8fa3b8' stroke-width='0.25'/>
+
+    """
+}
+
+fn ink(tile: Tile, corner: Vector, plan: Layout) -> Html {
+  scale = plan.side / F64(grid.side)
+  var path = ""
+  for run in tile.runs() {
+    points = run.map(spot => pair(corner + vec2(F64(spot.x), F64(spot.y)) * scale))
+    path.add("M{points.join(" ")}")
+  }
+
+  width = mm((0.026 * plan.side).clamp(0.3, 0.9))
+  "<path d='{path}' fill='none' stroke='black' stroke-width='{width}'/>\n"
+}
+
+fn tile_sheet(made: Puzzle) -> Html {
+  plan = made.layout
+  var html = heading("Scrambled squares", [
+    "Copy each tile into the grid square with the same label. Draw just the lines that you see!",
+  ])
+
+  for place, tile in made.tiles {
+    corner = plan.tile_corner(place)
+    name = label(tile.square.label(), corner - vec2(0.0, 0.25 * label_size(plan)), "start", plan)
+    html.add("<g>\n{name}{frame(corner, plan)}{ink(tile, corner, plan)}</g>\n")
+  }
+
+  html
+}
+
+fn blank_grid(plan: Layout) -> Html {
+  size = label_size(plan)
+  var html: Html = ""
+  for row in 0..plan.rows {
+    for column in 0..plan.columns {
+      corner = plan.square_corner(Square { column, row })
+      html.add(frame(corner, plan))
+      if row == 0 {
+        above = corner + vec2(plan.side / 2.0, -0.45 * size)
+        html.add(label(grid.column_name(column), above, "middle", plan))
+      }
+
+      if column == 0 {
+        beside = corner + vec2(-0.45 * size, plan.side / 2.0 + 0.36 * size)
+        html.add(label(grid.row_name(row), beside, "end", plan))
+      }
+    }
+  }
+
+  html
+}
+
+fn grid_sheet(plan: Layout) -> Html {
+  top = heading("Your grid", [
+    "Find a square by the letter above it and the number beside it. If it has no tile, it stays empty.",
+    "Name: ______________________________     I think it's: ______________________________",
+  ])
+
+  "{top}{blank_grid(plan)}"
+}
+
+// The picture is put together from the tiles, so it shows what pupils will really get.
+fn answer_sheet(made: Puzzle) -> Html {
+  plan = made.layout
+  var html = heading("The answer", ["For the teacher. Keep this page out of sight until the end."])
+  html.add(blank_grid(plan))
+  for tile in made.tiles { html.add(ink(tile, plan.square_corner(tile.square), plan)) }
+
+  html
+}
+
+// Returns an SVG file with these pages, one below another.
+pub fn render(made: Puzzle, pages: [Page]) -> Text {
+  paper = made.layout.paper
+  var body: Html = ""
+  for i, page in pages {
+    content = match page {
+      :tiles => tile_sheet(made)
+      :grid => grid_sheet(made.layout)
+      :answer => answer_sheet(made)
+    }
+
+    top = mm(F64(i) * paper.height)
+    body.add("<g class='{page.name}' transform='translate(0 {top})'>\n{content}</g>\n")
+  }
+
+  (width, height) = (mm(paper.width), mm(F64(pages.size) * paper.height))
+  file: Html = """
+    <svg xmlns='http://www.w3.org/2000/svg' width='{width}mm' height='{height}mm' viewBox='0 0 {width} {height}'
+      font-family='Helvetica, Arial, sans-serif' fill='#27405c' stroke-linecap='round' stroke-linejoin='round'>
+    <title>Scrambled squares</title>
+    <rect width='100%' height='100%' fill='white'/>
+    {body}</svg>
+
+    """
+  file.xml()
+}
