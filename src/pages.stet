@@ -94,7 +94,8 @@ fn blank_grid(plan: Layout) -> Html {
 fn grid_sheet(plan: Layout) -> Html {
   top = heading("Your grid", [
     "Find a square by the letter above it and the number beside it. If it has no tile, it stays empty.",
-    "Name: ______________________________     I think it's: ______________________________",
+    "",
+    "Name: ______________________________ I think it's: ______________________________",
   ])
 
   "{top}{blank_grid(plan)}"
