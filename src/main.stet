@@ -15,6 +15,7 @@ data Options {
   out: cli.File?,         // where to save the puzzle, in place of printing it
   squares: GridSize = 6,  // how many squares along the grid's longer side
   paper: Paper = :a4,     // the size of the pages
+  seed: Int = 1,          // another number gives another shuffle
 }
 
 Options is cli.Cli {
@@ -52,8 +53,10 @@ fn run(options: Options) {
 
   for warning in found.warnings { warn(warning) }
 
-  settings = Settings { size: options.squares, paper: options.paper }
+  settings = Settings { size: options.squares, paper: options.paper, seed: options.seed }
   made = puzzle.make(found.outlines, settings) catch e { fail Failure.bad_drawing(e.message) }
+  for warning in made.warnings() { warn(warning) }
+
   svg = pages.render(made, Page.all)
   save(svg, options.out?.path(), source) catch io.Error(e) { fail Failure.cannot_write("{e}") }
 }

@@ -32,6 +32,23 @@ test "the options choose the grid and the paper" with scenarios {
   })
 }
 
+test "the seed changes the shuffle, and not the picture" with scenarios {
+  with_tool(() => {
+    (first, second) = (run_command("kite.svg").stdout, run_command("kite.svg --seed 2").stdout)
+    expect first != second and pupil.is_same_picture(pupil.solve(first), pupil.solve(second))
+  })
+}
+
+test "neighbors that can't be kept apart are reported" with scenarios {
+  with_tool(() => {
+    result = run_command("- -n 2", input: "<svg><line x2='9'/></svg>")
+    expect result.exit_code == 0
+
+    // They're named in the sheet's order, and the default seed puts B1 first.
+    expect result.stderr == "scramble: neighbors B1 and A1 are side by side on the tile sheet\n"
+  })
+}
+
 test "neither the file's name nor its title reaches the puzzle" with scenarios {
   with_tool(() => {
     titled = kite.replace("<svg>", "<svg id='kite'><title>kite</title>")

@@ -30,6 +30,11 @@ fn expect_pupil_rebuilds(doodles: Doodles, settings: Settings) {
   expect Set.of(seen.map(tile => copy tile.label)).size == seen.size
   expect seen.all(tile => not tile.ink.is_empty())
 
+  expect made.warnings().filter(warning => warning.starts_with("neighbors"))
+    == pupil.neighbors_side_by_side(svg).map(((first, second)) => {
+      "neighbors {first} and {second} are side by side on the tile sheet"
+    })
+
   blank = pupil.look_at(svg, "grid")
   expect blank.ink.is_empty()
   expect seen.all(tile => tile.frame.side == blank.square(tile.label).side)

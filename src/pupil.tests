@@ -75,6 +75,28 @@ pub fn Sheet.square(self, label: Str) -> Frame {
   @frames.first_where(frame => frame.holds(vec2(letter.at.x, digits.at.y))) else panic("a square")
 }
 
+// Frames of the same size are adjacent if they're in line, and too close to fit a third between.
+fn Frame.is_next_to(self, other: Frame) -> Bool {
+  apart = (@corner - other.corner).abs()
+  min(apart.x, apart.y) <= rounding and rounding < max(apart.x, apart.y) < 1.9 * @side
+}
+
+// Returns the labels of the tiles that are side by side both on their sheet and in the grid.
+pub fn neighbors_side_by_side(svg: Str) -> List<(Text, Text)> {
+  (seen, blank) = (look_at(svg, "tiles").tiles(), look_at(svg, "grid"))
+  var pairs = List<(Text, Text)>()
+  for i, second in seen {
+    for first in seen[..i] {
+      if first.frame.is_next_to(second.frame)
+          and blank.square(first.label).is_next_to(blank.square(second.label)) {
+        pairs.push((first.label, second.label))
+      }
+    }
+  }
+
+  pairs
+}
+
 // Copies each tile into the blank grid, at the same size.
 pub fn solve(svg: Str) -> List<Segment> {
   blank = look_at(svg, "grid")

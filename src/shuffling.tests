@@ -1,0 +1,50 @@
+fn block(columns: Int, rows: Int) -> List<Tile> {
+  List.filled_by(columns * rows, i => {
+    Tile { square: Square { column: i % columns, row: i / columns }, lines: [] }
+  })
+}
+
+fn hints_after_shuffle(inked: [Tile], per_row: Count, seed: Int) -> Int {
+  var rng = random.new(seed)
+  hints(shuffle(inked, per_row, edit rng).map(tile => tile.square), per_row).size
+}
+
+test "the end of a row isn't beside the start of the next" {
+  squares = block(4, 1).map(tile => tile.square)
+  expect hints(squares, 2) == [Pair { first: 0, second: 1 }, Pair { first: 2, second: 3 }]
+}
+
+test "a solid block is pulled wholly apart, up to the largest grid" {
+  size = each(4, 5, 6, 12, 26)
+  expect hints_after_shuffle(block(size, size), size, each(0..3)) == 0
+}
+
+// Tries every order of the squares from `done` on.
+fn fewest_possible(edit squares: [Square], per_row: Count, done: Size) -> Int {
+  if done == squares.size { return hints(squares, per_row).size }
+
+  var fewest = Int.max_value()
+  for i in done..squares.size {
+    squares.swap(done, i)
+    fewest = min(fewest, fewest_possible(edit squares, per_row, done + 1))
+    squares.swap(done, i)
+  }
+
+  fewest
+}
+
+type Small = Int where 1 <= it <= 3
+
+test "a small sheet has no more hints than it must" (
+  per_row: Small,
+  has_ink: [Bool; 9],
+  seed: Int,
+) {
+  var inked = List<Tile>()
+  for i, tile in block(3, 3) {
+    if has_ink[i] and inked.size < 7 { inked.push(tile) }
+  }
+
+  var squares = inked.map(tile => tile.square)
+  expect hints_after_shuffle(inked, per_row, seed) == fewest_possible(edit squares, per_row, 0)
+}
