@@ -1,0 +1,73 @@
+// Measures what makes a tile hard to copy. Lengths are in the units of `grid.side`.
+import graph { UnionFind }
+import ./grid { side }
+import ./tiles { Line, Spot, Tile }
+
+const shortest_fragment = side / 5
+const most_ink = 4 * side
+
+// Ink that's closer than this to an edge is hard to tell from the frame.
+const edge_band = side / 20
+
+fn distance(from: Spot, to: Spot) -> F64 {
+  (across, down) = (to.x - from.x, to.y - from.y)
+  F64(across * across + down * down).sqrt()
+}
+
+// Lengths are added up before they're rounded, since a curve is made of many very short lines.
+fn total_length(lines: [Line], counts: fn(Line) -> Bool) -> Int {
+  var total = 0.0
+  for line in lines {
+    if counts(line) { total += distance(line.from, line.to) }
+  }
+
+  total.round().to_int() else panic("a line is no longer than a tile's diagonal")
+}
+
+fn is_on_edge(spot: Spot) -> Bool { min(spot.x, spot.y) == 0 or max(spot.x, spot.y) == side }
+
+fn runs_along_edge(line: Line) -> Bool {
+  (from, to) = (line.from, line.to)
+  min(max(from.x, to.x), max(from.y, to.y)) < edge_band
+    or max(min(from.x, to.x), min(from.y, to.y)) > side - edge_band
+}
+
+// Ink that's joined end to end, whichever strokes it came from.
+data Fragment { length: F64 = 0.0, is_cut: Bool = false }
+
+fn fragments(tile: Tile) -> List<Fragment> {
+  runs = tile.runs()
+  var joined = UnionFind.new(), run_ending_at = Map<Spot, Size>()
+  for i, run in runs {
+    for end in [run[0], run[run.size - 1]] {
+      _ = joined.union(i, run_ending_at.get_or_insert(end, i))
+    }
+  }
+
+  var found = Map<Size, Fragment>()
+  for i, run in runs {
+    edit fragment = found.get_or_insert(joined.find(i), Fragment {})
+    for j in 1..run.size { fragment.length += distance(run[j - 1], run[j]) }
+    if is_on_edge(run[0]) or is_on_edge(run[run.size - 1]) { fragment.is_cut = true }
+  }
+
+  found.values()
+}
+
+// Counts the scraps that the grid has cut off. A small mark that's whole is the artist's choice.
+pub fn tiny_fragments(tile: Tile) -> Size {
+  fragments(tile).count(fragment => fragment.is_cut and fragment.length < F64(shortest_fragment))
+}
+
+// Returns how much more ink the tile has than a pupil should have to copy.
+pub fn overload(tile: Tile) -> Int { max(total_length(tile.lines, _ => true) - most_ink, 0) }
+
+// A tiny fragment weighs as much as a line that hugs a whole edge, and so does being overloaded.
+// Each further side's length of ink weighs that much again.
+fn of_tile(tile: Tile) -> Int {
+  excess = overload(tile)
+  crowding = if excess > 0 { side + excess } else { 0 }
+  tiny_fragments(tile) * side + crowding + total_length(tile.lines, runs_along_edge)
+}
+
+pub fn total(inked: [Tile]) -> Int { inked.sum(of_tile) }

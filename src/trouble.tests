@@ -1,0 +1,37 @@
+import ./grid { Square }
+
+// Takes each line's two ends, in hundredths of a square.
+fn tile_of(lines: [(Int, Int, Int, Int)]) -> Tile {
+  unit = side / 100
+  Tile {
+    square: Square { column: 0, row: 0 },
+    lines: lines.map(((x1, y1, x2, y2)) => Line {
+      from: Spot { x: x1 * unit, y: y1 * unit },
+      to: Spot { x: x2 * unit, y: y2 * unit },
+    }),
+  }
+}
+
+test "a fragment is tiny if it's cut off, and shorter than a fifth of a side" {
+  expect tiny_fragments(tile_of([(0, 50, 19, 50), (90, 100, 100, 90)])) == 2
+  expect tiny_fragments(tile_of([(0, 50, 20, 50)])) == 0
+  expect tiny_fragments(tile_of([(40, 50, 41, 50), (60, 60, 60, 60)])) == 0
+}
+
+test "short lines that join are one fragment, in whatever order they were drawn" {
+  expect tiny_fragments(tile_of([(0, 50, 8, 50), (16, 50, 24, 50), (8, 50, 16, 50)])) == 0
+  expect tiny_fragments(tile_of([(0, 50, 8, 50), (16, 50, 8, 50)])) == 1
+}
+
+test "a square is overloaded by more than four sides' length of ink" {
+  stripes: List<(Int, Int, Int, Int)> = List.filled_by(4, i => (0, 20 + 10 * i, 100, 20 + 10 * i))
+  expect total([tile_of(stripes)]) == 0
+  crowded = tile_of(stripes + [(0, 80, 50, 80)])
+  expect overload(crowded) == side / 2 and total([crowded]) == side + side / 2
+}
+
+test "a line along any edge is trouble, and one across the middle isn't" {
+  along = each((0, 2, 100, 2), (0, 98, 100, 98), (0, 0, 0, 100), (97, 0, 97, 100))
+  expect total([tile_of([along])]) == side
+  expect total([tile_of([(0, 0, 100, 100)])]) == 0
+}
