@@ -49,6 +49,19 @@ test "neighbors that can't be kept apart are reported" with scenarios {
   })
 }
 
+test "trouble that no grid position avoids is reported" with scenarios {
+  with_tool(() => {
+    // Every grid line cuts a scrap from one of these overlapping dashes.
+    dashes = List.filled_by(19, i => "M{i * 5} 0h11").join(" ")
+    expect run_command("- -n 2", input: "<svg><path d='{dashes}'/></svg>").stderr
+      .starts_with("scramble: the best grid position still leaves tiny fragments in ")
+
+    hatching = List.filled_by(21, i => "M0 {i}h20").join(" ")
+    expect run_command("- -n 2", input: "<svg><path d='{hatching}'/></svg>").stderr
+      .starts_with("scramble: the best grid position still overloads A1")
+  })
+}
+
 test "neither the file's name nor its title reaches the puzzle" with scenarios {
   with_tool(() => {
     titled = kite.replace("<svg>", "<svg id='kite'><title>kite</title>")
