@@ -2,11 +2,12 @@
 import cli
 import io
 import system
-import ./fitting { FitError, GridSize }
+import ./fitting { GridSize }
 import ./layout { Paper }
 import ./pages { Page }
 import ./puzzle { Settings }
-import ./svg/drawing { ReadError }
+import ./svg/drawing
+import ./turning { Percent }
 
 // Turns a line drawing into shuffled, labeled squares to copy. The drawing is an SVG file, or - for
 // standard input.
@@ -14,12 +15,17 @@ data Options {
   drawing: cli.FileOrDash,
   out: cli.File?,         // where to save the puzzle, in place of printing it
   squares: GridSize = 6,  // how many squares along the grid's longer side
+  turn: Percent = 0,      // what percentage of the tiles to turn, for older pupils
   paper: Paper = :a4,     // the size of the pages
   seed: Int = 1,          // another number gives another shuffle
 }
 
 Options is cli.Cli {
-  drawing as "DRAWING", out as "-o --out FILE", squares as "-n --squares N", paper as "--paper"
+  drawing as "DRAWING",
+  out as "-o --out FILE",
+  squares as "-n --squares N",
+  turn as "-t --turn PERCENT",
+  paper as "--paper"
 }
 
 type Failure = bad_drawing(Text) | cannot_read(Text) | would_overwrite | cannot_write(Text)
@@ -53,7 +59,13 @@ fn run(options: Options) {
 
   for warning in found.warnings { warn(warning) }
 
-  settings = Settings { size: options.squares, paper: options.paper, seed: options.seed }
+  settings = Settings {
+    size: options.squares,
+    paper: options.paper,
+    seed: options.seed,
+    turned: options.turn,
+  }
+
   made = puzzle.make(found.outlines, settings) catch e { fail Failure.bad_drawing(e.message) }
   for warning in made.warnings() { warn(warning) }
 

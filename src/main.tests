@@ -39,6 +39,17 @@ test "the seed changes the shuffle, and not the picture" with scenarios {
   })
 }
 
+test "--turn turns and marks some tiles, and explains the marks" with scenarios {
+  with_tool(() => {
+    (plain, turned) = (run_command("kite.svg").stdout, run_command("kite.svg --turn 50").stdout)
+    sheet = pupil.look_at(turned, "tiles")
+    expect sheet.arrowheads.size == sheet.frames.size.ceil_div(2) and turned.contains("arrowhead")
+    expect pupil.look_at(plain, "tiles").arrowheads.is_empty() and not plain.contains("arrowhead")
+    expect pupil.is_same_picture(pupil.solve(turned), pupil.solve(plain))
+    expect run_command("kite.svg --turn 101").exit_code == 2
+  })
+}
+
 test "neighbors that can't be kept apart are reported" with scenarios {
   with_tool(() => {
     result = run_command("- -n 2", input: "<svg><line x2='9'/></svg>")

@@ -7,6 +7,7 @@ import ./grid { Square }
 import ./layout { Layout }
 import ./puzzle { Puzzle }
 import ./tiles { Tile }
+import ./turning { Edge }
 
 pub type Page = tiles | grid | answer
 
@@ -54,16 +55,36 @@ fn ink(tile: Tile, corner: Vector, plan: Layout) -> Html {
   "<path d='{path}' fill='none' stroke='black' stroke-width='{width}'/>\n"
 }
 
+// An arrowhead that stands on the marked edge. A tile that isn't turned has none.
+fn turn_mark(marked: Edge, corner: Vector, plan: Layout) -> Html {
+  if marked is :top { return "" }
+
+  outward = vec2(F64(marked.across), F64(marked.down))
+  base = corner + (vec2(1.0, 1.0) + outward) * (plan.side / 2.0)
+  height = min(0.13 * plan.side, 3.5)
+  wing = outward.perpendicular() * (0.8 * height)
+  points = "{pair(base - wing)} {pair(base + outward * height)} {pair(base + wing)}"
+  "<polygon points='{points}' fill='#d9480f'/>\n"
+}
+
 fn tile_sheet(made: Puzzle) -> Html {
   plan = made.layout
-  var html = heading("Scrambled squares", [
+  var instructions: List<Text> = [
     "Copy each tile into the grid square with the same label. Draw just the lines that you see!",
-  ])
+  ]
+  if made.cards.any(card => card.marked is not :top) {
+    instructions.push(
+      "If a tile has an arrowhead, turn this page until it points up, and then copy."
+    )
+  }
 
-  for place, tile in made.tiles {
+  var html = heading("Scrambled squares", instructions)
+  for place, card in made.cards {
     corner = plan.tile_corner(place)
-    name = label(tile.square.label(), corner - vec2(0.0, 0.25 * label_size(plan)), "start", plan)
-    html.add("<g>\n{name}{frame(corner, plan)}{ink(tile, corner, plan)}</g>\n")
+    above = corner - vec2(0.0, 0.25 * label_size(plan))
+    name = label(card.printed.square.label(), above, "start", plan)
+    mark = turn_mark(card.marked, corner, plan)
+    html.add("<g>\n{name}{mark}{frame(corner, plan)}{ink(card.printed, corner, plan)}</g>\n")
   }
 
   html
@@ -106,7 +127,9 @@ fn answer_sheet(made: Puzzle) -> Html {
   plan = made.layout
   var html = heading("The answer", ["For the teacher. Keep this page out of sight until the end."])
   html.add(blank_grid(plan))
-  for tile in made.tiles { html.add(ink(tile, plan.square_corner(tile.square), plan)) }
+  for card in made.cards {
+    html.add(ink(card.upright(), plan.square_corner(card.printed.square), plan))
+  }
 
   html
 }

@@ -46,7 +46,7 @@ test "a pupil who follows the sheet rebuilds the drawing" (doodles: Doodles, set
 
 test "that holds on the smallest grid and the largest" {
   flag: Doodles = [[(0, 10), (0, 0), (10, 2), (0, 5)], [(7, 9), (7, 9)]]
-  expect_pupil_rebuilds(flag, Settings { size: each(2, 26) })
+  expect_pupil_rebuilds(flag, Settings { size: each(2, 26), turned: each(0, 50, 100) })
 }
 
 test "the pupil notices a tile with the wrong label" {

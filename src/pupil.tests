@@ -13,9 +13,10 @@ pub type Sheet {
   pub frames: List<Frame> = [],
   words: List<Words> = [],
   pub ink: List<Segment> = [],
+  pub arrowheads: List<Segment> = [],  // from the middle of the base to the tip
 }
 
-pub data SeenTile { label: Text, frame: Frame, ink: List<Segment> }
+pub data SeenTile { label: Text, frame: Frame, ink: List<Segment>, up: Position }
 
 // Positions are written to 0.01 mm.
 const rounding = 0.02
@@ -42,6 +43,9 @@ pub fn look_at(svg: Str, page: Str) -> Sheet {
       for run in (tag.get("d") else "").split('M') {
         if not run.is_empty() { sheet.ink.append(segments(positions(run))) }
       }
+    } else if tag.name == "polygon" {
+      [left, tip, right] = positions(tag.get("points") else "") else panic("a triangle")
+      sheet.arrowheads.push(Segment { from: left.mix(right, 0.5), to: tip })
     } else if tag.name == "rect" {
       corner = vec2(number(tag.get("x")), number(tag.get("y")))
       sheet.frames.push(Frame { corner, side: number(tag.get("width")) })
@@ -64,7 +68,9 @@ pub fn Sheet.tiles(self) -> List<SeenTile> {
   @frames.map(frame => {
     label = @words.min_by(words => (words.at - frame.corner).length()) else panic("a label")
     ink = @ink.filter(segment => frame.holds(segment.from) and frame.holds(segment.to))
-    SeenTile { label: label.text, frame, ink }
+    arrowhead = @arrowheads.first_where(arrow => frame.holds(arrow.from))
+    up = arrowhead.map(arrow => (arrow.to - arrow.from).normalize_or_zero().map(F64.round))
+    SeenTile { label: label.text, frame, ink, up: up else vec2(0.0, -1.0) }
   })
 }
 
@@ -97,6 +103,12 @@ pub fn neighbors_side_by_side(svg: Str) -> List<(Text, Text)> {
   pairs
 }
 
+// Returns where a point is from the tile's center, once the page is turned as the arrowhead says.
+fn SeenTile.as_turned(self, point: Position) -> Position {
+  angle = (-90.0).to_radians() - @up.y.atan2(@up.x)
+  (point - @frame.center()).rotate(vec2(angle.cos(), angle.sin()))
+}
+
 // Copies each tile into the blank grid, at the same size.
 pub fn solve(svg: Str) -> List<Segment> {
   blank = look_at(svg, "grid")
@@ -105,8 +117,8 @@ pub fn solve(svg: Str) -> List<Segment> {
     square = blank.square(tile.label)
     for segment in tile.ink {
       copied.push(Segment {
-        from: square.center() + segment.from - tile.frame.center(),
-        to: square.center() + segment.to - tile.frame.center(),
+        from: square.center() + tile.as_turned(segment.from),
+        to: square.center() + tile.as_turned(segment.to),
       })
     }
   }

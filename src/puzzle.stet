@@ -1,18 +1,19 @@
 // Makes a puzzle from a drawing.
-import random
+import random { Rng }
 import ./curves { Outline }
 import ./fitting { GridSize }
-import ./layout { Layout, Paper }
+import ./layout { Count, Layout, Paper }
 import ./placement
 import ./shuffling
 import ./tiles { Tile }
 import ./trouble
+import ./turning { Card, Percent }
 
-pub data Settings { size: GridSize = 6, paper: Paper = :a4, seed: Int = 1 }
+pub data Settings { size: GridSize = 6, paper: Paper = :a4, seed: Int = 1, turned: Percent = 0 }
 
 pub data Puzzle {
   layout: Layout,
-  tiles: List<Tile>,  // in the tile sheet's order
+  cards: List<Card>,  // in the tile sheet's order
 }
 
 // The grid reaches as far as the ink does.
@@ -22,15 +23,28 @@ fn plan_layout(inked: [Tile], paper: Paper) -> Layout {
   layout.plan(paper, last_column + 1, last_row + 1, inked.size)
 }
 
+fn deal(inked: [Tile], per_row: Count, turned: Percent, edit rng: Rng) -> List<Card> {
+  // Once the marks are followed, the sheet has just the tiles that were clipped.
+  claim is_permutation(result.map(card => card.upright()), inked)
+
+  turning.turn_some(shuffling.shuffle(inked, per_row, edit rng), turned, edit rng)
+}
+
 pub fn make(outlines: [Outline], settings: Settings) -> Puzzle {
+  // No square is on the sheet twice, and none there is empty.
+  claim if succeeds { result.cards.all_distinct(card => card.printed.square) }
+  claim if succeeds {
+    every card in result.cards { card.printed.lines.size > 0 }
+  }
+
   inked = placement.clip_at_best_position(fitting.fit(outlines, settings.size))
   plan = plan_layout(inked, settings.paper)
   var rng = random.new(settings.seed)
-  Puzzle { layout: plan, tiles: shuffling.shuffle(inked, plan.tiles_per_row, edit rng) }
+  Puzzle { layout: plan, cards: deal(inked, plan.tiles_per_row, settings.turned, edit rng) }
 }
 
 fn Puzzle.labels_where(self, has_flaw: fn(Tile) -> Bool) -> Text? {
-  squares = @tiles.filter(has_flaw).map(tile => tile.square)
+  squares = @cards.filter(card => has_flaw(card.printed)).map(card => card.printed.square)
   if squares.is_empty() { return none }
   squares.sorted_by(square => (square.column, square.row)).map(square => square.label()).join(", ")
 }
@@ -48,7 +62,7 @@ pub fn Puzzle.warnings(self) -> List<Text> {
     )
   }
 
-  squares = @tiles.map(tile => tile.square)
+  squares = @cards.map(card => card.printed.square)
   for pair in shuffling.hints(squares, @layout.tiles_per_row) {
     (first, second) = (squares[pair.first].label(), squares[pair.second].label())
     warnings.push("neighbors {first} and {second} are side by side on the tile sheet")
