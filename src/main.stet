@@ -16,6 +16,7 @@ data Options {
   out: cli.File?,         // where to save the puzzle, in place of printing it
   squares: GridSize = 6,  // how many squares along the grid's longer side
   turn: Percent = 0,      // what percentage of the tiles to turn, for older pupils
+  pages: List<Page>,      // make only this page, and repeat it for more
   paper: Paper = :a4,     // the size of the pages
   seed: Int = 1,          // another number gives another shuffle
 }
@@ -25,6 +26,7 @@ Options is cli.Cli {
   out as "-o --out FILE",
   squares as "-n --squares N",
   turn as "-t --turn PERCENT",
+  pages as "-p --page",
   paper as "--paper"
 }
 
@@ -69,7 +71,7 @@ fn run(options: Options) {
   made = puzzle.make(found.outlines, settings) catch e { fail Failure.bad_drawing(e.message) }
   for warning in made.warnings() { warn(warning) }
 
-  svg = pages.render(made, Page.all)
+  svg = pages.render(made, if options.pages.is_empty() { Page.all } else { options.pages })
   save(svg, options.out?.path(), source) catch io.Error(e) { fail Failure.cannot_write("{e}") }
 }
 

@@ -50,6 +50,19 @@ test "--turn turns and marks some tiles, and explains the marks" with scenarios 
   })
 }
 
+test "--page makes a handout with no answer in it" with scenarios {
+  with_tool(() => {
+    whole = run_command("kite.svg --turn 50").stdout
+    handout = run_command("kite.svg --turn 50 --page tiles --page grid").stdout
+    expect pupil.solve(handout) == pupil.solve(whole)
+    expect not handout.contains("answer") and handout.contains("height='594mm'")
+
+    answer = run_command("kite.svg --page answer").stdout
+    expect pupil.look_at(answer, "answer").ink.size == pupil.solve(whole).size
+    expect pupil.look_at(answer, "tiles").frames.is_empty()
+  })
+}
+
 test "neighbors that can't be kept apart are reported" with scenarios {
   with_tool(() => {
     result = run_command("- -n 2", input: "<svg><line x2='9'/></svg>")

@@ -4,7 +4,7 @@ import markup
 import vectors { vec2 }
 import ./curves { Vector }
 import ./grid { Square }
-import ./layout { Layout }
+import ./layout { Layout, Paper }
 import ./puzzle { Puzzle }
 import ./tiles { Tile }
 import ./turning { Edge }
@@ -134,6 +134,12 @@ fn answer_sheet(made: Puzzle) -> Html {
   html
 }
 
+// Makes a browser print each page on its own sheet, so that the answer never shares one.
+table print_style(paper: Paper) -> Html {
+  :a4     => "<style>@page \{ size: 210mm 297mm; margin: 0 }</style>"
+  :letter => "<style>@page \{ size: 8.5in 11in; margin: 0 }</style>"
+}
+
 // Returns an SVG file with these pages, one below another.
 pub fn render(made: Puzzle, pages: [Page]) -> Text {
   paper = made.layout.paper
@@ -154,6 +160,7 @@ pub fn render(made: Puzzle, pages: [Page]) -> Text {
     <svg xmlns='http://www.w3.org/2000/svg' width='{width}mm' height='{height}mm' viewBox='0 0 {width} {height}'
       font-family='Helvetica, Arial, sans-serif' fill='#27405c' stroke-linecap='round' stroke-linejoin='round'>
     <title>Scrambled squares</title>
+    {print_style(paper)}
     <rect width='100%' height='100%' fill='white'/>
     {body}</svg>
 
