@@ -1,5 +1,5 @@
-// Finds the lines in an SVG file. Whatever would show in a viewer and isn't read is either refused
-// or warned of, so that the puzzle never silently differs from the drawing.
+// Finds the lines in an SVG file. An element that would show in a viewer and can't be read is
+// refused, so that the puzzle doesn't silently lack a part of the drawing.
 import html { Tag }
 import scan
 import ../curves { Outline }
@@ -23,6 +23,7 @@ fn role_of(name: Str) -> Role {
 // These change how a shape looks, but it can still be drawn without them.
 const ignored_properties: List<Text> = [
   "clip-path", "mask", "marker", "marker-start", "marker-mid", "marker-end", "transform-origin",
+  "stroke-dasharray",
 ]
 
 // An element that hasn't been closed yet, with what its children inherit.
@@ -33,6 +34,12 @@ data Element {
   is_visible: Bool = true,
   has_stroke: Bool = false,
   has_fill: Bool = true,
+  is_stroke_clear: Bool = false,
+  is_fill_clear: Bool = false,
+}
+
+fn Element.shows_ink(self) -> Bool {
+  @is_visible and ((@has_stroke and not @is_stroke_clear) or (@has_fill and not @is_fill_clear))
 }
 
 // The `style` attribute wins over a property's own attribute.
@@ -46,6 +53,11 @@ fn property(tag: Tag, name: Str) -> Text? {
   if trimmed == "inherit" { none } else { trimmed }
 }
 
+// Returns none if the property isn't set.
+fn is_zero(tag: Tag, name: Str) -> Bool? {
+  property(tag, name).map(value => value.to_float() == 0.0)
+}
+
 // A white fill with no stroke is a background or an eraser, and has no outline to see.
 fn is_ink(fill: Str) -> Bool {
   fill.lower_ascii().replace(" ", "") is not ("none" | "transparent" | "white" | "#fff" | "#ffffff"
@@ -56,7 +68,7 @@ fn Element.child(self, name: Str, role: Role, tag: Tag) -> Element {
   is_drawn = @is_drawn
     and role is not :not_drawn
     and property(tag, "display") != "none"
-    and property(tag, "opacity")?.to_float() != 0.0
+    and is_zero(tag, "opacity") != true
   if not is_drawn { return Element { name, is_drawn } }
 
   Element {
@@ -65,6 +77,8 @@ fn Element.child(self, name: Str, role: Role, tag: Tag) -> Element {
     is_visible: property(tag, "visibility").map(value => value == "visible") else @is_visible,
     has_stroke: property(tag, "stroke").map(paint => paint != "none") else @has_stroke,
     has_fill: property(tag, "fill").map(paint => is_ink(paint)) else @has_fill,
+    is_stroke_clear: is_zero(tag, "stroke-opacity") else @is_stroke_clear,
+    is_fill_clear: is_zero(tag, "fill-opacity") else @is_fill_clear,
   }
 }
 
@@ -81,7 +95,7 @@ fn Drawing.add(edit self, element: Element, role: Role, tag: Tag) {
     fail scan.new("").error("it isn't made of lines and arcs. Convert it to a path, or remove it")
   }
 
-  if role is :shape(shape) and element.is_visible and (element.has_stroke or element.has_fill) {
+  if role is :shape(shape) and element.shows_ink() {
     for outline in shapes.outlines(shape, tag) {
       @outlines.push(outline.map(curve => element.transform.apply(curve)))
     }

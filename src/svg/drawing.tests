@@ -48,6 +48,17 @@ test "what a viewer wouldn't show is left out" {
   expect starts("<line fill='none' stroke='red' style='stroke:none'/>") == ""
 }
 
+test "paint that's wholly transparent isn't ink" {
+  expect starts("<g fill-opacity='0'><line/><line x1='1' fill-opacity='.5'/></g>") == "1,0"
+  expect starts("<g fill='none' stroke-opacity='0'><line stroke='red'/></g>") == ""
+}
+
+test "a dashed line is drawn solid, with a warning" {
+  drawing = read("<svg><line stroke-dasharray='2 1'/></svg>")
+  expect drawing.outlines.size == 1
+  expect drawing.warnings == ["stroke-dasharray is ignored, so check the answer page"]
+}
+
 test "what's ignored is warned of, once" {
   drawing = read("""
     <svg fill='none'><style>.a \{ stroke: red }</style>
