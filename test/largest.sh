@@ -1,0 +1,25 @@
+#!/bin/sh
+# Runs a drawing of 130,000 lines, with ink in every square of the largest grid.
+set -eu
+
+awk 'BEGIN {
+  print "<svg fill=\"none\" stroke=\"black\">"
+  for (row = 0; row <= 50; row++) {
+    printf "<polyline points=\""
+    for (x = 0; x <= 2550; x++) printf "%d,%d ", x, row * 51 + (row % 50 ? 9 * sin(x / 20) : 0)
+    print "\"/>"
+  }
+  print "</svg>"
+}' > waves.svg
+
+"$PROGRAM" waves.svg --squares 26 --turn 50 --page tiles > tiles.svg 2> err
+
+expect_count() {
+  [ "$2" -eq "$3" ] || { echo "expected $2 $1, but got $3"; exit 1; }
+}
+
+grep -oE '>[A-Z][0-9]+<' tiles.svg > labels
+expect_count labels 676 "$(wc -l < labels)"
+expect_count 'different labels' 676 "$(sort -u labels | wc -l)"
+expect_count arrowheads 338 "$(grep -c '<polygon' tiles.svg)"
+expect_count 'neighbors side by side' 0 "$(grep -c neighbors err)"
