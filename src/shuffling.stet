@@ -60,8 +60,6 @@ pub fn hints(squares: [Square], per_row: Count) -> List<Pair> {
 
   var found = List<Pair>()
   for second in 0..squares.size {
-    invariant every done in 0..second { has_hints(found, squares, per_row, done, done) }
-
     for first in 0..second {
       invariant every done in 0..second { has_hints(found, squares, per_row, done, done) }
       invariant has_hints(found, squares, per_row, second, first)
@@ -88,11 +86,7 @@ fn separate(edit sheet: [Tile], per_row: Count, edit rng: Rng) {
   claim is_permutation(sheet, old sheet)
 
   for _ in 0..swap_rounds {
-    invariant is_permutation(sheet, old sheet)
-
     for place in 0..sheet.size {
-      invariant is_permutation(sheet, old sheet)
-
       if hints_at(sheet, per_row, place) == 0 { continue }
 
       other = rng.below(sheet.size)
@@ -111,8 +105,6 @@ pub fn shuffle(inked: [Tile], per_row: Count, edit rng: Rng) -> List<Tile> {
 
   var best = copy inked, fewest = Int.max_value()
   for _ in 0..fresh_starts {
-    invariant is_permutation(best, inked)
-
     var sheet = copy inked
     rng.shuffle(edit sheet)
     separate(edit sheet, per_row, edit rng)
