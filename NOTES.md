@@ -12,3 +12,17 @@
 4. The grid lies where it makes the least trouble, of all the positions that were tried.
 5. The pupils' pages don't give the subject away.
 6. The teacher's drawing is never overwritten, and a run that fails leaves no half-written puzzle.
+
+## Other rules that a user would notice
+- The drawing is scaled so that its longer side is one square shorter than the grid's, and then slid in steps of 1/25 of a square. The grid has only as many rows and columns as the ink reaches.
+- A grid has at most 26 squares a side, since a column is one letter. All the tiles go on one page.
+- A tiny fragment is ink that reaches a square's edge and is shorter than a fifth of a side, along with any lines that join it end to end. A stub that meets the middle of another line still counts.
+- A square is overloaded if its ink is longer than four sides.
+- Each tiny fragment and each overloaded square scores 1. So does each side's length of excess ink, or of ink that runs within 1/20 of a side from an edge. The lowest score wins, and a tie goes to the most central position.
+- A line that lies exactly on a grid line belongs to the square below it or on its right. A dot is ink.
+- Arcs and curves are drawn as short straight lines, within about 0.02 mm on paper.
+- The number of turned tiles is rounded up. A turn is a quarter, a half or three quarters, and labels stay upright.
+- Hidden and wholly transparent shapes are left out, and so are shapes with no stroke and a white fill or none. Shapes that are covered by others, or lie off the drawing's page, are kept.
+- Style sheets, clip paths, masks, markers, dashes and `transform-origin` are ignored, with a warning. If there's a style sheet, a shape counts as stroked unless it says otherwise.
+- Lengths in percent or em, nested `<svg>`, `<switch>` and `<foreignObject>` are refused, with their line number.
+- `--out` is refused if that file holds the same bytes as the drawing. Any other file is replaced.
