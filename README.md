@@ -31,7 +31,7 @@ The command tries 625 grid positions and reshuffles neighbors apart. It names an
 ## What's only tested
 - Reading the SVG, scaling it, following its curves, and that the cuts lie on the original lines.
 - The printed pages and the warnings. A simulated pupil, who sees only the finished SVG, follows the labels and arrowheads on generated drawings, and has to get the drawing and the answer page back to 0.05 mm. It also looks for repeated labels, empty tiles and unreported neighbors.
-- That the shuffle keeps neighbors apart wherever it can, and that the drawing's name and title stay out of the puzzle.
+- How well the shuffle keeps neighbors apart, and that the drawing's name and title stay out of the puzzle.
 - That a crash or a failing disk leaves the old output file or the whole new one.
 
 Each run checks that `--out` isn't the drawing before it writes.
