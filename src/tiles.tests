@@ -26,7 +26,8 @@ test "a dot is ink" {
 
 expect clip([]).is_empty()
 
-test "the tiles hold as much ink as the strokes" (strokes: List<Stroke>) {
+// Each cut is rounded to a whole unit, which can lengthen the line on both sides of it.
+fn expect_same_length(strokes: [Stroke]) {
   var drawn = 0.0, clipped = 0.0
   for stroke in strokes {
     for i in 1..stroke.size {
@@ -42,5 +43,15 @@ test "the tiles hold as much ink as the strokes" (strokes: List<Stroke>) {
     }
   }
 
-  expect clipped.is_near(drawn, 1.0 + drawn * 1e-6)
+  cuts = clip(strokes).sum(tile => tile.lines.size) - strokes.sum(stroke => stroke.size - 1)
+  expect -0.001 <= clipped - drawn <= 0.001 + 2.0 * F64(cuts)
+}
+
+test "the tiles hold as much ink as the strokes" (strokes: List<Stroke>) {
+  expect_same_length(strokes)
+}
+
+test "that holds when every cut is one unit from a line's end" {
+  steep: Stroke = [Point { x: 1, y: 0 }, Point { x: 0, y: side + 1 }]
+  expect_same_length([steep, steep, steep, steep])
 }
