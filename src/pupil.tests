@@ -1,60 +1,29 @@
-// A pupil for the tests, who sees only the finished SVG and does what its instructions say. It
+// A pupil for the tests, who sees only the printed sheets and does what their instructions say. It
 // shares no code with the program.
-import html
-import vectors { Vec2, vec2 }
-
-pub type Position = Vec2<F64>
-pub data Segment { from: Position, to: Position }
-pub data Frame { corner: Position, side: F64 }
-data Words { text: Text, at: Position }
-
-// All that's drawn on one page.
-pub type Sheet {
-  pub frames: List<Frame> = [],
-  words: List<Words> = [],
-  pub ink: List<Segment> = [],
-  pub arrowheads: List<Segment> = [],  // from the middle of the base to the tip
-}
+import vectors { vec2 }
+import ./printer { Frame, Position, Segment, Sheet }
 
 pub data SeenTile { label: Text, frame: Frame, ink: List<Segment>, up: Position }
 
 // Positions are written to 0.01 mm.
 const rounding = 0.02
 
-fn number(text: Str?) -> F64 { text?.to_float() else panic("a number") }
-
-fn positions(text: Str) -> List<Position> {
-  text.words().map(word => vec2(number(word.cut(',').0), number(word.cut(',').1)))
+table page_with(heading: Str) -> Str? {
+  "Scrambled squares" => "tiles"
+  "Your grid"         => "grid"
+  "The answer"        => "answer"
+  else                => none
 }
 
-pub fn segments(points: [Position]) -> List<Segment> {
-  List.filled_by(points.size - 1, i => Segment { from: points[i], to: points[i + 1] })
+// Names the pages whose headings are on the sheet.
+pub fn pages_on(sheet: Sheet) -> List<Text> {
+  sheet.words.filter_map(words => page_with(words.text).map(page => "{page}"))
 }
 
+// Returns the sheet that has the page, or a blank one if none does.
 pub fn look_at(svg: Str, page: Str) -> Sheet {
-  var sheet = Sheet {}, is_on_page = false
-  tokens = html.tokens(svg)
-  for i, token in tokens {
-    :start(tag) = token else continue
-    if tag.get("class") is some(name) { is_on_page = name == page }
-    if not is_on_page { continue }
-
-    if tag.name == "path" {
-      for run in (tag.get("d") else "").split('M') {
-        if not run.is_empty() { sheet.ink.append(segments(positions(run))) }
-      }
-    } else if tag.name == "polygon" {
-      [left, tip, right] = positions(tag.get("points") else "") else panic("a triangle")
-      sheet.arrowheads.push(Segment { from: left.mix(right, 0.5), to: tip })
-    } else if tag.name == "rect" {
-      corner = vec2(number(tag.get("x")), number(tag.get("y")))
-      sheet.frames.push(Frame { corner, side: number(tag.get("width")) })
-    } else if tag.name == "text" and tokens[i + 1] is :text(text) {
-      sheet.words.push(Words { text, at: vec2(number(tag.get("x")), number(tag.get("y"))) })
-    }
-  }
-
-  sheet
+  sheets = printer.print(svg)
+  sheets.first_where(sheet => pages_on(sheet).has(page)) else Sheet { size: sheets[0].size }
 }
 
 fn Frame.center(self) -> Position { @corner + vec2(@side, @side) / 2.0 }
@@ -64,21 +33,22 @@ fn Frame.holds(self, point: Position) -> Bool {
 }
 
 // A tile's label is the nearest writing to its top left corner.
-pub fn Sheet.tiles(self) -> List<SeenTile> {
-  @frames.map(frame => {
-    label = @words.min_by(words => (words.at - frame.corner).length()) else panic("a label")
-    ink = @ink.filter(segment => frame.holds(segment.from) and frame.holds(segment.to))
-    arrowhead = @arrowheads.first_where(arrow => frame.holds(arrow.from))
+pub fn tiles_on(sheet: Sheet) -> List<SeenTile> {
+  sheet.frames.map(frame => {
+    label = sheet.words.min_by(words => (words.at - frame.corner).length()) else panic("a label")
+    ink = sheet.ink.filter(segment => frame.holds(segment.from) and frame.holds(segment.to))
+    arrowhead = sheet.arrowheads.first_where(arrow => frame.holds(arrow.from))
     up = arrowhead.map(arrow => (arrow.to - arrow.from).normalize_or_zero().map(F64.round))
     SeenTile { label: label.text, frame, ink, up: up else vec2(0.0, -1.0) }
   })
 }
 
 // Finds the square that's below the label's letter, and level with its number.
-pub fn Sheet.square(self, label: Str) -> Frame {
-  letter = @words.first_where(words => words.text == label[..1]) else panic("a letter")
-  digits = @words.first_where(words => words.text == label[1..]) else panic("a number")
-  @frames.first_where(frame => frame.holds(vec2(letter.at.x, digits.at.y))) else panic("a square")
+pub fn square_for(label: Str, sheet: Sheet) -> Frame {
+  letter = sheet.words.first_where(words => words.text == label[..1]) else panic("a letter")
+  digits = sheet.words.first_where(words => words.text == label[1..]) else panic("a number")
+  sheet.frames.first_where(frame => frame.holds(vec2(letter.at.x, digits.at.y)))
+    else panic("a square")
 }
 
 // Frames of the same size are adjacent if they're in line, and too close to fit a third between.
@@ -89,12 +59,12 @@ fn Frame.is_next_to(self, other: Frame) -> Bool {
 
 // Returns the labels of the tiles that are side by side both on their sheet and in the grid.
 pub fn neighbors_side_by_side(svg: Str) -> List<(Text, Text)> {
-  (seen, blank) = (look_at(svg, "tiles").tiles(), look_at(svg, "grid"))
+  (seen, blank) = (tiles_on(look_at(svg, "tiles")), look_at(svg, "grid"))
   var pairs = List<(Text, Text)>()
   for i, second in seen {
     for first in seen[..i] {
       if first.frame.is_next_to(second.frame)
-          and blank.square(first.label).is_next_to(blank.square(second.label)) {
+          and square_for(first.label, blank).is_next_to(square_for(second.label, blank)) {
         pairs.push((first.label, second.label))
       }
     }
@@ -113,8 +83,8 @@ fn SeenTile.as_turned(self, point: Position) -> Position {
 pub fn solve(svg: Str) -> List<Segment> {
   blank = look_at(svg, "grid")
   var copied = List<Segment>()
-  for tile in look_at(svg, "tiles").tiles() {
-    square = blank.square(tile.label)
+  for tile in tiles_on(look_at(svg, "tiles")) {
+    square = square_for(tile.label, blank)
     for segment in tile.ink {
       copied.push(Segment {
         from: square.center() + tile.as_turned(segment.from),

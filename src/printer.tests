@@ -1,0 +1,147 @@
+// A printer for the tests, which puts the finished SVG on sheets of paper as a browser would. It
+// shares no code with the program. It panics at whatever it doesn't understand, so that nothing can
+// move or hide a mark without the tests seeing it.
+import html { Tag }
+import vectors { Vec2, vec2 }
+
+// In millimeters from a sheet's top left corner.
+pub type Position = Vec2<F64>
+
+pub data Segment { from: Position, to: Position }
+pub data Frame { corner: Position, side: F64 }
+pub data Words { text: Text, at: Position }
+
+// All that's printed on one sheet.
+pub data Sheet {
+  size: Position,
+  frames: List<Frame> = [],
+  words: List<Words> = [],
+  ink: List<Segment> = [],
+  arrowheads: List<Segment> = [],  // from the middle of the base to the tip
+}
+
+// A printer can't reach this close to the paper's edge.
+const unprintable = 6.0
+
+table known_attributes(element: Str) -> Str? {
+  "svg"              => "xmlns width height viewbox font-family fill stroke-linecap stroke-linejoin"
+  "title" or "style" => ""
+  "g"                => "class transform"
+  "text"             => "x y font-size font-weight text-anchor"
+  "rect"             => "x y width height fill stroke stroke-width"
+  "path"             => "d fill stroke stroke-width"
+  "polygon"          => "points fill"
+  else               => none
+}
+
+fn check_is_understood(tag: Tag) {
+  known = known_attributes(tag.name) else panic("an element that the printer knows")
+  if not tag.attributes.all(((name, _)) => known.words().has(name)) {
+    panic("attributes that the printer knows")
+  }
+}
+
+fn number(text: Str?) -> F64 { text?.to_float() else panic("a number") }
+
+fn positions(text: Str) -> List<Position> {
+  text.words().map(word => vec2(number(word.cut(',').0), number(word.cut(',').1)))
+}
+
+pub fn segments(points: [Position]) -> List<Segment> {
+  List.filled_by(points.size - 1, i => Segment { from: points[i], to: points[i + 1] })
+}
+
+fn millimeters(length: Str?) -> F64 {
+  if length?.strip_suffix("in") is some(inches) { return 25.4 * number(inches) }
+  number(length?.strip_suffix("mm"))
+}
+
+fn between(text: Str, start: Str, end: Str) -> List<Str> {
+  inside = text.strip_prefix(start)?.strip_suffix(end) else panic("a form that the printer knows")
+  inside.words().list()
+}
+
+fn translation(group: Tag) -> Position {
+  transform = group.get("transform") else return vec2(0.0, 0.0)
+  [x, y] = between(transform, "translate(", ")") else panic("two numbers")
+  vec2(number(x), number(y))
+}
+
+// The picture is one long strip, which is cut wherever the style says that a sheet ends.
+fn blank_sheets(root: Tag, style: Str) -> List<Sheet> {
+  [across, down] = between(style, "@page \{ size:", "; margin: 0 }") else panic("a paper size")
+  size = vec2(millimeters(across), millimeters(down))
+  strip = vec2(millimeters(root.get("width")), millimeters(root.get("height")))
+  if (root.get("viewbox") else "").words().map(word => number(word))
+      != [0.0, 0.0, strip.x, strip.y] {
+    panic("a picture that's drawn in millimeters")
+  }
+
+  if not strip.x.is_near(size.x, 0.001) { panic("a picture as wide as the paper") }
+  count = ((strip.y - 0.001) / size.y).ceil().to_int() else panic("a number of sheets")
+  List.filled(count, Sheet { size })
+}
+
+// Returns the sheet that these points of the strip fall on, and where they are on it.
+fn land(sheets: [Sheet], origin: Position, points: [Position]) -> (Int, List<Position>) {
+  size = sheets[0].size
+  index = ((origin.y + points[0].y) / size.y).floor().to_int() else panic("a sheet's number")
+  landed = points.map(point => origin + point - vec2(0.0, F64(index) * size.y))
+  if not landed.all(
+    at => [at.x, at.y, size.x - at.x, size.y - at.y].all(gap => gap >= unprintable)
+  ) {
+    panic("a mark that's wholly on one sheet")
+  }
+
+  (index, landed)
+}
+
+fn draw(edit sheets: [Sheet], origin: Position, tag: Tag, text: Str) {
+  match tag.name {
+    "path" => for run in (tag.get("d") else "").split('M') {
+      if run.is_empty() { continue }
+      (index, points) = land(sheets, origin, positions(run))
+      sheets[index].ink.append(segments(points))
+    }
+    "polygon" => {
+      (index, points) = land(sheets, origin, positions(tag.get("points") else ""))
+      [left, tip, right] = points else panic("a triangle")
+      sheets[index].arrowheads.push(Segment { from: left.mix(right, 0.5), to: tip })
+    }
+    "rect" => {
+      if tag.get("width") != tag.get("height") { panic("a square") }
+      if tag.get("width") == "100%" { return }
+
+      (corner, side) = (vec2(number(tag.get("x")), number(tag.get("y"))), number(tag.get("width")))
+      (index, points) = land(sheets, origin, [corner, corner + vec2(side, side)])
+      sheets[index].frames.push(Frame { corner: points[0], side })
+    }
+    "text" => {
+      at = vec2(number(tag.get("x")), number(tag.get("y")))
+      (index, points) = land(sheets, origin, [at, at - vec2(0.0, number(tag.get("font-size")))])
+      if not text.is_empty() { sheets[index].words.push(Words { text, at: points[0] }) }
+    }
+    else => {}
+  }
+}
+
+pub fn print(svg: Str) -> List<Sheet> {
+  tokens = html.tokens(svg)
+  :start(root) = tokens[0] else panic("an SVG file")
+  var sheets = List<Sheet>(), origins: List<Position> = [vec2(0.0, 0.0)]
+  for i, token in tokens {
+    if token is :end(name) and name == "g" { _ = origins.pop() }
+    :start(tag) = token else continue
+    check_is_understood(tag)
+
+    origin = origins[origins.size - 1]
+    text = if tokens[i + 1] is :text(content) { content[..] } else { "" }
+    match tag.name {
+      "style" => sheets = blank_sheets(root, text)
+      "g" => origins.push(origin + translation(tag))
+      else => draw(edit sheets, origin, tag, text)
+    }
+  }
+
+  sheets
+}
