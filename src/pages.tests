@@ -16,6 +16,8 @@ fn outline_of(doodle: Doodle) -> Outline {
   segments_of(doodle).map(segment => Curve.line(segment.from, segment.to))
 }
 
+fn outline_of_dot(x: Int, y: Int) -> Outline { [:line(vec2(F64(x), F64(y)), vec2(F64(x), F64(y)))] }
+
 const flag: Doodles = [[(0, 10), (0, 0), (10, 2), (0, 5)], [(7, 9), (7, 9)]]
 
 fn expect_a_sheet_for_each(pages: [Page], svg: Str, paper: Paper) {
@@ -80,4 +82,12 @@ type PageChoice = List<Page> where 1 <= it.size <= 5
 test "each page has a sheet to itself, whichever are chosen" (pages: PageChoice, paper: Paper) {
   made = puzzle.make(flag.map(outline_of), Settings { size: 3, paper, turned: 100 })
   expect_a_sheet_for_each(pages, render(made, pages), paper)
+}
+
+test "the fullest sheet still fits its paper, and is legible" {
+  dots = List.filled_by(26 * 26, i => outline_of_dot(i % 26, i / 26))
+  paper = each(Paper.all)
+  svg = render(puzzle.make(dots, Settings { size: 26, paper, turned: 100 }), Page.all)
+  expect_a_sheet_for_each(Page.all, svg, paper)
+  expect pupil.look_at(svg, "tiles").frames.size == 26 * 26
 }

@@ -1,6 +1,7 @@
 // A printer for the tests, which puts the finished SVG on sheets of paper as a browser would. It
 // shares no code with the program. It panics at whatever it doesn't understand, so that nothing can
 // move or hide a mark without the tests seeing it.
+import colors
 import html { Tag }
 import vectors { Vec2, vec2 }
 
@@ -96,6 +97,39 @@ fn land(sheets: [Sheet], origin: Position, points: [Position]) -> (Int, List<Pos
   (index, landed)
 }
 
+// Runs from 0 for black to 1 for white, or for no paint.
+fn lightness(paint: Str?) -> F64 {
+  if paint == "none" { return 1.0 }
+  color = colors.parse(paint else "") else panic("a color")
+  if color.alpha() != 255 { panic("an opaque color") }
+  color.to_oklab().0
+}
+
+// Whether a pupil can see the mark, and it covers nothing else. Ink has to stand out from the
+// frames, and a dot only shows if lines have round ends.
+fn is_legible(tag: Tag, root: Tag) -> Bool {
+  fill = tag.get("fill") else root.get("fill")
+  match tag.name {
+    "path" => fill == "none"
+      and lightness(tag.get("stroke")) < 0.3
+      and 0.3 <= number(tag.get("stroke-width")) <= 1.0
+      and root.get("stroke-linecap") == "round"
+    "rect" => fill == "none"
+      and 0.6 < lightness(tag.get("stroke")) < 0.8
+      and 0.1 <= number(tag.get("stroke-width")) < 0.3
+    "polygon" => lightness(fill) < 0.7
+    "text" => lightness(fill) < 0.5 and number(tag.get("font-size")) >= 1.0
+    else => true
+  }
+}
+
+// A background would hide whatever was drawn before it.
+fn is_background(tag: Tag, sheets: [Sheet]) -> Bool {
+  tag.get("width") == "100%"
+    and lightness(tag.get("fill")) > 0.99
+    and sheets.all(sheet => sheet == Sheet { size: sheet.size })
+}
+
 fn draw(edit sheets: [Sheet], origin: Position, tag: Tag, text: Str) {
   match tag.name {
     "path" => for run in (tag.get("d") else "").split('M') {
@@ -106,12 +140,15 @@ fn draw(edit sheets: [Sheet], origin: Position, tag: Tag, text: Str) {
     "polygon" => {
       (index, points) = land(sheets, origin, positions(tag.get("points") else ""))
       [left, tip, right] = points else panic("a triangle")
-      sheets[index].arrowheads.push(Segment { from: left.mix(right, 0.5), to: tip })
+      base = left.mix(right, 0.5)
+      if min((tip - base).length(), (right - left).length()) < 0.5 {
+        panic("an arrowhead that shows")
+      }
+
+      sheets[index].arrowheads.push(Segment { from: base, to: tip })
     }
     "rect" => {
       if tag.get("width") != tag.get("height") { panic("a square") }
-      if tag.get("width") == "100%" { return }
-
       (corner, side) = (vec2(number(tag.get("x")), number(tag.get("y"))), number(tag.get("width")))
       (index, points) = land(sheets, origin, [corner, corner + vec2(side, side)])
       sheets[index].frames.push(Frame { corner: points[0], side })
@@ -139,7 +176,11 @@ pub fn print(svg: Str) -> List<Sheet> {
     match tag.name {
       "style" => sheets = blank_sheets(root, text)
       "g" => origins.push(origin + translation(tag))
-      else => draw(edit sheets, origin, tag, text)
+      "rect" if is_background(tag, sheets) => {}
+      else => {
+        if not is_legible(tag, root) { panic("a mark that's legible") }
+        draw(edit sheets, origin, tag, text)
+      }
     }
   }
 
