@@ -1,7 +1,9 @@
+import random
 import ./curves { Curve, Outline }
 import ./printer { Segment }
 import ./pupil
 import ./puzzle { Settings }
+import ./teacher
 
 // With so few positions, lines often meet each other, the grid's lines and its corners.
 type Peg = Int where 0 <= it <= 10
@@ -53,10 +55,7 @@ fn expect_pupil_rebuilds(doodles: Doodles, settings: Settings) {
   // Ink outside the tiles could give the subject away.
   expect seen.sum(tile => tile.ink.size) == pupil.look_at(svg, "tiles").ink.size
 
-  expect made.warnings().filter(warning => warning.starts_with("neighbors"))
-    == pupil.neighbors_side_by_side(svg).map(((first, second)) => {
-      "neighbors {first} and {second} are side by side on the tile sheet"
-    })
+  teacher.expect_warnings_match(svg, made.warnings())
 
   blank = pupil.look_at(svg, "grid")
   expect blank.ink.is_empty()
@@ -69,6 +68,11 @@ test "a pupil who follows the sheet rebuilds the drawing" (doodles: Doodles, set
 
 test "that holds on the smallest grid and the largest" {
   expect_pupil_rebuilds(flag, Settings { size: each(2, 26), turned: each(0, 50, 100) })
+}
+
+test "that holds for a line that's drawn there and back" {
+  doodles: Doodles = [[(7, 0), (0, 2)], [(2, 0), (5, 10)], [(6, 6), (0, 0), (6, 6)]]
+  expect_pupil_rebuilds(doodles, Settings { size: 19 })
 }
 
 test "the pupil notices a tile with the wrong label" {
@@ -90,4 +94,26 @@ test "the fullest sheet still fits its paper, and is legible" {
   svg = render(puzzle.make(dots, Settings { size: 26, paper, turned: 100 }), Page.all)
   expect_a_sheet_for_each(Page.all, svg, paper)
   expect pupil.look_at(svg, "tiles").frames.size == 26 * 26
+}
+
+// There are too many short lines for any grid position to cut them all cleanly.
+fn scribble(seed: Int) -> List<Outline> {
+  var rng = random.new(seed)
+  List.filled_by(150, _ => {
+    from = vec2(F64(rng.below(40)), F64(rng.below(40)))
+    to = from + vec2(F64(rng.below(17) - 8), F64(rng.below(17) - 8))
+    [Curve.line(from, to)]
+  })
+}
+
+test "the warnings name just the flawed tiles, all over the grid" {
+  made = puzzle.make(scribble(each(1..4)), Settings { size: 5, turned: 50 })
+  warnings = made.warnings()
+  teacher.expect_warnings_match(render(made, Page.all), warnings)
+
+  for named in [teacher.named_for_fragments(warnings), teacher.named_for_overload(warnings)] {
+    expect named.size < made.cards.size
+    expect named.any(label => label[0] != named[0][0])
+      and named.any(label => label[1] != named[0][1])
+  }
 }

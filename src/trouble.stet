@@ -48,7 +48,7 @@ fn fragments(tile: Tile) -> List<Fragment> {
   for i, run in runs {
     edit fragment = found.get_or_insert(joined.find(i), Fragment {})
     for j in 1..run.size { fragment.length += distance(run[j - 1], run[j]) }
-    if is_on_edge(run[0]) or is_on_edge(run[run.size - 1]) { fragment.is_cut = true }
+    if run.any(is_on_edge) { fragment.is_cut = true }
   }
 
   found.values()

@@ -23,6 +23,11 @@ test "short lines that join are one fragment, in whatever order they were drawn"
   expect tiny_fragments(tile_of([(0, 50, 8, 50), (16, 50, 8, 50)])) == 1
 }
 
+test "a scrap is cut off even if the pen went out over the edge and came back the same way" {
+  scrap = tile_of([(5, 50, 0, 50), (0, 50, 5, 50)])
+  expect tiny_fragments(scrap) == 1 and total([scrap]) == side
+}
+
 test "a square is overloaded by more than four sides' length of ink" {
   stripes: List<(Int, Int, Int, Int)> = List.filled_by(4, i => (0, 20 + 10 * i, 100, 20 + 10 * i))
   expect total([tile_of(stripes)]) == 0
