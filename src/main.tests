@@ -1,7 +1,9 @@
 // These tests run the real main on a simulated machine.
 import server/scenarios { CommandResult, check_all_or_nothing, read_file, run_command }
 import ./pupil
+import ./teacher
 
+const owl: Str = embed "../drawings/owl.svg"
 const kite = "<svg><polygon points='0,3 3,0 6,3 3,9'/></svg>"
 
 fn with_tool(scene: fn()) {
@@ -83,6 +85,44 @@ test "trouble that no grid position avoids is reported" with scenarios {
     hatching = List.filled_by(21, i => "M0 {i}h20").join(" ")
     expect run_command("- -n 2", input: "<svg><path d='{hatching}'/></svg>").stderr
       .starts_with("scramble: the best grid position still overloads A1")
+  })
+}
+
+test "the warnings on standard error are those of the sheet that's printed" with scenarios {
+  with_tool(() => {
+    result = run_command("- -n 3 --turn 50", input: owl)
+    warnings = result.stderr.lines().map(line => "{line.trim_prefix("scramble: ")}")
+    expect warnings.size == 3
+    teacher.expect_warnings_match(result.stdout, warnings)
+  })
+}
+
+test "the teacher is told of all that the reader ignored, whatever is made" with scenarios {
+  with_tool(() => {
+    styled = kite.replace("<polygon", "<style/><polygon clip-path='url(#a)'")
+    result = run_command(each("-", "- -o puzzle.svg", "- --page grid"), input: styled)
+    expect result.exit_code == 0
+    expect result.stderr
+      == "scramble: style sheets are ignored, so check the answer page\n"
+        + "scramble: clip-path is ignored, so check the answer page\n"
+        + run_command("kite.svg").stderr
+  })
+}
+
+test "each property that's ignored has a warning" with scenarios {
+  with_tool(() => {
+    name = each(
+      "clip-path",
+      "mask",
+      "marker",
+      "marker-start",
+      "marker-mid",
+      "marker-end",
+      "stroke-dasharray",
+      "transform-origin",
+    )
+    result = run_command("- -n 2", input: kite.replace("<svg>", "<svg style='{name}: 1'>"))
+    expect result.stderr.starts_with("scramble: {name} is ignored, so check the answer page\n")
   })
 }
 
