@@ -1,5 +1,6 @@
 // These tests run the real main on a simulated machine.
 import server/scenarios { CommandResult, check_all_or_nothing, read_file, run_command }
+import ./artist { Figure, Oval, Part, Sketch }
 import ./pupil
 import ./teacher
 
@@ -22,6 +23,59 @@ test "the same puzzle is printed or saved, from a file or standard input" with s
     expect run_command("kite.svg -o puzzle.svg") == CommandResult { stderr: printed.stderr }
     expect read_file("puzzle.svg") == printed.stdout
   })
+}
+
+fn expect_pupil_rebuilds(sketch: Sketch, options: Str) {
+  result = run_command("- {options}", input: artist.svg(sketch))
+  expect result.exit_code == 0
+
+  answer = pupil.look_at(result.stdout, "answer").ink
+  expect pupil.is_same_picture(answer, pupil.laid_over(artist.picture(sketch), answer))
+  expect pupil.is_same_picture(answer, pupil.solve(result.stdout))
+}
+
+test "a pupil rebuilds arcs and curves, however they're transformed" (
+  sketch: Sketch,
+  squares: GridSize,
+  turn: Percent,
+) with scenarios {
+  with_tool(() => expect_pupil_rebuilds(sketch, "--squares {squares} --turn {turn}"))
+}
+
+test "that holds for every kind of figure, under every kind of transform" with scenarios {
+  oval = Oval { center: (1, 2), radii: (7, 3), tilt: 1 }
+  figure = each(
+    Figure.circle((2, 1), 4),
+    :ellipse((2, 1), (5, 2)),
+    :rounded_box((-3, 1), (4, 1), (2, 3)),
+    :triangle([(1, 1), (6, 2), (-2, 5)]),
+    :arc(oval, 1, 4),
+    :arc(oval, 1, -4),
+    :arc(oval, 2, 9),
+    :arc(oval, 2, -9),
+    :quadratics([(0, 0), (2, 6), (4, 1), (9, 3)]),
+    :cubics([(1, 0), (9, 6), (-4, 6), (4, 1), (9, -5), (8, 3)]),
+  )
+
+  sketch: Sketch = [
+    Part {
+      figure,
+      own: [:skew_x(3), :rotate(2, (1, 4))],
+      of_group: [:translate((5, -2)), :scale(3, 5, true)],
+    },
+    Part { figure, own: [:matrix((3, 1), (-2, 5), (-6, 4))], of_group: [:skew_y(-2)] },
+  ]
+
+  with_tool(() => expect_pupil_rebuilds(sketch, "--turn 50"))
+}
+
+test "that holds for a narrow ellipse, beside a curve that doubles back" with scenarios {
+  sketch: Sketch = [
+    Part { figure: :quadratics([(-4, 0), (-4, 0), (-7, 0), (-4, 0)]) },
+    Part { figure: :ellipse((0, 0), (2, 6)) },
+  ]
+
+  with_tool(() => expect_pupil_rebuilds(sketch, "--squares 13"))
 }
 
 test "the options choose the grid and the paper" with scenarios {
