@@ -1,5 +1,6 @@
 // Finds the lines in an SVG file. An element that would show in a viewer and can't be read is
 // refused, so that the puzzle doesn't silently lack a part of the drawing.
+import colors
 import html { Tag }
 import scan
 import ../curves { Outline }
@@ -31,53 +32,85 @@ data Element {
   name: Text = "",
   transform: Transform = Transform {},
   is_drawn: Bool = true,
+  is_shape: Bool = false,  // a viewer draws nothing that's inside one
   is_visible: Bool = true,
   has_stroke: Bool = false,
   has_fill: Bool = true,
   is_stroke_clear: Bool = false,
+  is_width_zero: Bool = false,
   is_fill_clear: Bool = false,
 }
 
 fn Element.shows_ink(self) -> Bool {
-  @is_visible and ((@has_stroke and not @is_stroke_clear) or (@has_fill and not @is_fill_clear))
+  shows_stroke = @has_stroke and not @is_stroke_clear and not @is_width_zero
+  @is_visible and (shows_stroke or (@has_fill and not @is_fill_clear))
+}
+
+fn without_comments(style: Str) -> Text {
+  var kept = "", rest = style
+  while rest.cut_text("/*") is (before, some(comment)) {
+    kept.add(before)
+    rest = comment.cut_text("*/").1 else ""
+  }
+
+  kept + rest
 }
 
 // The `style` attribute wins over a property's own attribute.
 fn property(tag: Tag, name: Str) -> Text? {
   var value = tag.get(name)
-  for declaration in (tag.get("style") else "").split(';') {
-    if declaration.cut(':') is (key, some(given)) and key.trim() == name { value = given }
+  style = without_comments(tag.get("style") else "")
+  for declaration in style.split(';') {
+    if declaration.cut(':') is (key, some(given)) and key.trim().equals_no_case_ascii(name) {
+      value = given
+    }
   }
 
   trimmed = (try value).trim().trim_suffix("!important").trim()
   if trimmed == "inherit" { none } else { trimmed }
 }
 
-// Returns none if the property isn't set.
+fn keyword(tag: Tag, name: Str) -> Text? { property(tag, name).map(value => value.lower_ascii()) }
+
+const unit_letters = ascii_set_where(c => c is 'a'..='z' | '%')
+
+// Returns none if the property isn't set. Zero is the same in any unit.
 fn is_zero(tag: Tag, name: Str) -> Bool? {
-  property(tag, name).map(value => value.to_float() == 0.0)
+  keyword(tag, name).map(value => value.trim_chars(unit_letters).to_float() == 0.0)
 }
+
+// A paint that isn't a plain color, such as a gradient, is taken to show.
+fn is_paint(paint: Str) -> Bool { paint != "none" and colors.parse(paint)?.alpha() != 0 }
 
 // A white fill with no stroke is a background or an eraser, and has no outline to see.
 fn is_ink(fill: Str) -> Bool {
-  fill.lower_ascii().replace(" ", "") is not ("none" | "transparent" | "white" | "#fff" | "#ffffff"
-    | "rgb(255,255,255)")
+  is_paint(fill) and colors.parse(fill)?.with_alpha(255) != colors.rgb(255, 255, 255)
+}
+
+// Returns none if the parent decides.
+table is_shown(visibility: Str) -> Bool? {
+  "visible" or "initial" => true
+  "hidden" or "collapse" => false
+  else                   => none
 }
 
 fn Element.child(self, name: Str, role: Role, tag: Tag) -> Element {
   is_drawn = @is_drawn
+    and not @is_shape
     and role is not :not_drawn
-    and property(tag, "display") != "none"
+    and keyword(tag, "display") != "none"
     and is_zero(tag, "opacity") != true
   if not is_drawn { return Element { name, is_drawn } }
 
   Element {
     name,
     transform: @transform.after(transforms.read(property(tag, "transform") else "")),
-    is_visible: property(tag, "visibility").map(value => value == "visible") else @is_visible,
-    has_stroke: property(tag, "stroke").map(paint => paint != "none") else @has_stroke,
-    has_fill: property(tag, "fill").map(paint => is_ink(paint)) else @has_fill,
+    is_shape: role is :shape(_),
+    is_visible: is_shown(keyword(tag, "visibility") else "") else @is_visible,
+    has_stroke: keyword(tag, "stroke").map(paint => is_paint(paint)) else @has_stroke,
+    has_fill: keyword(tag, "fill").map(paint => is_ink(paint)) else @has_fill,
     is_stroke_clear: is_zero(tag, "stroke-opacity") else @is_stroke_clear,
+    is_width_zero: is_zero(tag, "stroke-width") else @is_width_zero,
     is_fill_clear: is_zero(tag, "fill-opacity") else @is_fill_clear,
   }
 }

@@ -53,6 +53,51 @@ test "paint that's wholly transparent isn't ink" {
   expect starts("<g fill='none' stroke-opacity='0'><line stroke='red'/></g>") == ""
 }
 
+test "a stroke that doesn't show adds no line, however that's spelled" {
+  hidden = each(
+    "stroke='transparent'",
+    "stroke='rgba(0, 0, 0, 0)'",
+    "stroke='#f000'",
+    "stroke='None'",
+    "stroke-width='0'",
+    "stroke-width='0.0px'",
+    "opacity='0%'",
+    "stroke-opacity='0%'",
+    "style='DISPLAY: None'",
+    "visibility='collapse'",
+  )
+
+  expect starts("<g fill='none' stroke='red'><line {hidden}/><g {hidden}><line/></g></g>") == ""
+}
+
+test "nor does a fill that's white or clear" {
+  fill = each("White", "#ffffffff", "rgb(100%, 100%, 100%)", "rgb(255 255 255)", "rgba(9,9,9,0)")
+  expect starts("<line fill='{fill}'/>") == ""
+}
+
+test "a stroke that shows is never lost, however that's spelled" {
+  shown = each(
+    "stroke='currentColor'",
+    "stroke='url(#a)'",
+    "stroke='rgba(0, 0, 0, 0.1)'",
+    "style='STROKE: red'",
+    "style='/* a; b: c */ stroke: red /* d */'",
+    "stroke='red' stroke-width='0.01px'",
+    "stroke='red' visibility='Visible'",
+    "stroke='red' visibility='unset'",
+    "stroke='red' visibility='initial'",
+    "stroke='red' visibility=''",
+  )
+
+  expect starts("<line fill='none' {shown}/>") == "0,0"
+  expect starts("<g stroke-width='0'><line fill='none' stroke='red' stroke-width='1'/></g>")
+    == "0,0"
+}
+
+test "only a group's children are drawn" {
+  expect starts("<line x1='1'><line/></line><a><line x1='2'/></a>") == "1,0 2,0"
+}
+
 test "a dashed line is drawn solid, with a warning" {
   drawing = read("<svg><line stroke-dasharray='2 1'/></svg>")
   expect drawing.outlines.size == 1
