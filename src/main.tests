@@ -174,6 +174,10 @@ test "each property that's ignored has a warning" with scenarios {
       "marker-end",
       "stroke-dasharray",
       "transform-origin",
+      "transform-box",
+      "translate",
+      "rotate",
+      "scale",
     )
     result = run_command("- -n 2", input: kite.replace("<svg>", "<svg style='{name}: 1'>"))
     expect result.stderr.starts_with("scramble: {name} is ignored, so check the answer page\n")

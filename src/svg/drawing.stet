@@ -24,7 +24,7 @@ fn role_of(name: Str) -> Role {
 // These change how a shape looks, but it can still be drawn without them.
 const ignored_properties: List<Text> = [
   "clip-path", "mask", "marker", "marker-start", "marker-mid", "marker-end", "transform-origin",
-  "stroke-dasharray",
+  "stroke-dasharray", "transform-box", "translate", "rotate", "scale",
 ]
 
 // An element that hasn't been closed yet, with what its children inherit.
@@ -115,14 +115,30 @@ fn Element.child(self, name: Str, role: Role, tag: Tag) -> Element {
   }
 }
 
+fn Drawing.warn(edit self, what_is: Str) {
+  @warnings.push_unique("{what_is} ignored, so check the answer page")
+}
+
+fn Drawing.warn_of_ignored(edit self, tag: Tag) {
+  for name in ignored_properties {
+    if keyword(tag, name) is some(value) and value != "none" { @warn("{name} is") }
+  }
+
+  // That lets a viewer stretch the drawing to fit its page.
+  if tag.get("preserveaspectratio") == "none" { @warn("preserveAspectRatio is") }
+
+  for (name, value) in tag.attributes {
+    prefix = name.strip_prefix("xmlns:") else continue
+    if prefix != "svg" and value == "http://www.w3.org/2000/svg" {
+      @warn("whatever has the prefix {prefix}: is")
+    }
+  }
+}
+
 // Adds what the element itself draws.
 fn Drawing.add(edit self, element: Element, role: Role, tag: Tag) {
   if not element.is_drawn { return }
-  for name in ignored_properties {
-    if property(tag, name) is some(value) and value != "none" {
-      @warnings.push_unique("{name} is ignored, so check the answer page")
-    }
-  }
+  @warn_of_ignored(tag)
 
   if role is :unsupported {
     fail scan.new("").error("it isn't made of lines and arcs. Convert it to a path, or remove it")
@@ -143,10 +159,9 @@ pub fn read(text: Str) -> Drawing {
   var drawing = Drawing {}, open = List<Element>(), tokens = html.tokenizer(text)
 
   // A style sheet could give any shape a stroke, so none is dropped for seeming to lack one.
-  has_style_sheet = text.contains("<style") or text.contains("<svg:style")
-  if has_style_sheet {
-    drawing.warnings.push("style sheets are ignored, so check the answer page")
-  }
+  has_style_sheet = ["<style", "<svg:style", "<?xml-stylesheet"].any(start => text.contains(start))
+  if has_style_sheet { drawing.warn("style sheets are") }
+  if text.contains("<!ENTITY") { drawing.warn("XML entities are") }
 
   document = Element { has_stroke: has_style_sheet }
 

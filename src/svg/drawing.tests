@@ -116,6 +116,29 @@ test "what's ignored is warned of, once" {
   ]
 }
 
+test "a style sheet in another file could stroke a shape too" {
+  drawing = read("<?xml-stylesheet href='a.css'?><svg fill='none'><line class='a'/></svg>")
+  expect drawing.outlines.size == 1
+  expect drawing.warnings == ["style sheets are ignored, so check the answer page"]
+}
+
+test "no line is lost or moved without a warning" {
+  (text, warning) = each(
+    ("<!DOCTYPE svg [<!ENTITY a '<line/>'>]><svg>&a;</svg>", "XML entities are"),
+    ("<svg xmlns:s='http://www.w3.org/2000/svg'><s:line/></svg>", "whatever has the prefix s: is"),
+    ("<svg preserveAspectRatio='none'><line/></svg>", "preserveAspectRatio is"),
+  )
+
+  expect read(text).warnings == ["{warning} ignored, so check the answer page"]
+}
+
+test "the prefix svg: and a drawing that keeps its shape need no warning" {
+  drawing = read("""
+    <svg xmlns:svg='http://www.w3.org/2000/svg' preserveAspectRatio='xMidYMid'><svg:line/></svg>
+    """)
+  expect drawing.outlines.size == 1 and drawing.warnings.is_empty()
+}
+
 test "a mistake is named, with its line" {
   expect complaint(each("", "a cat", "<html></html>")) == "1: this isn't an SVG file"
   expect complaint("<svg>\n<g>\n<line/>") == "3: the file ends before <g> is closed"
