@@ -29,6 +29,29 @@ pub proof fn line_goes_back(piece: Piece) {
   claim left + line.to.x == piece.to.x and top + line.to.y == piece.to.y
 }
 
+// All the ink of the strokes, once each of their lines is cut by the grid.
+pub spec fn pieces_of(strokes: [Stroke]) -> [Piece] {
+  strokes.flat_map(stroke => pieces_up_to(stroke, stroke.size))
+}
+
+spec fn pieces_up_to(stroke: Stroke, end: Int) -> [Piece] {
+  range_list(1, min(end, stroke.size)).flat_map(i => grid.cut_line(stroke[i - 1], stroke[i]))
+}
+
+// Whether the tiles, in any order, show just these pieces.
+pub spec fn are_tiles_of(inked: [Tile], pieces: [Piece]) -> Bool {
+  // Every square with ink has a tile, no square has two, and no tile is empty.
+  (every piece in pieces {
+    any tile in inked { tile.square == piece.square }
+  })
+    and inked.all_distinct(tile => tile.square)
+    and (every tile in inked { tile.lines.size > 0 })
+    // A tile has all of its square's ink, and no other.
+    and every tile in inked {
+      tile.lines == pieces.filter(piece => piece.square == tile.square).map(line_on_tile)
+    }
+}
+
 fn sort_into_tiles(pieces: [Piece]) -> List<Tile> {
   // Every square with ink has a tile, no square has two, and no tile is empty.
   claim every piece in pieces {
@@ -53,12 +76,19 @@ fn sort_into_tiles(pieces: [Piece]) -> List<Tile> {
 
 // Returns the tiles in the order in which the strokes first reach them.
 pub fn clip(strokes: [Stroke]) -> List<Tile> {
+  claim are_tiles_of(result, pieces_of(strokes))
   claim result.all_distinct(tile => tile.square)
   claim every tile in result { tile.lines.size > 0 }
 
   var pieces = List<Piece>()
-  for stroke in strokes {
-    for i in 1..stroke.size { pieces.append(grid.cut_line(stroke[i - 1], stroke[i])) }
+  for at, stroke in strokes {
+    invariant pieces == pieces_of(strokes[..at])
+
+    for i in 1..stroke.size {
+      invariant pieces == pieces_of(strokes[..at]) + pieces_up_to(stroke, i)
+
+      pieces.append(grid.cut_line(stroke[i - 1], stroke[i]))
+    }
   }
 
   sort_into_tiles(pieces)
