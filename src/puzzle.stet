@@ -3,7 +3,7 @@ import random { Rng }
 import ./curves { Outline }
 import ./fitting { GridSize }
 import ./layout { Count, Layout, Paper }
-import ./placement
+import ./placement { moved, shifts, trouble_at }
 import ./shuffling
 import ./tiles { Tile }
 import ./trouble
@@ -16,8 +16,15 @@ pub data Puzzle {
   cards: List<Card>,  // in the tile sheet's order
 }
 
+// The tiles as a pupil sees them, once she has followed the turn marks.
+pub spec fn Puzzle.upright_tiles(self) -> [Tile] { @cards.map(card => card.upright()) }
+
 // The grid reaches as far as the ink does.
 fn plan_layout(inked: [Tile], paper: Paper) -> Layout {
+  claim every tile in inked {
+    tile.square.column < result.columns and tile.square.row < result.rows
+  }
+
   last_column = inked.map(tile => tile.square.column).max() else panic("a drawing has ink")
   last_row = inked.map(tile => tile.square.row).max() else panic("a drawing has ink")
   layout.plan(paper, last_column + 1, last_row + 1, inked.size)
@@ -37,10 +44,43 @@ pub fn make(outlines: [Outline], settings: Settings) -> Puzzle {
     every card in result.cards { card.printed.lines.size > 0 }
   }
 
-  inked = placement.clip_at_best_position(fitting.fit(outlines, settings.size))
+  // Once the marks are followed, the cards have all of the drawing's ink and no other, as the grid
+  // cuts it at a position that makes the least trouble.
+  claim if fitting.fit(outlines, settings.size) returns scaled {
+    succeeds and any shift in shifts {
+      tiles.are_tiles_of(result.upright_tiles(), tiles.pieces_of(moved(scaled, shift)))
+        and every other in shifts { trouble_at(scaled, shift) <= trouble_at(scaled, other) }
+    }
+  }
+
+  // The grid has a square for every card.
+  claim if succeeds {
+    every card in result.cards {
+      card.printed.square.column < result.layout.columns
+        and card.printed.square.row < result.layout.rows
+    }
+  }
+
+  strokes = fitting.fit(outlines, settings.size)
+  inked = placement.clip_at_best_position(strokes)
   plan = plan_layout(inked, settings.paper)
   var rng = random.new(settings.seed)
-  Puzzle { layout: plan, cards: deal(inked, plan.tiles_per_row, settings.turned, edit rng) }
+  made = Puzzle { layout: plan, cards: deal(inked, plan.tiles_per_row, settings.turned, edit rng) }
+
+  spec upright = made.upright_tiles()
+  prove is_permutation(upright, inked)
+  prove every shift in shifts {
+    if tiles.are_tiles_of(inked, tiles.pieces_of(moved(strokes, shift))) {
+      tiles.are_tiles_of(upright, tiles.pieces_of(moved(strokes, shift)))
+    }
+  } by {
+    tiles.order_is_ignored(upright, inked, tiles.pieces_of(moved(strokes, shift)))
+  }
+
+  proof permutation_has_same_items(upright, inked)
+  prove every i, card in made.cards { upright[i].square == card.printed.square }
+
+  made
 }
 
 fn Puzzle.labels_where(self, has_flaw: fn(Tile) -> Bool) -> Text? {

@@ -52,6 +52,15 @@ pub spec fn are_tiles_of(inked: [Tile], pieces: [Piece]) -> Bool {
     }
 }
 
+pub proof fn order_is_ignored(shuffled: [Tile], inked: [Tile], pieces: [Piece]) {
+  require is_permutation(shuffled, inked), are_tiles_of(inked, pieces)
+
+  claim are_tiles_of(shuffled, pieces)
+
+  permutation_has_same_items(shuffled, inked)
+  permutation_distinct(shuffled, inked, tile => tile.square)
+}
+
 fn sort_into_tiles(pieces: [Piece]) -> List<Tile> {
   // Every square with ink has a tile, no square has two, and no tile is empty.
   claim every piece in pieces {
