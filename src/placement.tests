@@ -9,6 +9,30 @@ fn strokes_of(svg: Str, size: fitting.GridSize) -> List<Stroke> {
   fitting.fit(drawing.read(svg).outlines, size)
 }
 
+test "the positions are a 25th of a square apart, over the whole square" {
+  var tried = Set<(Int, Int)>()
+  for shift in shifts { tried.add((shift.across, shift.down)) }
+
+  step = side / 25
+  expect shifts.size == 625
+  expect tried.has((step / 2 + step * each(0..25), step / 2 + step * each(0..25)))
+}
+
+fn off_center(shift: Shift) -> Int {
+  (shift.across - middle.across).abs() + (shift.down - middle.down).abs()
+}
+
+test "a tie goes to the most central position" {
+  strokes = strokes_of(
+    each("<svg><path d='M0 0h30 M0 10h16'/></svg>", "<svg><path d='M0 0h30 M0 5h30'/></svg>"),
+    4,
+  )
+  best = best_shift(strokes)
+  tied = shifts.filter(shift => trouble_at(strokes, shift) == trouble_at(strokes, best))
+  expect best != middle and tied.size > 1
+  expect tied.all(shift => off_center(best) <= off_center(shift))
+}
+
 test "a drawing that's cut cleanly anywhere stays in the middle" {
   expect best_shift(strokes_of("<svg><line x2='10'/></svg>", 4)) == middle
 }

@@ -40,3 +40,13 @@ test "a line along any edge is trouble, and one across the middle isn't" {
   expect total([tile_of([along])]) == side
   expect total([tile_of([(0, 0, 100, 100)])]) == 0
 }
+
+test "ink is along an edge if it's within a twentieth of a side" {
+  expect total([tile_of([(4, 0, 4, 50), (0, 96, 50, 96)])]) == side
+  expect total([tile_of([(5, 0, 5, 50), (0, 95, 50, 95)])]) == 0
+}
+
+test "the trouble of every tile is added up" {
+  (scraps, hugging) = (tile_of([(0, 50, 9, 50), (50, 0, 50, 9)]), tile_of([(0, 2, 50, 2)]))
+  expect total([scraps, hugging, scraps]) == 4 * side + side / 2
+}
