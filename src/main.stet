@@ -32,7 +32,11 @@ Options is cli.Cli {
 
 type Failure = bad_drawing(Text) | cannot_read(Text) | would_overwrite | cannot_write(Text)
 
-fn warn(message: Str) { io.print_error("scramble: {message}") }
+fn warn(messages: [Text]) {
+  claim io.print_error.calls.size == messages.size
+
+  for message in messages { io.print_error("scramble: {message}") }
+}
 
 // This goes by contents, so it also knows the drawing behind a link or on standard input.
 fn would_overwrite(out: Path?, source: [u8]) -> Bool {
@@ -50,6 +54,15 @@ fn save(svg: Str, out: Path?, source: [u8]) {
 }
 
 fn run(options: Options) {
+  // No puzzle is written until every warning has been given.
+  claim before save(_, _, _) {
+    any drawing.read(_) returned seen { warn(seen.warnings) returned _ }
+  }
+
+  claim before save(_, _, _) {
+    any puzzle.Puzzle.warnings(_) returned messages { warn(messages) returned _ }
+  }
+
   source = io.reader_or_stdin(options.drawing.path()).read_all() catch e {
     fail Failure.cannot_read("{e}")
   }
@@ -59,7 +72,7 @@ fn run(options: Options) {
     fail Failure.bad_drawing("line {e.line}: {e.message}")
   }
 
-  for warning in found.warnings { warn(warning) }
+  warn(found.warnings)
 
   settings = Settings {
     size: options.squares,
@@ -69,7 +82,7 @@ fn run(options: Options) {
   }
 
   made = puzzle.make(found.outlines, settings) catch e { fail Failure.bad_drawing(e.message) }
-  for warning in made.warnings() { warn(warning) }
+  warn(made.warnings())
 
   svg = pages.render(made, if options.pages.is_empty() { Page.all } else { options.pages })
   save(svg, options.out?.path(), source) catch io.Error(e) { fail Failure.cannot_write("{e}") }

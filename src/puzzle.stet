@@ -2,6 +2,7 @@
 import random { Rng }
 import ./curves { Outline }
 import ./fitting { GridSize }
+import ./grid { Square }
 import ./layout { Count, Layout, Paper }
 import ./placement { moved, shifts, trouble_at }
 import ./shuffling
@@ -83,14 +84,39 @@ pub fn make(outlines: [Outline], settings: Settings) -> Puzzle {
   made
 }
 
-fn Puzzle.labels_where(self, has_flaw: fn(Tile) -> Bool) -> Text? {
+fn Puzzle.squares_where(self, has_flaw: pure fn(Tile) -> Bool) -> List<Square> {
+  // It names every card that has the flaw, and no other.
+  claim is_permutation(
+    result,
+    @cards.filter(card => has_flaw(card.printed)).map(card => card.printed.square),
+  )
+
   squares = @cards.filter(card => has_flaw(card.printed)).map(card => card.printed.square)
+  squares.sorted_by(square => (square.column, square.row))
+}
+
+fn Puzzle.labels_where(self, has_flaw: pure fn(Tile) -> Bool) -> Text? {
+  squares = @squares_where(has_flaw)
   if squares.is_empty() { return none }
-  squares.sorted_by(square => (square.column, square.row)).map(square => square.label()).join(", ")
+  squares.map(square => square.label()).join(", ")
+}
+
+fn neighbors_warning(first: Square, second: Square) -> Text {
+  "neighbors {first.label()} and {second.label()} are side by side on the tile sheet"
 }
 
 // Returns what the teacher should know before she prints.
 pub fn Puzzle.warnings(self) -> List<Text> {
+  // Neighbors that are side by side are always named.
+  spec sheet = @cards.map(card => card.printed.square)
+  claim every second in 0..sheet.size {
+    every first in 0..second {
+      if shuffling.gives_a_hint(sheet, @layout.tiles_per_row, first, second) {
+        result.has(neighbors_warning(sheet[first], sheet[second]))
+      }
+    }
+  }
+
   var warnings = List<Text>()
   if @labels_where(tile => trouble.tiny_fragments(tile) > 0) is some(labels) {
     warnings.push("the best grid position still leaves tiny fragments in {labels}")
@@ -103,10 +129,6 @@ pub fn Puzzle.warnings(self) -> List<Text> {
   }
 
   squares = @cards.map(card => card.printed.square)
-  for pair in shuffling.hints(squares, @layout.tiles_per_row) {
-    (first, second) = (squares[pair.first].label(), squares[pair.second].label())
-    warnings.push("neighbors {first} and {second} are side by side on the tile sheet")
-  }
-
-  warnings
+  hints = shuffling.hints(squares, @layout.tiles_per_row)
+  warnings + hints.map(pair => neighbors_warning(squares[pair.first], squares[pair.second]))
 }
