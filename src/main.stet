@@ -32,6 +32,14 @@ Options is cli.Cli {
 
 type Failure = bad_drawing(Text) | cannot_read(Text) | would_overwrite | cannot_write(Text)
 
+// Only one call can change a file, and it replaces a file whole or not at all. It's made only once
+// that very file is known not to hold the drawing that was read.
+claim never uses files except [files.read, io.save_or_print]
+
+claim before io.save_or_print(target, _) {
+  any io.Reader.read_all(_, _) returned input { last would_overwrite(target, input) returned false }
+}
+
 fn warn(messages: [Text]) {
   claim io.print_error.calls.size == messages.size
 

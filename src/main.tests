@@ -1,5 +1,7 @@
 // These tests run the real main on a simulated machine.
-import server/scenarios { CommandResult, check_all_or_nothing, read_file, run_command }
+import server/scenarios {
+  CommandResult, check_all_or_nothing, read_file, read_file_bytes, run_command, write_file,
+}
 import ./artist { Figure, Oval, Part, Sketch }
 import ./pupil
 import ./teacher
@@ -203,6 +205,32 @@ test "each failure has a message and an exit code, and changes no file" with sce
     expect run_command("kite.svg -o lost/puzzle.svg").exit_code == 3
     expect read_file("old.svg") == "old" and read_file("kite.svg") == kite
   })
+}
+
+test "--out goes by a file's contents, and not by its name or size" with scenarios {
+  with_tool(() => {
+    write_file("twin.svg", kite)
+    expect run_command(each("kite.svg", "-") + " -o twin.svg", input: kite).exit_code == 2
+    expect read_file("twin.svg") == kite
+
+    write_file("other.svg", kite.replace("9", "8"))
+    expect run_command("kite.svg -o other.svg").exit_code == 0
+    expect read_file("other.svg") == run_command("kite.svg").stdout
+  })
+}
+
+test "a drawing that isn't UTF-8 is safe too" with scenarios {
+  with_tool(() => {
+    latin: List<u8> = concat(["<!-- caf", [0xe9], " -->", kite])
+    write_file("latin.svg", latin)
+    expect run_command("latin.svg").stdout == run_command("kite.svg").stdout
+    expect run_command("latin.svg -o latin.svg").exit_code == 2
+    expect read_file_bytes("latin.svg") == latin
+  })
+}
+
+test "whatever fails, a new output is missing or whole" with scenarios {
+  with_tool(() => check_all_or_nothing("kite.svg -n 3 -o new.svg"))
 }
 
 test "whatever fails, the output is the old file or the whole puzzle" with scenarios {
