@@ -55,6 +55,8 @@ fn expect_pupil_rebuilds(doodles: Doodles, settings: Settings) {
   // Ink outside the tiles could give the subject away.
   expect seen.sum(tile => tile.ink.size) == pupil.look_at(svg, "tiles").ink.size
 
+  expect pupil.are_tiles_apart(pupil.look_at(svg, "tiles"))
+
   teacher.expect_warnings_match(svg, made.warnings())
 
   blank = pupil.look_at(svg, "grid")
@@ -94,6 +96,7 @@ test "the fullest sheet still fits its paper, and is legible" {
   svg = render(puzzle.make(dots, Settings { size: 26, paper, turned: 100 }), Page.all)
   expect_a_sheet_for_each(Page.all, svg, paper)
   expect pupil.look_at(svg, "tiles").frames.size == 26 * 26
+  expect pupil.are_tiles_apart(pupil.look_at(svg, "tiles"))
 }
 
 // There are too many short lines for any grid position to cut them all cleanly.
@@ -116,4 +119,19 @@ test "the warnings name just the flawed tiles, all over the grid" {
     expect named.any(label => label[0] != named[0][0])
       and named.any(label => label[1] != named[0][1])
   }
+}
+
+// The simulated pupil can't read, so these are the instructions that it's built to follow.
+test "the pupils' pages say how to copy, and nothing of the subject" {
+  svg = render(puzzle.make(flag.map(outline_of), Settings { turned: 50 }), Page.all)
+  writing =
+    ["tiles", "grid"].flat_map(page => pupil.look_at(svg, page).words.map(words => copy words.text))
+  expect writing.filter(text => text.size > "Z26".size) == [
+    "Scrambled squares",
+    "Copy each tile into the grid square with the same label. Draw just the lines that you see!",
+    "If a tile has an arrowhead, turn this page until it points up, and then copy.",
+    "Your grid",
+    "Find a square by the letter above it and the number beside it. If it has no tile, it stays empty.",
+    "Name: ______________________________ I think it's: ______________________________",
+  ]
 }

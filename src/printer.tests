@@ -10,7 +10,7 @@ pub type Position = Vec2<F64>
 
 pub data Segment { from: Position, to: Position }
 pub data Frame { corner: Position, side: F64 }
-pub data Words { text: Text, at: Position }
+pub data Words { text: Text, at: Position, height: F64 }
 
 // All that's printed on one sheet.
 pub data Sheet {
@@ -155,8 +155,11 @@ fn draw(edit sheets: [Sheet], origin: Position, tag: Tag, text: Str) {
     }
     "text" => {
       at = vec2(number(tag.get("x")), number(tag.get("y")))
-      (index, points) = land(sheets, origin, [at, at - vec2(0.0, number(tag.get("font-size")))])
-      if not text.is_empty() { sheets[index].words.push(Words { text, at: points[0] }) }
+      height = number(tag.get("font-size"))
+      (index, points) = land(sheets, origin, [at, at - vec2(0.0, height)])
+      if not text.is_empty() {
+        sheets[index].words.push(Words { text, at: points[0], height })
+      }
     }
     else => {}
   }

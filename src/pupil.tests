@@ -1,7 +1,7 @@
 // A pupil for the tests, who sees only the printed sheets and does what their instructions say. It
 // shares no code with the program.
 import vectors { vec2 }
-import ./printer { Frame, Position, Segment, Sheet }
+import ./printer { Frame, Position, Segment, Sheet, Words }
 
 pub data SeenTile { label: Text, frame: Frame, ink: List<Segment>, up: Position }
 
@@ -33,14 +33,43 @@ fn Frame.holds(self, point: Position) -> Bool {
 }
 
 // A tile's label is the nearest writing to its top left corner.
+fn Frame.label_on(self, sheet: Sheet) -> Words {
+  sheet.words.min_by(words => (words.at - @corner).length()) else panic("a label")
+}
+
 pub fn tiles_on(sheet: Sheet) -> List<SeenTile> {
   sheet.frames.map(frame => {
-    label = sheet.words.min_by(words => (words.at - frame.corner).length()) else panic("a label")
+    label = frame.label_on(sheet)
     ink = sheet.ink.filter(segment => frame.holds(segment.from) and frame.holds(segment.to))
     arrowhead = sheet.arrowheads.first_where(arrow => frame.holds(arrow.from))
     up = arrowhead.map(arrow => (arrow.to - arrow.from).normalize_or_zero().map(F64.round))
     SeenTile { label: label.text, frame, ink, up: up else vec2(0.0, -1.0) }
   })
+}
+
+// Returns two opposite corners of the room that a tile takes, with its label and its arrowhead.
+fn Frame.room_on(self, sheet: Sheet) -> (Position, Position) {
+  label = @label_on(sheet)
+  var low = @corner.min(label.at - vec2(0.0, label.height)), high = @corner + vec2(@side, @side)
+  for arrow in sheet.arrowheads.filter(arrow => @holds(arrow.from)) {
+    low = low.min(arrow.to)
+    high = high.max(arrow.to)
+  }
+
+  (low, high)
+}
+
+// Whether no tile, label or arrowhead runs into another tile's.
+pub fn are_tiles_apart(sheet: Sheet) -> Bool {
+  rooms = sheet.frames.map(frame => frame.room_on(sheet))
+  for i, (low, high) in rooms {
+    for (other_low, other_high) in rooms[..i] {
+      overlap = high.min(other_high) - low.max(other_low)
+      if overlap.x >= 0.0 and overlap.y >= 0.0 { return false }
+    }
+  }
+
+  true
 }
 
 // Finds the square that's below the label's letter, and level with its number.

@@ -19,6 +19,17 @@ test "a solid block is pulled wholly apart, up to the largest grid" {
   expect hints_after_shuffle(block(size, size), size, each(0..3)) == 0
 }
 
+test "tiles with no neighbors are shuffled too, and any of them can come first" {
+  diagonal = block(6, 6).filter(tile => tile.square.column == tile.square.row)
+  var firsts = Set<Square>()
+  for seed in 0..100 {
+    var rng = random.new(seed)
+    firsts.add(shuffle(diagonal, 3, edit rng)[0].square)
+  }
+
+  expect firsts.size == 6
+}
+
 // Tries every order of the squares from `done` on.
 fn fewest_possible(edit squares: [Square], per_row: Count, done: Size) -> Int {
   if done == squares.size { return hints(squares, per_row).size }
