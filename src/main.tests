@@ -90,6 +90,13 @@ test "the options choose the grid and the paper" with scenarios {
   })
 }
 
+test "the defaults are those in the README" with scenarios {
+  with_tool(() => {
+    spelled_out = "-n 6 --turn 0 -p tiles -p grid -p answer --paper a4 --seed 1"
+    expect run_command("kite.svg") == run_command("kite.svg {spelled_out}")
+  })
+}
+
 test "the seed changes the shuffle, and not the picture" with scenarios {
   with_tool(() => {
     (first, second) = (run_command("kite.svg").stdout, run_command("kite.svg --seed 2").stdout)

@@ -148,6 +148,12 @@ test "a mistake is named, with its line" {
     == "2: <text>: it isn't made of lines and arcs. Convert it to a path, or remove it"
 }
 
+test "nothing that a viewer would show is dropped in silence" {
+  name = each("text", "flowRoot", "image", "use", "svg", "switch", "foreignObject")
+  expect complaint("<svg><line/><{name}/></svg>")
+    .starts_with("1: <{name.lower_ascii()}>: it isn't made of lines and arcs")
+}
+
 test "a file that's cut short is never taken for a whole drawing" {
   expect read(from_an_editor[..each(0..from_an_editor.size)]) fails ReadError { .. }
 }

@@ -29,6 +29,7 @@ test "circles and ellipses" {
 }
 
 expect points_of("<line x1='1in' y1='25.4mm'/>") == "96,96"
+expect points_of("<line x1='{each("72pt", "6pc", "2.54cm", "96px")}'/>") == "96,0"
 
 test "a shape with no size draws nothing" {
   expect outlines_of(each("<circle/>", "<rect width='3'/>", "<polygon points='1 1'/>", "<path/>"))
