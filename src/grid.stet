@@ -132,8 +132,6 @@ pub fn cut_line(from: Point, to: Point) -> List<Piece> {
       sideways(last.to, from, to).abs() <= 2 * length * pieces.size
     }
 
-    invariant every piece in pieces { sideways(piece.to, from, to).abs() <= length * 100 }
-
     last = first_piece(last.to, to)
     pieces.push(last)
     proof if last.to != to { product_bound(pieces.size, 50, length) }

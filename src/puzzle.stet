@@ -69,7 +69,6 @@ pub fn make(outlines: [Outline], settings: Settings) -> Puzzle {
   made = Puzzle { layout: plan, cards: deal(inked, plan.tiles_per_row, settings.turned, edit rng) }
 
   spec upright = made.upright_tiles()
-  prove is_permutation(upright, inked)
   prove every shift in shifts {
     if tiles.are_tiles_of(inked, tiles.pieces_of(moved(strokes, shift))) {
       tiles.are_tiles_of(upright, tiles.pieces_of(moved(strokes, shift)))

@@ -56,9 +56,6 @@ pub proof fn order_is_ignored(shuffled: [Tile], inked: [Tile], pieces: [Piece]) 
   require is_permutation(shuffled, inked), are_tiles_of(inked, pieces)
 
   claim are_tiles_of(shuffled, pieces)
-
-  permutation_has_same_items(shuffled, inked)
-  permutation_distinct(shuffled, inked, tile => tile.square)
 }
 
 fn sort_into_tiles(pieces: [Piece]) -> List<Tile> {

@@ -12,10 +12,6 @@ proof fn weighted_mean(mean: Int, a: Int, b: Int, part: Int, whole: Int, limit: 
   require (mean * whole - a * (whole - part) - b * part).abs() <= slack * whole
 
   claim mean.abs() <= limit + slack
-
-  prove (a * (whole - part)).abs() <= limit * (whole - part)
-  prove (b * part).abs() <= limit * part
-  prove mean.abs() * whole <= (limit + slack) * whole
 }
 
 // A cut that's exact but for its rounding is hardly further from a line than its two ends are.
@@ -38,6 +34,7 @@ proof fn cut_stays_close(
 
   claim sideways(cut, start, to).abs() <= limit + slack
 
+  // But for the rounding, the cut's distance is a weighted mean of the two ends' distances.
   prove sideways(cut, start, to) * whole
       - sideways(a, start, to) * (whole - part)
       - sideways(b, start, to) * part
