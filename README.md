@@ -22,16 +22,22 @@ The drawing is an SVG file, or `-` for standard input. It may have paths, lines,
 The command tries 625 grid positions and reshuffles neighbors apart. It names any tiny fragments, overloaded squares and side-by-side neighbors that remain on standard error, and still exits with 0. It exits with 1 for a drawing that it can't use, 2 for a wrong option or a file that it can't read, and 3 if it can't write the puzzle.
 
 ## What's proved
-- A straight line is cut into pieces that join up from one end to the other, each inside its own square.
-- Sorting those pieces into tiles gives one tile for each square that has any, with all of that square's pieces and no others. No square is in the puzzle twice, and no tile is empty.
-- Shuffling and turning lose nothing: turning each tile until its marked edge is up gives back exactly the tiles that were clipped, never mirrored.
-- The search for neighbors that are side by side finds every such pair, and no others.
-- No grid position that was tried has a lower trouble score than the chosen one. The score itself is only tested.
+The proofs about ink start once the drawing has been scaled and turned into straight lines, and stop at the tiles that are handed over to be drawn. They cover the runs that finish.
+- A straight line is cut into pieces that join up from one end to the other. Each is inside its own square, and no cut is more than a thousandth of a square from the line.
+- The puzzle has one tile for each square with ink, and no other. Turned until its marked edge is up, and never mirrored, each tile has all of its square's pieces and no others. The grid is large enough for them all.
+- Those tiles are cut at one of the positions that are tried, and no other has a lower trouble score. The score itself, and which positions are tried, are only tested.
+- The warnings name every pair of neighbors that are side by side in the sheet's rows and columns. The search for them finds no other pairs.
+- The list of squares for a flaw has just the tiles that are found to have it. Finding the flaws, and wording that warning, are only tested.
+- No puzzle is written until the reader's warnings and the puzzle's have been passed on, with one message on standard error for each. What the messages say is only tested.
+- The only way that the program changes a file is by saving the puzzle, and it does so only after checking that file against the drawing that was read.
+
+## What's checked on every run
+`--out` is refused if that file holds the same bytes as the drawing. The comparison itself is only tested. It can't protect a drawing that the shell overwrites with `>`, or whose bytes differ from those that were read.
 
 ## What's only tested
-- Reading the SVG, scaling it, following its curves, and that the cuts lie on the original lines.
-- The printed pages and the warnings. A simulated pupil, who sees only the finished SVG, follows the labels and arrowheads on generated drawings, and has to get the drawing and the answer page back to 0.05 mm. It also looks for repeated labels, empty tiles and unreported neighbors.
-- How well the shuffle keeps neighbors apart, and that the drawing's name and title stay out of the puzzle.
-- That a crash or a failing disk leaves the old output file or the whole new one.
-
-Each run checks that `--out` isn't the drawing before it writes.
+- **The printed pages.** A simulated printer cuts the SVG into sheets. Each page has to have a sheet of the right size to itself, with every mark on the paper and dark enough to see. The tests run no real browser.
+- **Rebuilding the drawing.** A simulated pupil, who sees only those sheets, follows the labels and arrowheads on generated drawings. For straight lines, the copy has to match the drawing and the answer page to 0.05 mm. For arcs, curves and transforms, which go through the whole command as SVG, the answer page has to match both the copy and the drawing that closely. The pupil also looks for repeated labels, and for empty or overlapping tiles.
+- **The warnings.** A simulated teacher measures the printed tiles, and the warnings have to name just the flawed ones and the neighbors that are side by side. A tile that print leaves in doubt, such as one that's right at a limit, may go either way.
+- **Reading the SVG:** which shapes show, what's refused, and what's ignored with a warning.
+- **Keeping the subject secret:** how well the shuffle keeps neighbors apart, and that the drawing's name and title stay out of the puzzle.
+- **Saving:** a crash or a failing disk leaves the old output file, or none if there was none, or the whole new one.
