@@ -26,7 +26,7 @@ The proofs about ink start once the drawing has been scaled and turned into stra
 - A straight line is cut into pieces that join up from one end to the other. Each is inside its own square, and no cut is more than a thousandth of a square from the line.
 - The puzzle has one tile for each square with ink, and no other. Turned until its marked edge is up, and never mirrored, each tile has all of its square's pieces and no others. The grid is large enough for them all.
 - Those tiles are cut at one of the positions that are tried, and no other has a lower trouble score. The score itself, and which positions are tried, are only tested.
-- The warnings name every pair of neighbors that are side by side in the sheet's rows and columns. The search for them finds no other pairs.
+- There's a warning for every pair of neighbors that are side by side in the sheet's rows and columns, and the search for them finds no other pairs. Its wording is only tested.
 - The list of squares for a flaw has just the tiles that are found to have it. Finding the flaws, and wording that warning, are only tested.
 - No puzzle is written until the reader's warnings and the puzzle's have been passed on, with one message on standard error for each. What the messages say is only tested.
 - The only way that the program changes a file is by saving the puzzle, and it does so only after checking that file against the drawing that was read.

@@ -63,11 +63,11 @@ fn save(svg: Str, out: Path?, source: [u8]) {
 
 fn run(options: Options) {
   // No puzzle is written until every warning has been given.
-  claim before save(_, _, _) {
+  claim before io.save_or_print(_, _) {
     any drawing.read(_) returned seen { warn(seen.warnings) returned _ }
   }
 
-  claim before save(_, _, _) {
+  claim before io.save_or_print(_, _) {
     any puzzle.Puzzle.warnings(_) returned messages { warn(messages) returned _ }
   }
 

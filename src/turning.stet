@@ -49,6 +49,13 @@ fn upright_spot(spot: Spot, marked: Edge) -> Spot {
 }
 
 pub fn Card.upright(self) -> Tile {
+  // The claims about the puzzle's ink rely on this really following the mark.
+  claim result.square == @printed.square and result.lines.size == @printed.lines.size
+  claim every i, line in @printed.lines {
+    result.lines[i].from == upright_spot(line.from, @marked)
+      and result.lines[i].to == upright_spot(line.to, @marked)
+  }
+
   lines = @printed.lines.map(line => {
     Line { from: upright_spot(line.from, @marked), to: upright_spot(line.to, @marked) }
   })
