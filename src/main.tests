@@ -2,6 +2,7 @@
 import server/scenarios {
   CommandResult, check_all_or_nothing, read_file, read_file_bytes, run_command, write_file,
 }
+import sim
 import ./artist { Figure, Oval, Part, Sketch }
 import ./pupil
 import ./teacher
@@ -223,6 +224,23 @@ test "--out goes by a file's contents, and not by its name or size" with scenari
     write_file("other.svg", kite.replace("9", "8"))
     expect run_command("kite.svg -o other.svg").exit_code == 0
     expect read_file("other.svg") == run_command("kite.svg").stdout
+  })
+}
+
+test "a drawing that's edited during the run isn't overwritten" with scenarios {
+  with_tool(() => {
+    edited = kite.replace("9", "8")
+    operation = each(1..=20)
+    (result, edit_made) = sim.pause_at_file_operation(
+      operation,
+      1m,
+      () => run_command("kite.svg -n 2 -o ./kite.svg"),
+      _ => write_file("kite.svg", edited),
+    )
+
+    if operation == 20 { expect edit_made is none }  // So no operation was left out.
+    expect result.exit_code == 2
+    expect read_file("kite.svg") == if edit_made is none { kite } else { edited[..] }
   })
 }
 
