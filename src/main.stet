@@ -71,6 +71,13 @@ fn run(options: Options) {
     any puzzle.Puzzle.warnings(_) returned messages { warn(messages) returned _ }
   }
 
+  // The file that the drawing is named by is never written, whatever it holds by then.
+  claim before io.save_or_print(target, _) {
+    if target is some(out) and options.drawing.path() is some(original) {
+      last io.is_same_file(out, original) returned false
+    }
+  }
+
   source = io.reader_or_stdin(options.drawing.path()).read_all() catch e {
     fail Failure.cannot_read("{e}")
   }
