@@ -53,11 +53,17 @@ fn would_overwrite(out: Path?, source: [u8]) -> Bool {
   existing.kind is :file and existing.size == source.size and io.read(target) == source
 }
 
-fn save(svg: Str, out: Path?, source: [u8]) {
+fn save(svg: Str, out: Path?, original: Path?, source: [u8]) {
   // Nothing is written until the output is known not to be the drawing.
   claim before io.save_or_print(_, _) { would_overwrite returned false }
 
   if would_overwrite(out, source) { fail Failure.would_overwrite }
+
+  // The drawing may have been edited since it was read.
+  if out is some(target) and original is some(input) and io.is_same_file(target, input) {
+    fail Failure.would_overwrite
+  }
+
   io.save_or_print(out, add => add(svg))
 }
 
@@ -100,7 +106,9 @@ fn run(options: Options) {
   warn(made.warnings())
 
   svg = pages.render(made, if options.pages.is_empty() { Page.all } else { options.pages })
-  save(svg, options.out?.path(), source) catch io.Error(e) { fail Failure.cannot_write("{e}") }
+  save(svg, options.out?.path(), options.drawing.path(), source) catch io.Error(e) {
+    fail Failure.cannot_write("{e}")
+  }
 }
 
 fn report_error(exit_code: u8, message: Str) -> u8 {
