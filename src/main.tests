@@ -161,6 +161,16 @@ test "the warnings on standard error are those of the sheet that's printed" with
   })
 }
 
+test "a drawing that's pasted on top of itself makes the same puzzle" with scenarios {
+  with_tool(() => {
+    shapes = owl.cut('>').1?.cut_text("</svg>").0 else panic("the owl's shapes")
+    doubled = run_command("-", input: owl.replace("</svg>", "{shapes}</svg>"))
+    single = run_command("-", input: owl)
+    expect doubled.stderr == single.stderr
+    expect doubled == single
+  })
+}
+
 test "the teacher is told of all that the reader ignored, whatever is made" with scenarios {
   with_tool(() => {
     styled = kite.replace("<polygon", "<style/><polygon clip-path='url(#a)'")
