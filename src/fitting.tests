@@ -43,3 +43,42 @@ test "any curves are refused, or span all but one square" (
   points = strokes.flat_map(stroke => stroke)
   expect points.map(point => max(point.x, point.y)).max() == (size - 1) * side
 }
+
+// With so few positions, lines often run along each other.
+type Peg = Int where 0 <= it <= 4
+type Doodle = List<(Peg, Peg)> where 2 <= it.size <= 8
+
+// Lists the steps from peg to peg that the lines cover, each in the same direction.
+fn steps_along(paths: [List<(Int, Int)>]) -> List<((Int, Int), (Int, Int))> {
+  var steps = List<((Int, Int), (Int, Int))>()
+  for path in paths {
+    for i in 1..path.size {
+      (low, high) = (min(path[i - 1], path[i]), max(path[i - 1], path[i]))
+      count = (high.0 - low.0).gcd(high.1 - low.1)
+      for j in 0..count {
+        (across, down) = ((high.0 - low.0) / count, (high.1 - low.1) / count)
+        from = (low.0 + j * across, low.1 + j * down)
+        steps.push((from, (from.0 + across, from.1 + down)))
+      }
+    }
+  }
+
+  steps.sorted()
+}
+
+test "every stretch of ink is kept once, however often it's drawn" (doodles: List<Doodle>) {
+  // The diagonal sets the scale, so that the pegs are a square apart.
+  var paths: List<List<(Int, Int)>> = [[(0, 0), (4, 4)]]
+  for doodle in doodles { paths.push(doodle.map(((x, y)) => (Int(x), Int(y)))) }
+
+  outlines: List<Outline> = paths.map(path => {
+    List.filled_by(path.size - 1, i => {
+      line(F64(path[i].0), F64(path[i].1), F64(path[i + 1].0), F64(path[i + 1].1))[0]
+    })
+  })
+
+  kept = fit(outlines, 5).map(stroke => stroke.map(point => (point.x / side, point.y / side)))
+  var drawn = steps_along(paths)
+  drawn.dedup()
+  expect steps_along(kept) == drawn
+}
