@@ -2,6 +2,7 @@
 import vectors { vec2 }
 import ./curves { Curve, Outline, Vector }
 import ./grid { Point, side }
+import ./overlaps
 import ./tiles { Stroke }
 
 // How many squares there are along the grid's longer side.
@@ -56,7 +57,7 @@ fn lines_needed(curve: Curve, drawing_size: F64) -> Int {
 }
 
 // Returns the drawing pushed into the grid's top left corner. Its longer side is one square shorter
-// than the grid's, which leaves room to slide it.
+// than the grid's, which leaves room to slide it. Ink that's drawn twice is kept once.
 pub fn fit(outlines: [Outline], size: GridSize) -> List<Stroke> {
   if outlines.is_empty() { fail FitError.no_lines }
 
@@ -69,7 +70,7 @@ pub fn fit(outlines: [Outline], size: GridSize) -> List<Stroke> {
 
   bounds = bounds_of(paths)
   span = (size - 1) * side
-  paths.map(path => to_stroke(path, bounds, span))
+  overlaps.remove(paths.map(path => to_stroke(path, bounds, span)))
 }
 
 fn to_stroke(path: [Vector], bounds: Bounds, span: grid.Coordinate) -> Stroke {

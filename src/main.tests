@@ -141,8 +141,8 @@ test "neighbors that can't be kept apart are reported" with scenarios {
 
 test "trouble that no grid position avoids is reported" with scenarios {
   with_tool(() => {
-    // Every grid line cuts a scrap from one of these overlapping dashes.
-    dashes = List.filled_by(19, i => "M{i * 5} 0h11").join(" ")
+    // Every grid line cuts a scrap from one of these staggered dashes.
+    dashes = List.filled_by(19, i => "M{i * 5} {i % 3}h11").join(" ")
     expect run_command("- -n 2", input: "<svg><path d='{dashes}'/></svg>").stderr
       .starts_with("scramble: the best grid position still leaves tiny fragments in ")
 
