@@ -23,6 +23,13 @@ test "short lines that join are one fragment, in whatever order they were drawn"
   expect tiny_fragments(tile_of([(0, 50, 8, 50), (16, 50, 8, 50)])) == 1
 }
 
+test "a stub joins the lines that end where it does, even if the pen went straight on" {
+  stub = (0, 50, 9, 50)
+  above = (40, 20, 9, 50)
+  below = (9, 50, 40, 80)
+  expect tiny_fragments(tile_of(each([above, stub, below], [above, below, stub]))) == 0
+}
+
 test "a scrap is cut off even if the pen went out over the edge and came back the same way" {
   scrap = tile_of([(5, 50, 0, 50), (0, 50, 5, 50)])
   expect tiny_fragments(scrap) == 1 and total([scrap]) == side
