@@ -1,3 +1,4 @@
+import random
 import ./grid { Square }
 
 // Takes each line's two ends, in hundredths of a square.
@@ -28,6 +29,33 @@ test "a stub joins the lines that end where it does, even if the pen went straig
   above = (40, 20, 9, 50)
   below = (9, 50, 40, 80)
   expect tiny_fragments(tile_of(each([above, stub, below], [above, below, stub]))) == 0
+}
+
+// With so few positions, several lines often meet, and near enough to an edge to make a stub.
+type Peg = Int where 0 <= it <= 2
+type Doodle = List<(Peg, Peg)> where 2 <= it.size <= 4
+type Doodles = List<Doodle> where it.size <= 3
+
+test "the same lines make the same trouble, in any order and either direction" (
+  doodles: Doodles,
+  seed: Int,
+) {
+  var lines = List<(Int, Int, Int, Int)>()
+  for doodle in doodles {
+    spots = doodle.map(((x, y)) => ([0, 9, 40][x], [20, 28, 60][y]))
+    for i in 1..spots.size {
+      lines.push((spots[i - 1].0, spots[i - 1].1, spots[i].0, spots[i].1))
+    }
+  }
+
+  var rng = random.new(seed)
+  var redrawn = lines.map(((x1, y1, x2, y2)) => {
+    if rng.below(2) == 0 { (x1, y1, x2, y2) } else { (x2, y2, x1, y1) }
+  })
+
+  rng.shuffle(edit redrawn)
+  expect tiny_fragments(tile_of(redrawn)) == tiny_fragments(tile_of(lines))
+  expect total([tile_of(redrawn)]) == total([tile_of(lines)])
 }
 
 test "a scrap is cut off even if the pen went out over the edge and came back the same way" {
