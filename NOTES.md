@@ -16,7 +16,7 @@
 ## Other rules that a user would notice
 - The drawing is scaled so that its longer side is one square shorter than the grid's, and then slid in steps of 1/25 of a square. The grid has only as many rows and columns as the ink reaches.
 - A grid has at most 26 squares a side, since a column is one letter. All the tiles go on one page.
-- A tiny fragment is ink that reaches a square's edge and is shorter than a fifth of a side, along with any lines that join it end to end. A stub that meets the middle of another line still counts.
+- A tiny fragment is ink that reaches a square's edge and is shorter than a fifth of a side, along with any lines that join it end to end. A stub that meets another line at a corner joins it, and one that meets it part way along still counts.
 - A square is overloaded if its ink is longer than four sides.
 - Ink that's drawn twice counts once. But a curve or a slanting line that lies along just a part of another may still count twice, since each is rounded in its own way.
 - Each tiny fragment and each overloaded square scores 1. So does each side's length of excess ink, or of ink that runs within 1/20 of a side from an edge. The lowest score wins, and a tie goes to the most central position.

@@ -37,11 +37,9 @@ data Fragment { length: F64 = 0.0, is_cut: Bool = false }
 
 fn fragments(tile: Tile) -> List<Fragment> {
   runs = tile.runs()
-  var joined = UnionFind.new(), run_ending_at = Map<Spot, Size>()
+  var joined = UnionFind.new(), run_through = Map<Spot, Size>()
   for i, run in runs {
-    for end in [run[0], run[run.size - 1]] {
-      _ = joined.union(i, run_ending_at.get_or_insert(end, i))
-    }
+    for spot in run { _ = joined.union(i, run_through.get_or_insert(spot, i)) }
   }
 
   var found = Map<Size, Fragment>()
