@@ -81,6 +81,10 @@ test "ink is along an edge if it's within a twentieth of a side" {
   expect total([tile_of([(5, 0, 5, 50), (0, 95, 50, 95)])]) == 0
 }
 
+test "a line that slants away from an edge is trouble for as long as it's close" {
+  expect total([tile_of([(0, 0, 100, 6)])]) == 83_483  // That's five sixths of its length.
+}
+
 test "the trouble of every tile is added up" {
   (scraps, hugging) = (tile_of([(0, 50, 9, 50), (50, 0, 50, 9)]), tile_of([(0, 2, 50, 2)]))
   expect total([scraps, hugging, scraps]) == 4 * side + side / 2
