@@ -85,6 +85,30 @@ test "a line that slants away from an edge is trouble for as long as it's close"
   expect total([tile_of([(0, 0, 100, 6)])]) == 83_483  // That's five sixths of its length.
 }
 
+type Hundredths = Int where 0 <= it <= 100
+
+// Walks the line in small steps, and adds up those that are beside an edge and heading along it.
+fn walked_along_edges(x1: F64, y1: F64, x2: F64, y2: F64) -> F64 {
+  (across, down) = ((x2 - x1).abs(), (y2 - y1).abs())
+  var walked = 0.0
+  for step in 0..2000 {
+    t = (F64(step) + 0.5) / 2000.0
+    (x, y) = (x1 + (x2 - x1) * t, y1 + (y2 - y1) * t)
+    if (across > down and (y - 50.0).abs() > 45.0) or (down > across and (x - 50.0).abs() > 45.0) {
+      walked += across.hypot(down) / 2000.0
+    }
+  }
+
+  walked
+}
+
+test "any line scores for just the part that runs along an edge" (ends: [Hundredths; 4]) {
+  tile = tile_of([(ends[0], ends[1], ends[2], ends[3])])
+  scored = F64(total([tile]) - tiny_fragments(tile) * side) / F64(side / 100)
+  walked = walked_along_edges(F64(ends[0]), F64(ends[1]), F64(ends[2]), F64(ends[3]))
+  expect scored.is_near(walked, 0.1)
+}
+
 test "the trouble of every tile is added up" {
   (scraps, hugging) = (tile_of([(0, 50, 9, 50), (50, 0, 50, 9)]), tile_of([(0, 2, 50, 2)]))
   expect total([scraps, hugging, scraps]) == 4 * side + side / 2
