@@ -19,7 +19,7 @@
 - A tiny fragment is ink that reaches a square's edge and is shorter than a fifth of a side, along with any lines that join it end to end. A stub that meets another line at a corner joins it, and one that meets it part way along still counts.
 - A square is overloaded if its ink is longer than four sides.
 - Ink that's drawn twice counts once. But a curve or a slanting line that lies along just a part of another may still count twice, since each is rounded in its own way.
-- Each tiny fragment and each overloaded square scores 1. So does each side's length of excess ink, or of ink that runs within 1/20 of a side from an edge. The lowest score wins, and a tie goes to the most central position.
+- Each tiny fragment and each overloaded square scores 1. So does each side's length of excess ink, or of ink that runs within 1/20 of a side from an edge, heading more along the edge than across it. The lowest score wins, and a tie goes to the most central position.
 - A line that lies exactly on a grid line belongs to the square below it or on its right. A dot is ink.
 - Arcs and curves are drawn as short straight lines, within about 0.02 mm on paper.
 - The number of turned tiles is rounded up. A turn is a quarter, a half or three quarters, and labels stay upright.

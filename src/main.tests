@@ -83,7 +83,8 @@ test "that holds for a narrow ellipse, beside a curve that doubles back" with sc
 
 test "the options choose the grid and the paper" with scenarios {
   with_tool(() => {
-    svg = run_command("kite.svg --squares 2 --paper letter").stdout
+    // This is as wide as it's tall, so it fills the grid wherever it's placed.
+    svg = run_command("- --squares 2 --paper letter", input: "<svg><circle r='5'/></svg>").stdout
     expect pupil.look_at(svg, "grid").frames.size == 4
     expect svg.contains("width='215.9mm' height='838.2mm'")
     expect run_command("kite.svg --squares 1").exit_code == 2

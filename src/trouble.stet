@@ -1,7 +1,7 @@
 // Measures what makes a tile hard to copy. Lengths are in the units of `grid.side`.
 import graph { UnionFind }
 import ./grid { side }
-import ./tiles { Line, Spot, Tile }
+import ./tiles { Inset, Line, Spot, Tile }
 
 const shortest_fragment = side / 5
 const most_ink = 4 * side
@@ -15,21 +15,32 @@ fn distance(from: Spot, to: Spot) -> F64 {
 }
 
 // Lengths are added up before they're rounded, since a curve is made of many very short lines.
-fn total_length(lines: [Line], counts: fn(Line) -> Bool) -> Int {
+fn total_length(lines: [Line], share_of: fn(Line) -> F64) -> Int {
   var total = 0.0
-  for line in lines {
-    if counts(line) { total += distance(line.from, line.to) }
-  }
+  for line in lines { total += share_of(line) * distance(line.from, line.to) }
 
   total.round().to_int() else panic("a line is no longer than a tile's diagonal")
 }
 
 fn is_on_edge(spot: Spot) -> Bool { min(spot.x, spot.y) == 0 or max(spot.x, spot.y) == side }
 
-fn runs_along_edge(line: Line) -> Bool {
-  (from, to) = (line.from, line.to)
-  min(max(from.x, to.x), max(from.y, to.y)) < edge_band
-    or max(min(from.x, to.x), min(from.y, to.y)) > side - edge_band
+// Returns how much of the way between two positions is within the band at either end of the tile.
+fn share_in_bands(from: Inset, to: Inset) -> F64 {
+  (low, high) = (min(from, to), max(from, to))
+  if low == high {
+    return if min(low, side - low) < edge_band { 1.0 } else { 0.0 }
+  }
+
+  between_bands = max(min(high, side - edge_band) - max(low, edge_band), 0)
+  1.0 - F64(between_bands) / F64(high - low)
+}
+
+// A line that heads more across an edge than along it is easy to tell from the frame.
+fn share_along_edges(line: Line) -> F64 {
+  (across, down) = ((line.to.x - line.from.x).abs(), (line.to.y - line.from.y).abs())
+  if across > down { return share_in_bands(line.from.y, line.to.y) }
+  if down > across { return share_in_bands(line.from.x, line.to.x) }
+  0.0
 }
 
 // Ink that's joined end to end, whichever strokes it came from.
@@ -58,14 +69,14 @@ pub fn tiny_fragments(tile: Tile) -> Size {
 }
 
 // Returns how much more ink the tile has than a pupil should have to copy.
-pub fn overload(tile: Tile) -> Int { max(total_length(tile.lines, _ => true) - most_ink, 0) }
+pub fn overload(tile: Tile) -> Int { max(total_length(tile.lines, _ => 1.0) - most_ink, 0) }
 
 // A tiny fragment weighs as much as a line that hugs a whole edge, and so does being overloaded.
 // Each further side's length of ink weighs that much again.
 fn of_tile(tile: Tile) -> Int {
   excess = overload(tile)
   crowding = if excess > 0 { side + excess } else { 0 }
-  tiny_fragments(tile) * side + crowding + total_length(tile.lines, runs_along_edge)
+  tiny_fragments(tile) * side + crowding + total_length(tile.lines, share_along_edges)
 }
 
 pub fn total(inked: [Tile]) -> Int { inked.sum(of_tile) }
