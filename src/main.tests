@@ -81,6 +81,16 @@ test "that holds for a narrow ellipse, beside a curve that doubles back" with sc
   with_tool(() => expect_pupil_rebuilds(sketch, "--squares 13"))
 }
 
+test "a filled shape keeps its last side, even if its path isn't closed" with scenarios {
+  with_tool(() => {
+    result = run_command("-", input: "<svg><path d='M0 3 3 0 6 3 3 9'/></svg>")
+    expect pupil.is_same_picture(
+      pupil.solve(result.stdout),
+      pupil.solve(run_command("kite.svg").stdout),
+    )
+  })
+}
+
 test "the options choose the grid and the paper" with scenarios {
   with_tool(() => {
     // This is as wide as it's tall, so it fills the grid wherever it's placed.
