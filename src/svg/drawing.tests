@@ -94,6 +94,39 @@ test "a stroke that shows is never lost, however that's spelled" {
     == "0,0"
 }
 
+type Sketchy = List<(u8, u8)> where 2 <= it.size <= 4
+type Command = line | arc | curve | move | close
+
+fn outlines_in(body: Str) -> List<Outline> { read("<svg>{body}</svg>").outlines }
+
+test "a fill is outlined all the way around, and a stroke just where it goes" (
+  points: Sketchy,
+  commands: [Command; 4],
+) {
+  var path = "M5 5", list = ""
+  for i, (x, y) in points {
+    list.add("{x},{y} ")
+    path.add(match commands[i] {
+      :line => "L{x} {y}"
+      :arc => "A9 7 0 0 1 {x} {y}"
+      :curve => "Q1 9 {x} {y}"
+      :move => "M{x} {y}"
+      :close => "Z"
+    })
+  }
+
+  shape = each("path d='{path}'", "polyline points='{list}'")
+  stroked = outlines_in("<{shape} fill='none' stroke='red'/>")
+  expect outlines_in("<{shape} fill='blue' stroke='red'/>") == stroked
+
+  filled = outlines_in("<{shape} fill='blue'/>")
+  expect filled.size == stroked.size
+  for i, outline in filled {
+    expect outline[outline.size - 1].point_at(1.0) == outline[0].point_at(0.0)
+    expect outline[..stroked[i].size] == stroked[i] and outline.size <= stroked[i].size + 1
+  }
+}
+
 test "only a group's children are drawn" {
   expect starts("<line x1='1'><line/></line><a><line x1='2'/></a>") == "1,0 2,0"
 }
