@@ -22,6 +22,12 @@ pub type Curve =
 // Curves that each start where the one before ends.
 pub type Outline = List<Curve> where it.size > 0
 
+// Adds a straight line back to the start, unless the outline ends there.
+pub fn closed(outline: Outline) -> Outline {
+  (start, end) = (outline[0].point_at(0.0), outline[outline.size - 1].point_at(1.0))
+  if start == end { outline } else { outline + [Curve.line(end, start)] }
+}
+
 // Returns the arc that SVG's A command draws (SVG 2, appendix B.2). `tilt` is in degrees.
 pub fn arc_between(
   from: Vector,

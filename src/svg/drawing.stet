@@ -41,9 +41,12 @@ data Element {
   is_fill_clear: Bool = false,
 }
 
+fn Element.shows_stroke(self) -> Bool {
+  @has_stroke and not @is_stroke_clear and not @is_width_zero
+}
+
 fn Element.shows_ink(self) -> Bool {
-  shows_stroke = @has_stroke and not @is_stroke_clear and not @is_width_zero
-  @is_visible and (shows_stroke or (@has_fill and not @is_fill_clear))
+  @is_visible and (@shows_stroke() or (@has_fill and not @is_fill_clear))
 }
 
 fn without_comments(style: Str) -> Text {
@@ -146,7 +149,9 @@ fn Drawing.add(edit self, element: Element, role: Role, tag: Tag) {
 
   if role is :shape(shape) and element.shows_ink() {
     for outline in shapes.outlines(shape, tag) {
-      @outlines.push(outline.map(curve => element.transform.apply(curve)))
+      // With no stroke, what shows is the edge of the fill, which goes all the way around.
+      shown = if element.shows_stroke() { outline } else { curves.closed(outline) }
+      @outlines.push(shown.map(curve => element.transform.apply(curve)))
     }
   }
 }
