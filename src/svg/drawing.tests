@@ -94,6 +94,20 @@ test "a stroke that shows is never lost, however that's spelled" {
     == "0,0"
 }
 
+test "a background isn't framed for having a stroke that isn't a paint" {
+  expect starts("<rect width='9' height='9' fill='#fff' stroke='{each("null", "unset", "")}'/>")
+    == ""
+}
+
+test "an important stroke isn't lost to a later one" {
+  expect starts("<line style='fill: none; stroke: red !important; stroke: none'/>") == "0,0"
+}
+
+test "currentColor is the color that's inherited" {
+  expect starts("<g color='white' fill='currentColor'><line/><line x1='1' color='red'/></g>")
+    == "1,0"
+}
+
 type Sketchy = List<(u8, u8)> where 2 <= it.size <= 4
 type Command = line | arc | curve | move | close
 
