@@ -108,6 +108,53 @@ test "currentColor is the color that's inherited" {
     == "1,0"
 }
 
+// Each property decides whether a line shows, given the rest of these attributes.
+table Switch     | property: Str    | on: Str   | off: Str | rest: Str {
+  stroke         | "stroke"         | "red"     | "none"   | "fill='none'"
+  fill           | "fill"           | "red"     | "white"  | ""
+  color          | "color"          | "red"     | "white"  | "fill='currentColor'"
+  stroke_width   | "stroke-width"   | "2px"     | "0"      | "fill='none' stroke='red'"
+  stroke_opacity | "stroke-opacity" | ".5"      | "0"      | "fill='none' stroke='red'"
+  fill_opacity   | "fill-opacity"   | "50%"     | "0"      | ""
+  visibility     | "visibility"     | "visible" | "hidden" | ""
+}
+
+type Value = on | off | inherit | unset | empty | nonsense
+type Declarations = List<(Value, Bool)> where it.size <= 3
+
+fn Value.spelled(self, switch: Switch) -> Str {
+  match self {
+    :on => switch.on
+    :off => switch.off
+    :inherit | :unset => @name
+    :empty => ""
+    :nonsense => "null"
+  }
+}
+
+test "the last valid value wins, unless an earlier one is more important" (
+  is_parent_on: Bool,
+  attribute: Value,
+  declarations: Declarations,
+) {
+  var winner = Value.inherit, is_winner_important = false
+  for (value, is_important) in [(attribute, false)] + declarations {
+    if value is :empty | :nonsense or (is_winner_important and not is_important) { continue }
+    winner = value
+    is_winner_important = is_important
+  }
+
+  switch = each(Switch.all)
+  style = declarations.map(((value, is_important)) => {
+    "{switch.property}: {value.spelled(switch)}{if is_important { " ! Important" } else { "" }}"
+  })
+
+  parent = "{switch.rest} {switch.property}='{if is_parent_on { switch.on } else { switch.off }}'"
+  line = "<line {switch.property}='{attribute.spelled(switch)}' style='{style.join(";")}'/>"
+  shows = winner is :on or (winner is not :off and is_parent_on)
+  expect outlines_in("<g {parent}>{line}</g>").size == if shows { 1 } else { 0 }
+}
+
 type Sketchy = List<(u8, u8)> where 2 <= it.size <= 4
 type Command = line | arc | curve | move | close
 
