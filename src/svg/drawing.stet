@@ -1,10 +1,10 @@
 // Finds the lines in an SVG file. An element that would show in a viewer and can't be read is
 // refused, so that the puzzle doesn't silently lack a part of the drawing.
-import colors
 import html { Tag }
 import scan
 import ../curves { Outline }
 import ./shapes { Shape }
+import ./style { Paint, is_zero, keyword }
 import ./transforms { Transform }
 
 pub data Drawing { outlines: List<Outline> = [], warnings: List<Text> = [] }
@@ -34,68 +34,30 @@ data Element {
   is_drawn: Bool = true,
   is_shape: Bool = false,  // a viewer draws nothing that's inside one
   is_visible: Bool = true,
-  has_stroke: Bool = false,
-  has_fill: Bool = true,
+  stroke: Paint = :clear,
+  fill: Paint = :ink,
+  color: Paint = :ink,
   is_stroke_clear: Bool = false,
   is_width_zero: Bool = false,
   is_fill_clear: Bool = false,
 }
 
-fn Element.shows_stroke(self) -> Bool {
-  @has_stroke and not @is_stroke_clear and not @is_width_zero
+fn Element.resolve(self, paint: Paint) -> Paint {
+  if paint is :current { @color } else { paint }
 }
 
-fn Element.shows_ink(self) -> Bool {
-  @is_visible and (@shows_stroke() or (@has_fill and not @is_fill_clear))
+fn Element.shown_stroke(self) -> Paint {
+  if not @is_visible or @is_stroke_clear or @is_width_zero { :clear } else { @resolve(@stroke) }
 }
 
-fn without_comments(style: Str) -> Text {
-  var kept = "", rest = style
-  while rest.cut_text("/*") is (before, some(comment)) {
-    kept.add(before)
-    rest = comment.cut_text("*/").1 else ""
-  }
-
-  kept + rest
+fn Element.shown_fill(self) -> Paint {
+  if not @is_visible or @is_fill_clear { :clear } else { @resolve(@fill) }
 }
 
-// The `style` attribute wins over a property's own attribute.
-fn property(tag: Tag, name: Str) -> Text? {
-  var value = tag.get(name)
-  style = without_comments(tag.get("style") else "")
-  for declaration in style.split(';') {
-    if declaration.cut(':') is (key, some(given)) and key.trim().equals_no_case_ascii(name) {
-      value = given
-    }
-  }
-
-  trimmed = (try value).trim().trim_suffix("!important").trim()
-  if trimmed == "inherit" { none } else { trimmed }
-}
-
-fn keyword(tag: Tag, name: Str) -> Text? { property(tag, name).map(value => value.lower_ascii()) }
-
-const unit_letters = ascii_set_where(c => c is 'a'..='z' | '%')
-
-// Returns none if the property isn't set. Zero is the same in any unit.
-fn is_zero(tag: Tag, name: Str) -> Bool? {
-  keyword(tag, name).map(value => value.trim_chars(unit_letters).to_float() == 0.0)
-}
-
-// A paint that isn't a plain color, such as a gradient, is taken to show.
-fn is_paint(paint: Str) -> Bool { paint != "none" and colors.parse(paint)?.alpha() != 0 }
+fn Element.shows_stroke(self) -> Bool { @shown_stroke() is not :clear }
 
 // A white fill with no stroke is a background or an eraser, and has no outline to see.
-fn is_ink(fill: Str) -> Bool {
-  is_paint(fill) and colors.parse(fill)?.with_alpha(255) != colors.rgb(255, 255, 255)
-}
-
-// Returns none if the parent decides.
-table is_shown(visibility: Str) -> Bool? {
-  "visible" or "initial" => true
-  "hidden" or "collapse" => false
-  else                   => none
-}
+fn Element.shows_ink(self) -> Bool { @shows_stroke() or @shown_fill() is :ink }
 
 fn Element.child(self, name: Str, role: Role, tag: Tag) -> Element {
   is_drawn = @is_drawn
@@ -107,11 +69,12 @@ fn Element.child(self, name: Str, role: Role, tag: Tag) -> Element {
 
   Element {
     name,
-    transform: @transform.after(transforms.read(property(tag, "transform") else "")),
+    transform: @transform.after(transforms.read(style.text(tag, "transform") else "")),
     is_shape: role is :shape(_),
-    is_visible: is_shown(keyword(tag, "visibility") else "") else @is_visible,
-    has_stroke: keyword(tag, "stroke").map(paint => is_paint(paint)) else @has_stroke,
-    has_fill: keyword(tag, "fill").map(paint => is_ink(paint)) else @has_fill,
+    is_visible: style.is_visible(tag) else @is_visible,
+    stroke: style.paint(tag, "stroke") else @stroke,
+    fill: style.paint(tag, "fill") else @fill,
+    color: style.paint(tag, "color") else @color,
     is_stroke_clear: is_zero(tag, "stroke-opacity") else @is_stroke_clear,
     is_width_zero: is_zero(tag, "stroke-width") else @is_width_zero,
     is_fill_clear: is_zero(tag, "fill-opacity") else @is_fill_clear,
@@ -168,7 +131,7 @@ pub fn read(text: Str) -> Drawing {
   if has_style_sheet { drawing.warn("style sheets are") }
   if text.contains("<!ENTITY") { drawing.warn("XML entities are") }
 
-  document = Element { has_stroke: has_style_sheet }
+  document = Element { stroke: if has_style_sheet { :ink } else { :clear } }
 
   loop {
     offset = tokens.position

@@ -79,6 +79,9 @@ test "a stroke that shows is never lost, however that's spelled" {
   shown = each(
     "stroke='currentColor'",
     "stroke='url(#a)'",
+    "stroke='windowText'",
+    "stroke='var(--pen)'",
+    "stroke='#000 icc-color(a, 0)'",
     "stroke='rgba(0, 0, 0, 0.1)'",
     "style='STROKE: red'",
     "style='/* a; b: c */ stroke: red /* d */'",
