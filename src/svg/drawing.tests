@@ -229,6 +229,18 @@ test "no line is lost or moved without a warning" {
   expect read(text).warnings == ["{warning} ignored, so check the answer page"]
 }
 
+fn warnings_of(body: Str) -> List<Text> { read("<svg>{body}</svg>").warnings }
+
+test "white eyes on a black face aren't lost without a warning" {
+  expect warnings_of("<circle r='9'/><circle cx='3' r='1' fill='white'/>")
+    == ["white shapes on top of others are ignored, so check the answer page"]
+}
+
+test "nor does a white line turn black without one" {
+  expect warnings_of("<rect width='9' height='9' fill='white' stroke='white'/>")
+    == ["white lines are drawn in black, so check the answer page"]
+}
+
 test "the prefix svg: and a drawing that keeps its shape need no warning" {
   drawing = read("""
     <svg xmlns:svg='http://www.w3.org/2000/svg' preserveAspectRatio='xMidYMid'><svg:line/></svg>
