@@ -241,6 +241,33 @@ test "nor does a white line turn black without one" {
     == ["white lines are drawn in black, so check the answer page"]
 }
 
+type Shade = clear | white | black
+
+fn Shade.paint(self) -> Str {
+  if self is :clear { "none" } else { @name }
+}
+
+test "the teacher is warned just when white makes the puzzle differ from the drawing" (
+  layers: List<(Shade, Shade)>,
+) {
+  var body = "", is_paper_inked = false, differs = false
+  for (fill, stroke) in layers {
+    shape = "<circle r='9' fill='{fill.paint()}' stroke='{stroke.paint()}'/>"
+    body.add(shape)
+
+    // White may show against earlier ink or rub it out, but it never shows as a black line does.
+    is_outlined = not outlines_in(shape).is_empty()
+    if fill is :black or stroke is :black {
+      expect is_outlined
+      is_paper_inked = true
+    } else if is_outlined or (is_paper_inked and fill is :white) {
+      differs = true
+    }
+  }
+
+  expect warnings_of(body).is_empty() == not differs
+}
+
 test "the prefix svg: and a drawing that keeps its shape need no warning" {
   drawing = read("""
     <svg xmlns:svg='http://www.w3.org/2000/svg' preserveAspectRatio='xMidYMid'><svg:line/></svg>
