@@ -56,7 +56,7 @@ fn Element.shown_fill(self) -> Paint {
 
 fn Element.shows_stroke(self) -> Bool { @shown_stroke() is not :clear }
 
-// A white fill with no stroke is a background or an eraser, and has no outline to see.
+// A white fill with no stroke is usually a background, which has no outline to see.
 fn Element.shows_ink(self) -> Bool { @shows_stroke() or @shown_fill() is :ink }
 
 fn Element.child(self, name: Str, role: Role, tag: Tag) -> Element {
@@ -81,8 +81,19 @@ fn Element.child(self, name: Str, role: Role, tag: Tag) -> Element {
   }
 }
 
-fn Drawing.warn(edit self, what_is: Str) {
-  @warnings.push_unique("{what_is} ignored, so check the answer page")
+fn Drawing.warn_that(edit self, difference: Str) {
+  @warnings.push_unique("{difference}, so check the answer page")
+}
+
+fn Drawing.warn(edit self, what_is: Str) { @warn_that("{what_is} ignored") }
+
+// White may be a detail on a dark shape or an eraser, and only the teacher can tell which.
+fn Drawing.warn_of_white(edit self, element: Element) {
+  match (element.shown_stroke(), element.shown_fill()) {
+    (:white, :white | :clear) => @warn_that("white lines are drawn in black")
+    (:clear, :white) if not @outlines.is_empty() => @warn("white shapes on top of others are")
+    else => {}
+  }
 }
 
 fn Drawing.warn_of_ignored(edit self, tag: Tag) {
@@ -110,6 +121,7 @@ fn Drawing.add(edit self, element: Element, role: Role, tag: Tag) {
     fail scan.new("").error("it isn't made of lines and arcs. Convert it to a path, or remove it")
   }
 
+  if role is :shape(_) { @warn_of_white(element) }
   if role is :shape(shape) and element.shows_ink() {
     for outline in shapes.outlines(shape, tag) {
       // With no stroke, what shows is the edge of the fill, which goes all the way around.
