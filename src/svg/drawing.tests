@@ -268,6 +268,14 @@ test "the teacher is warned just when white makes the puzzle differ from the dra
   expect warnings_of(body).is_empty() == not differs
 }
 
+const off_page_warning = "ink that lies off the page is kept, so check the answer page"
+
+test "a scrap that was left beside the page is warned of" {
+  drawing =
+    read("<svg viewBox='0 0 99 99'><circle cx='50' cy='50' r='9'/><path d='M900 9h5'/></svg>")
+  expect drawing.outlines.size == 2 and drawing.warnings == [off_page_warning]
+}
+
 test "the prefix svg: and a drawing that keeps its shape need no warning" {
   drawing = read("""
     <svg xmlns:svg='http://www.w3.org/2000/svg' preserveAspectRatio='xMidYMid'><svg:line/></svg>
