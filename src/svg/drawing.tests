@@ -276,6 +276,25 @@ test "a scrap that was left beside the page is warned of" {
   expect drawing.outlines.size == 2 and drawing.warnings == [off_page_warning]
 }
 
+type Place = Int where -30 <= it <= 126
+
+test "there's a warning just when ink is off the page, however that's sized" (x: Place, y: Place) {
+  (page, left, top) = each(
+    ("viewBox='0 0 96 48'", 0, 0),
+    ("viewBox='-10,20,96,48' width='1in' height='100%'", -10, 20),
+    ("width='96' height='0.5in'", 0, 0),
+  )
+
+  shape = each(
+    "<circle cx='{x}' cy='{y}' r='5'/>",
+    "<g transform='translate({x} {y})'><rect x='-5' y='-5' width='10' height='10'/></g>",
+  )
+
+  is_on_page = left + 5 <= x <= left + 91 and top + 5 <= y <= top + 43
+  expect read("<svg {page}>{shape}</svg>").warnings.has(off_page_warning) == not is_on_page
+  expect read("<svg width='100%' height='100%'>{shape}</svg>").warnings.is_empty()
+}
+
 test "the prefix svg: and a drawing that keeps its shape need no warning" {
   drawing = read("""
     <svg xmlns:svg='http://www.w3.org/2000/svg' preserveAspectRatio='xMidYMid'><svg:line/></svg>
