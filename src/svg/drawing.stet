@@ -3,6 +3,7 @@
 import html { Tag }
 import scan
 import ../curves { Outline }
+import ./page { Page }
 import ./shapes { Shape }
 import ./style { Paint, is_zero, keyword }
 import ./transforms { Transform }
@@ -30,6 +31,7 @@ const ignored_properties: List<Text> = [
 // An element that hasn't been closed yet, with what its children inherit.
 data Element {
   name: Text = "",
+  page: Page? = none,
   transform: Transform = Transform {},
   is_drawn: Bool = true,
   is_shape: Bool = false,  // a viewer draws nothing that's inside one
@@ -69,6 +71,7 @@ fn Element.child(self, name: Str, role: Role, tag: Tag) -> Element {
 
   Element {
     name,
+    page: if name == "svg" { page.of(tag) } else { @page },
     transform: @transform.after(transforms.read(style.text(tag, "transform") else "")),
     is_shape: role is :shape(_),
     is_visible: style.is_visible(tag) else @is_visible,
@@ -126,7 +129,9 @@ fn Drawing.add(edit self, element: Element, role: Role, tag: Tag) {
     for outline in shapes.outlines(shape, tag) {
       // With no stroke, what shows is the edge of the fill, which goes all the way around.
       shown = if element.shows_stroke() { outline } else { curves.closed(outline) }
-      @outlines.push(shown.map(curve => element.transform.apply(curve)))
+      placed: Outline = shown.map(curve => element.transform.apply(curve))
+      if element.page?.holds(placed) == false { @warn_that("ink that lies off the page is kept") }
+      @outlines.push(placed)
     }
   }
 }

@@ -29,7 +29,7 @@ fn length(tag: Tag, name: Str) -> F64? {
   number * unit
 }
 
-fn size(tag: Tag, name: Str) -> F64? {
+pub fn size(tag: Tag, name: Str) -> F64? {
   value = try length(tag, name)
   if value < 0.0 { fail scan.new("").error("{name} can't be negative") }
   value
