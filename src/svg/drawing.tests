@@ -295,6 +295,23 @@ test "there's a warning just when ink is off the page, however that's sized" (x:
   expect read("<svg width='100%' height='100%'>{shape}</svg>").warnings.is_empty()
 }
 
+test "hatching, and whatever else a viewer adds, moves or hides, is warned of" {
+  (text, warning) = each(
+    ("<svg><pattern id='a'><line/></pattern><circle r='1' fill='url(#a)'/></svg>", "<pattern> is"),
+    (
+      "<svg><line display='none'><set attributeName='display' to='block'/></line></svg>",
+      "<set> is",
+    ),
+    ("<svg><line filter='url(#a)'/></svg>", "filter is"),
+    ("<svg><circle style='r: 5px'/></svg>", "r in a style is"),
+    ("<svg><line systemLanguage='fr'/></svg>", "systemLanguage is"),
+    ("<svg preserveAspectRatio=' none meet'><line/></svg>", "preserveAspectRatio is"),
+    ("<!DOCTYPE svg [<!ATTLIST line x2 CDATA '9'>]><svg><line/></svg>", "XML defaults are"),
+  )
+
+  expect read(text).warnings == ["{warning} ignored, so check the answer page"]
+}
+
 test "the prefix svg: and a drawing that keeps its shape need no warning" {
   drawing = read("""
     <svg xmlns:svg='http://www.w3.org/2000/svg' preserveAspectRatio='xMidYMid'><svg:line/></svg>
