@@ -312,6 +312,39 @@ test "hatching, and whatever else a viewer adds, moves or hides, is warned of" {
   expect read(text).warnings == ["{warning} ignored, so check the answer page"]
 }
 
+// These three lists are the whole of SVG 2's index of elements, apart from the filter primitives.
+const drawn_elements = "a circle ellipse g line path polygon polyline rect"
+
+// These show nothing, or only by way of a property or a <use>, which has its own warning or
+// refusal.
+const inert_elements = """
+  clipPath defs desc filter linearGradient marker mask metadata mpath radialGradient stop symbol
+  textPath title tspan view
+  """
+
+const other_elements = """
+  animate animateMotion animateTransform discard foreignObject image pattern script set style svg
+  switch text use
+  """
+
+fn is_passed_in_silence(body: Str) -> Bool {
+  warnings_of(body).is_empty() catch _ { false }
+}
+
+test "every element of SVG is drawn, refused or warned of, unless it shows nothing" {
+  for name in drawn_elements.words().list() + inert_elements.words().list() {
+    expect is_passed_in_silence("<{name}></{name}>")
+  }
+
+  for name in other_elements.words() { expect not is_passed_in_silence("<{name}></{name}>") }
+}
+
+test "each of SVG's geometry properties is warned of in a shape's style, and nowhere else" {
+  name = each("cx", "cy", "r", "rx", "ry", "x", "y", "width", "height", "d")
+  expect not is_passed_in_silence("<rect style='{name}: 1px'/>")
+  expect read("<svg style='{name}: 1px'><line {name}='1'/></svg>").warnings.is_empty()
+}
+
 test "the prefix svg: and a drawing that keeps its shape need no warning" {
   drawing = read("""
     <svg xmlns:svg='http://www.w3.org/2000/svg' preserveAspectRatio='xMidYMid'><svg:line/></svg>
