@@ -25,7 +25,17 @@ fn role_of(name: Str) -> Role {
 // These change how a shape looks, but it can still be drawn without them.
 const ignored_properties: List<Text> = [
   "clip-path", "mask", "marker", "marker-start", "marker-mid", "marker-end", "transform-origin",
-  "stroke-dasharray", "transform-box", "translate", "rotate", "scale",
+  "stroke-dasharray", "transform-box", "translate", "rotate", "scale", "filter",
+]
+
+// A viewer also takes these from a shape's `style`, but only its attributes are read.
+const geometry_properties: List<Text> = [
+  "cx", "cy", "r", "rx", "ry", "x", "y", "width", "height", "d",
+]
+
+// These can add, move or hide lines, wherever in the file they are.
+const ignored_elements: List<Text> = [
+  "pattern", "script", "set", "animate", "animatemotion", "animatetransform", "discard",
 ]
 
 // An element that hasn't been closed yet, with what its children inherit.
@@ -105,7 +115,12 @@ fn Drawing.warn_of_ignored(edit self, tag: Tag) {
   }
 
   // That lets a viewer stretch the drawing to fit its page.
-  if tag.get("preserveaspectratio") == "none" { @warn("preserveAspectRatio is") }
+  if tag.get("preserveaspectratio")?.contains("none") == true { @warn("preserveAspectRatio is") }
+
+  // Whether the shape shows then depends on the viewer.
+  for name in ["systemLanguage", "requiredExtensions"] {
+    if tag.get(name.lower_ascii()) is not none { @warn("{name} is") }
+  }
 
   for (name, value) in tag.attributes {
     prefix = name.strip_prefix("xmlns:") else continue
@@ -117,6 +132,7 @@ fn Drawing.warn_of_ignored(edit self, tag: Tag) {
 
 // Adds what the element itself draws.
 fn Drawing.add(edit self, element: Element, role: Role, tag: Tag) {
+  if ignored_elements.has(element.name) { @warn("<{element.name}> is") }
   if not element.is_drawn { return }
   @warn_of_ignored(tag)
 
@@ -124,15 +140,23 @@ fn Drawing.add(edit self, element: Element, role: Role, tag: Tag) {
     fail scan.new("").error("it isn't made of lines and arcs. Convert it to a path, or remove it")
   }
 
-  if role is :shape(_) { @warn_of_white(element) }
-  if role is :shape(shape) and element.shows_ink() {
-    for outline in shapes.outlines(shape, tag) {
-      // With no stroke, what shows is the edge of the fill, which goes all the way around.
-      shown = if element.shows_stroke() { outline } else { curves.closed(outline) }
-      placed: Outline = shown.map(curve => element.transform.apply(curve))
-      if element.page?.holds(placed) == false { @warn_that("ink that lies off the page is kept") }
-      @outlines.push(placed)
-    }
+  if role is :shape(shape) { @add_shape(element, shape, tag) }
+}
+
+fn Drawing.add_shape(edit self, element: Element, shape: Shape, tag: Tag) {
+  @warn_of_white(element)
+  if not element.shows_ink() { return }
+
+  for name in geometry_properties {
+    if not style.declared(tag, name).is_empty() { @warn("{name} in a style is") }
+  }
+
+  for outline in shapes.outlines(shape, tag) {
+    // With no stroke, what shows is the edge of the fill, which goes all the way around.
+    shown = if element.shows_stroke() { outline } else { curves.closed(outline) }
+    placed: Outline = shown.map(curve => element.transform.apply(curve))
+    if element.page?.holds(placed) == false { @warn_that("ink that lies off the page is kept") }
+    @outlines.push(placed)
   }
 }
 
@@ -147,6 +171,7 @@ pub fn read(text: Str) -> Drawing {
   has_style_sheet = ["<style", "<svg:style", "<?xml-stylesheet"].any(start => text.contains(start))
   if has_style_sheet { drawing.warn("style sheets are") }
   if text.contains("<!ENTITY") { drawing.warn("XML entities are") }
+  if text.contains("<!ATTLIST") { drawing.warn("XML defaults are") }
 
   document = Element { stroke: if has_style_sheet { :ink } else { :clear } }
 

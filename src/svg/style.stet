@@ -14,7 +14,7 @@ fn without_comments(style: Str) -> Text {
 }
 
 // Returns the values that the `style` attribute gives the property, with the strongest last.
-fn declared(tag: Tag, name: Str) -> List<Text> {
+pub fn declared(tag: Tag, name: Str) -> List<Text> {
   var plain = List<Text>(), important = List<Text>()
   style = without_comments(tag.get("style") else "")
   for declaration in style.split(';') {
