@@ -371,6 +371,16 @@ test "a file that's cut short is never taken for a whole drawing" {
   expect read(from_an_editor[..each(0..from_an_editor.size)]) fails ReadError { .. }
 }
 
+test "a style sheet that's commented out strokes nothing" {
+  expect read("<svg><!-- <style></style> --><rect width='9' height='9' fill='none'/></svg>")
+    == Drawing {}
+}
+
+test "a second drawing in the file isn't dropped in silence" {
+  expect complaint("<svg><line/></svg>\n<svg><line/></svg>")
+    == "2: there's more after the drawing's end"
+}
+
 test "a damaged file never causes a panic or a hang" (position: u16, new_byte: u8) {
   var damaged = copy from_an_editor.bytes
   damaged[Int(position) % damaged.size] = new_byte
