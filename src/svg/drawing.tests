@@ -381,6 +381,30 @@ test "a second drawing in the file isn't dropped in silence" {
     == "2: there's more after the drawing's end"
 }
 
+test "markup in a comment changes nothing, wherever it is" {
+  quoted = each(
+    "<style/>",
+    "<svg:style/>",
+    "<?xml-stylesheet href='a.css'?>",
+    "<!ENTITY a 'b'>",
+    "<!ATTLIST line>",
+    "<pattern/>",
+    "<text/>",
+    "</svg><svg>",
+  )
+
+  var lines = from_an_editor.lines().map(line => "{line}")
+  lines.insert(each(1..=lines.size), "<!-- {quoted} -->")
+  expect read(lines.join("\n")) == read(from_an_editor)
+}
+
+test "a shape is drawn or the file is refused, wherever the shape is put" {
+  var lines = from_an_editor.lines().map(line => "{line}")
+  lines.insert(each(0..=lines.size), "<circle r='1' cx='5' cy='5' stroke='red'/>")
+  drawing = read(lines.join("\n")) catch _ { return }
+  expect drawing.outlines.size == read(from_an_editor).outlines.size + 1
+}
+
 test "a damaged file never causes a panic or a hang" (position: u16, new_byte: u8) {
   var damaged = copy from_an_editor.bytes
   damaged[Int(position) % damaged.size] = new_byte
