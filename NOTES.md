@@ -27,5 +27,5 @@
 - Hidden and wholly transparent shapes are left out, and so are shapes with no stroke and a white fill or none. A stroke of width 0 counts as none, and a paint that isn't valid, such as `null`, counts as not set. Shapes that are covered by others are kept. So is ink that lies off the drawing's page, with a warning.
 - A white shape that's left out gets a warning if any ink comes before it in the file. A white stroke is drawn in black, with a warning unless its shape has a darker fill.
 - Style sheets, clip paths, masks, markers, dashes, patterns, filters, animations, scripts, XML entities and defaults, `systemLanguage`, `requiredExtensions`, `preserveAspectRatio="none"`, a shape's size or position in its `style`, SVG elements with a prefix other than `svg:`, and the CSS properties `transform-origin`, `transform-box`, `translate`, `rotate` and `scale` are ignored, with a warning. If there's a style sheet, a shape counts as stroked unless it says otherwise.
-- Lengths in percent or em, nested `<svg>`, `<switch>` and `<foreignObject>` are refused, with their line number.
+- Lengths in percent or em, nested `<svg>`, `<switch>`, `<foreignObject>` and any element after the closing `</svg>` are refused, with their line number.
 - `--out` is refused if it's the drawing's file, or holds the same bytes as the drawing. Any other file is replaced.

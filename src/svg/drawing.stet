@@ -164,14 +164,39 @@ fn error_at(text: Str, offset: Size, message: Str) -> ReadError {
   ReadError { line: scan.position(text, offset).line, message }
 }
 
+// Returns the file's tags and declarations as they're written, without its comments and text.
+fn markup_in(text: Str) -> Text {
+  var markup = "", tokens = html.tokenizer(text), start = tokens.position
+  while tokens.next() is some(token) {
+    source = text[start..tokens.position]
+    if token is not :text(_) and not source.starts_with("<!--") { markup.add(source) }
+    start = tokens.position
+  }
+
+  markup
+}
+
+// A viewer rejects such a file, and what follows the end may well be part of the picture.
+fn refuse_more_tags(text: Str, edit tokens: html.Tokenizer) {
+  loop {
+    offset = tokens.position
+    token = tokens.next() else return
+    if token is :start(_) {
+      fail error_at(text, offset, "there's more after the drawing's end")
+    }
+  }
+}
+
 pub fn read(text: Str) -> Drawing {
   var drawing = Drawing {}, open = List<Element>(), tokens = html.tokenizer(text)
+  markup = markup_in(text)
 
   // A style sheet could give any shape a stroke, so none is dropped for seeming to lack one.
-  has_style_sheet = ["<style", "<svg:style", "<?xml-stylesheet"].any(start => text.contains(start))
+  has_style_sheet =
+    ["<style", "<svg:style", "<?xml-stylesheet"].any(start => markup.contains(start))
   if has_style_sheet { drawing.warn("style sheets are") }
-  if text.contains("<!ENTITY") { drawing.warn("XML entities are") }
-  if text.contains("<!ATTLIST") { drawing.warn("XML defaults are") }
+  if markup.contains("<!ENTITY") { drawing.warn("XML entities are") }
+  if markup.contains("<!ATTLIST") { drawing.warn("XML defaults are") }
 
   document = Element { stroke: if has_style_sheet { :ink } else { :clear } }
 
@@ -204,6 +229,9 @@ pub fn read(text: Str) -> Drawing {
       :text(_) | :comment(_) => continue
     }
 
-    if open.is_empty() { return drawing }
+    if open.is_empty() { break }
   }
+
+  refuse_more_tags(text, edit tokens)
+  drawing
 }
