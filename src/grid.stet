@@ -109,6 +109,9 @@ fn first_piece(from: Point, to: Point) -> Piece {
 pub fn cut_line(from: Point, to: Point) -> List<Piece> {
   claim terminates
 
+  // So no piece is ever outside its square, which a Piece would otherwise test as it's made.
+  claim never panics
+
   // The pieces run from one end of the line to the other, with no gap.
   claim result.size > 0 and result[0].from == from and result[result.size - 1].to == to
   claim every i in 1..result.size { result[i].from == result[i - 1].to }
@@ -116,6 +119,12 @@ pub fn cut_line(from: Point, to: Point) -> List<Piece> {
   // No cut is more than a thousandth of a square from the line, which is at least `length` long.
   spec length = max((to.x - from.x).abs(), (to.y - from.y).abs())
   claim every piece in result { sideways(piece.to, from, to).abs() <= length * (side / 1000) }
+
+  // The cuts move steadily toward the far end, so no piece doubles back or runs past it.
+  claim every piece in result {
+    min(piece.from.x, to.x) <= piece.to.x <= max(piece.from.x, to.x)
+      and min(piece.from.y, to.y) <= piece.to.y <= max(piece.from.y, to.y)
+  }
 
   // A square that the line only touches doesn't get a piece.
   claim if from != to {
