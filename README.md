@@ -17,27 +17,28 @@ The puzzle is one SVG with three pages: the tiles, the blank grid and the answer
 | `--paper NAME` | `a4` or `letter` | `a4` |
 | `--seed N` | Another number gives another shuffle, and the same one repeats it | 1 |
 
-The drawing is an SVG file, or `-` for standard input. It may have paths, lines, polylines, polygons, rectangles, circles and ellipses, in groups and with transforms. Each is drawn as a black outline. Text, photos and `<use>` copies are refused, so convert them to paths first.
+The drawing is an SVG file, or `-` for standard input. It may have paths, lines, polylines, polygons, rectangles, circles and ellipses, in groups and with transforms. Each is drawn whole as a black outline, even where another shape covers it, so look at the answer page before you print. Text, photos and `<use>` copies are refused, so convert them to paths first.
 
 The command tries 625 grid positions and reshuffles neighbors apart. It names any tiny fragments, overloaded squares and side-by-side neighbors that remain on standard error, and still exits with 0. It exits with 1 for a drawing that it can't use, 2 for a wrong option or a file that it can't read, and 3 if it can't write the puzzle.
 
 ## What's proved
-The proofs about ink start once the drawing has been scaled and turned into straight lines, and stop at the tiles that are handed over to be drawn. They cover the runs that finish.
-- A straight line is cut into pieces that join up from one end to the other. Each is inside its own square, and no cut is more than a thousandth of a square from the line.
+The proofs about ink start once the drawing has been scaled, turned into straight lines and rid of repeated ink, and stop at the tiles that are handed over to be drawn. They cover the runs that finish.
+- A straight line is cut into pieces that join up from one end to the other. Each is inside its own square, none doubles back or runs past the end, and no cut is more than a thousandth of a square from the line.
 - The puzzle has one tile for each square with ink, and no other. Turned until its marked edge is up, and never mirrored, each tile has all of its square's pieces and no others. The grid is large enough for them all.
 - Those tiles are cut at one of the positions that are tried, and no other has a lower trouble score. The score itself, and which positions are tried, are only tested.
 - There's a warning for every pair of neighbors that are side by side in the sheet's rows and columns, and the search for them finds no other pairs. Its wording is only tested.
 - The list of squares for a flaw has just the tiles that are found to have it. Finding the flaws, and wording that warning, are only tested.
 - No puzzle is written until the reader's warnings and the puzzle's have been passed on, with one message on standard error for each. What the messages say is only tested.
-- The only way that the program changes a file is by saving the puzzle, and it does so only after checking that file against the drawing that was read.
+- The only way that the program changes a file is by saving the puzzle, and it does so only after checking that file against the drawing that was read. If the drawing is given by name, the system has also just said that the two aren't the same file.
 
 ## What's checked on every run
-`--out` is refused if that file holds the same bytes as the drawing. The comparison itself is only tested. It can't protect a drawing that the shell overwrites with `>`, or whose bytes differ from those that were read.
+`--out` is refused if it's the drawing's file, or holds the same bytes as the drawing. The comparison of bytes is only tested. Nothing protects a drawing that the shell writes to with `>` or `>>`. One that comes on standard input is protected only while its file holds just the bytes that were read.
 
 ## What's only tested
 - **The printed pages.** A simulated printer cuts the SVG into sheets. Each page has to have a sheet of the right size to itself, with every mark on the paper and dark enough to see. The tests run no real browser.
 - **Rebuilding the drawing.** A simulated pupil, who sees only those sheets, follows the labels and arrowheads on generated drawings. For straight lines, the copy has to match the drawing and the answer page to 0.05 mm. For arcs, curves and transforms, which go through the whole command as SVG, the answer page has to match both the copy and the drawing that closely. The pupil also looks for repeated labels, and for empty or overlapping tiles.
 - **The warnings.** A simulated teacher measures the printed tiles, and the warnings have to name just the flawed ones and the neighbors that are side by side. A tile that print leaves in doubt, such as one that's right at a limit, may go either way.
 - **Reading the SVG:** which shapes show, what's refused, and what's ignored with a warning.
+- **Scoring a position.** Ink that's drawn twice is kept once, and none is lost. A tile's score doesn't depend on the order of its lines, and counts just the part of a line that runs along an edge.
 - **Keeping the subject secret:** how well the shuffle keeps neighbors apart, and that the drawing's name and title stay out of the puzzle.
 - **Saving:** a crash or a failing disk leaves the old output file, or none if there was none, or the whole new one.
