@@ -215,6 +215,66 @@ test "each property that's ignored has a warning" with scenarios {
   })
 }
 
+fn owl_with(marks: Str) -> CommandResult {
+  run_command("-", input: owl.replace("</svg>", "{marks}</svg>"))
+}
+
+fn answer_for(body: [Str]) -> CommandResult {
+  run_command("- -n 3 -p answer", input: "<svg viewBox='0 0 100 100'>{body.join("\n")}</svg>")
+}
+
+fn stroked(shapes: Str) -> Text { "<g fill='none' stroke='black'>{shapes}</g>" }
+
+const triangle = "<path d='M10 20L90 35L45 90Z'/>"
+
+fn with_warning(warning: Str, plain: CommandResult) -> CommandResult {
+  CommandResult { ..plain, stderr: "scramble: {warning}, so check the answer page\n{plain.stderr}" }
+}
+
+test "a layer that a style sheet hides stays out of the puzzle" with scenarios {
+  with_tool(() => {
+    hidden = each("<path d='M0 0 200 240'/>", "<image href='photo.png'/>")
+    expect owl_with("<style>.st0\{display:none}</style><g class='st0'>{hidden}</g>") == owl_with("")
+  })
+}
+
+test "a background that a style sheet paints white isn't framed" with scenarios {
+  with_tool(() => {
+    expect answer_for([
+      `<defs><style type="text/css"><![CDATA[ /* layers */ .st0{display:none;}`,
+      `.st1{fill:#FFFFFF;} .st2,.st3{fill:none;stroke:#000000;} ]]></style></defs>`,
+      "<rect class='st1' width='100' height='100'/>",
+      "<g class='st0'><image href='photo.png'/><path class='st3' d='M0 0L100 100'/></g>",
+      "<path class='st2' d='M10 20L90 35L45 90Z'/>",
+    ]) == answer_for([stroked(triangle)])
+  })
+}
+
+test "the strongest rule decides which lines are in the puzzle" with scenarios {
+  with_tool(() => {
+    expect answer_for([
+      "<path id='body' class='off' d='M10 20L90 35L45 90Z'/>",
+      "<path class='on off' d='M0 0L100 90'/>",
+      "<path class='off' stroke='black' d='M0 100L95 5'/>",
+      "<path class='off' style='stroke:black' d='M35 40L60 45'/>",
+      "<path class='gone' style='stroke:black' d='M5 95L98 80'/>",
+      "<path stroke='none' d='M45 55L48 70'/>",
+      `<style>#body{stroke:black} .on{stroke:black} .off{stroke:none}`,
+      `.gone{stroke:none !important} path{fill:none;stroke:black}</style>`,
+    ]) == answer_for([stroked("{triangle}<path d='M35 40L60 45 M45 55L48 70'/>")])
+  })
+}
+
+test "simple rules still apply beside those that are ignored" with scenarios {
+  with_tool(() => {
+    expect answer_for([
+      `<style>@media print { .a{display:none} } g > .a{stroke:black} .b{display:none}</style>`,
+      "<g fill='none'><path class='a' d='M10 20L90 35L45 90Z'/>",
+      "<path class='b' stroke='black' d='M0 0L100 100'/></g>",
+    ]) == with_warning("style sheets are ignored", answer_for([stroked(triangle)]))
+  })
+}
+
 test "neither the file's name nor its title reaches the puzzle" with scenarios {
   with_tool(() => {
     titled = kite.replace("<svg>", "<svg id='kite'><title>kite</title>")
