@@ -1,0 +1,170 @@
+import ./drawing { Drawing }
+
+const ignored_warning = "style sheets are ignored, so check the answer page"
+
+fn drawing_of(body: Str) -> Drawing { drawing.read("<svg>{body}</svg>") }
+
+type Outcome = drawn(Drawing) | refused(Text)
+
+fn outcome_of(body: Str) -> Outcome {
+  Outcome.drawn(drawing_of(body) catch e { return :refused(e.message) })
+}
+
+table Property | key: Str           | value: Str {
+  hidden       | "display"          | "none"
+  invisible    | "visibility"       | "hidden"
+  visible      | "visibility"       | "visible"
+  transparent  | "opacity"          | "0"
+  white        | "fill"             | "#fff"
+  hollow       | "fill"             | "none"
+  current      | "fill"             | "currentColor"
+  pale         | "color"            | "white"
+  stroked      | "stroke"           | "rgb(0, 0, 0)"
+  thin         | "stroke-width"     | "0"
+  dashed       | "stroke-dasharray" | "1 2"
+  clipped      | "clip-path"        | "url(#a)"
+  moved        | "transform"        | "translate(1, 2)"
+  unreadable   | "transform"        | "rotate(9deg)"
+}
+
+type Properties = List<Property> where it.size <= 3
+
+test "simple rules give the lines, warnings and refusals that attributes do" (
+  properties: [Properties; 4],
+) {
+  prefix = each("", ".a-", "#the-")
+  var css = "", selected = List<Text>(), attributed = List<Text>()
+  for i, name in ["g", "circle", "ellipse", "a"] {
+    values = Map.of(properties[i], property => ("{property.key}", "{property.value}"))
+    css.add("{prefix}{name}, .unused \{{values.map((key, value) => "{key}: {value}").join(";")}}")
+    selected.push("{name} class='other a-{name}' id='the-{name}'")
+    attributed.push("{name} {values.map((key, value) => "{key}='{value}'").join(" ")}")
+  }
+
+  bodies = [selected, attributed].map(tags => {
+    "<{tags[0]}><{tags[1]} r='5'/><{tags[3]}><{tags[2]} rx='9' ry='2'/></a></g>"
+  })
+
+  expect outcome_of("<style>{css}</style>{bodies[0]}") == outcome_of(bodies[1])
+}
+
+// These go from the weakest to the strongest, and the two classes are equal.
+table Source   | selector: Str | rank: Int {
+  element      | "circle"      | 1
+  first_class  | ".a"          | 2
+  second_class | ".b"          | 2
+  id           | "#c"          | 3
+  list         | "#c, circle"  | 3
+  own_style    | ""            | 4
+}
+
+type Verdict = visible | hidden | inherit | nonsense
+type Verdicts = List<(Source, Verdict, Bool)> where it.size <= 6
+
+test "the strongest valid declaration wins, and the later of two equals" (
+  attribute: Verdict,
+  declarations: Verdicts,
+) {
+  var winner = attribute, best_rank = 0, sheets = "", own_style = ""
+  for (source, verdict, is_important) in declarations {
+    declaration = "visibility: {verdict.name}{if is_important { " !important" } else { "" }};"
+    if source is :own_style {
+      own_style.add(declaration)
+    } else {
+      sheets.add("<style>{source.selector} \{{declaration}}</style>")
+    }
+
+    rank = source.rank + (if is_important { 10 } else { 0 })
+    if verdict is not :nonsense and rank >= best_rank {
+      winner = verdict
+      best_rank = rank
+    }
+  }
+
+  parent = each(Verdict.visible, :hidden)
+  circle = "<circle r='1' class='b\n a' id='c' visibility='{attribute.name}' style='{own_style}'/>"
+  found = drawing_of("<g visibility='{parent.name}'>{circle}</g>{sheets}")
+  shows = winner is :visible or (winner is not :hidden and parent is :visible)
+  expect found.outlines.is_empty() == not shows and found.warnings.is_empty()
+}
+
+test "a sheet is applied wherever it stands, and however it's wrapped" {
+  css = each(
+    `.a{display:none}`,
+    `<![CDATA[ /* a > b, it's } */ .a { DISPLAY : none ; } ]]>`,
+    `<![CDATA[ <!-- .a{display:none} --> ]]>`,
+    `&#46;a{dis<![CDATA[play]]>:none} <!-- .a{display:inline} -->`,
+    `.b{font-family:"}"} .a{display:none;font-family:";display:inline"}`,
+    `.a{display:none`,
+  )
+
+  name = each("style", "svg:style")
+  sheet = "<{name}>{css}</{name}>"
+  circle = "<circle class='a' r='1'/>"
+  text = each(
+    "<svg>{sheet}{circle}</svg>",
+    "<svg>{circle}<g display='none'><defs>{sheet}</defs></g></svg>",
+    "<svg:svg>{sheet}{circle}</svg:svg>",
+  )
+
+  expect drawing.read(text) == Drawing {}
+}
+
+test "a rule reaches only the elements that it names" {
+  selector = each(".A", ".ab", "#a", ".b", "#B", "a", ".circle", "CIRCLE", ".é")
+  circle = "<circle class='a' id='b' r='1'/>"
+  expect drawing_of("<style>{selector} \{display: none}</style>{circle}") == drawing_of(circle)
+}
+
+test "what would be refused can be hidden by its name" {
+  name = each("text", "flowRoot", "image", "use", "switch", "foreignObject")
+  expect drawing_of("<style>{name} \{display: none}</style><{name}/>") == Drawing {}
+}
+
+test "a size in a rule is warned of, as one in a style is" {
+  expect drawing_of("<style>circle \{r: 5px}</style><circle r='1'/>")
+    == drawing_of("<circle r='1' style='r: 5px'/>")
+}
+
+test "an empty sheet gets no warning, and strokes nothing" {
+  sheet = each("<style/>", "<style> /* @import */ </style>", "<style>.a \{};</style>")
+  expect drawing_of("{sheet}<circle r='1' fill='none'/>") == Drawing {}
+}
+
+fn expect_ignored(sheets: Str) {
+  found = drawing_of("{sheets}<g><circle class='a' r='1' fill='none'/><image class='b'/></g>")
+  expect found.outlines.size == 1 and found.warnings == [ignored_warning]
+}
+
+test "any other rule is ignored with a warning, and shapes are taken to be stroked" {
+  other = each(
+    `*{display:none}`,
+    `g .a{display:none}`,
+    `g>.a{display:none}`,
+    `circle.a{display:none}`,
+    `.a.a{display:none}`,
+    `.a:hover{display:none}`,
+    `[class="a,{"]{display:none}`,
+    `.a, g .c{display:none}`,
+    `.a, .1{display:none}`,
+    `.a, #-1{display:none}`,
+    `.a,{display:none}`,
+    `.a{&amp;:hover{color:red;display:none;}}`,
+    `@import url(a;b.css);`,
+    `@font-face{font-family:a}`,
+    `@media print{.c{fill:red} .a{display:none}}`,
+  )
+
+  expect_ignored("<style>{other} .b \{display: none}</style>")
+}
+
+test "so is a sheet that's linked, is for some media, or isn't CSS" {
+  other = each(
+    `<style media="all">.a{display:none}</style>`,
+    `<style type="text/less">.a{display:none}</style>`,
+    `<link xmlns="http://www.w3.org/1999/xhtml" rel="stylesheet" href="a.css"/>`,
+    `<html:link rel="stylesheet" href="a.css"/>`,
+  )
+
+  expect_ignored("{other}<style>.b \{display: none}</style>")
+}
