@@ -7,7 +7,6 @@
 - **Should lines that a filled shape covers be left out?** They're kept, with no warning, so a head that's drawn over a body shows the body through it. Leaving them out means cutting each line against every later fill.
 - **Should white details on a dark shape, such as eyes, be outlined?** They're left out with a warning, since a white shape may also be an eraser. White strokes are drawn in black, and ink off the page is kept, each with a warning. All three could go the other way.
 - **Should marks that a viewer leaves unpainted be drawn?** A `<line>` with no stroke, a shape that's scaled to nothing and a dot with no round cap are drawn, with no warning. That's kind to a file that's written by hand, but it can add a mark that the teacher never saw.
-- **Should style sheets be applied?** They're ignored with a warning, so a shape that one hides is drawn, and so is a white background in a file that has one.
 
 ## Rules that must always hold
 1. Every square with ink in it is on the tile sheet exactly once, and no empty square is.
@@ -16,6 +15,7 @@
 4. The grid lies where it makes the least trouble, of all the positions that were tried.
 5. The pupils' pages don't give the subject away.
 6. The teacher's drawing is never overwritten, and a run that fails leaves no half-written puzzle.
+7. A drawing gives the same puzzle whether its properties come from simple rules or from attributes.
 
 ## Other rules that a user would notice
 - The drawing is scaled so that its longer side is one square shorter than the grid's, and then slid in steps of 1/25 of a square. The grid has only as many rows and columns as the ink reaches.
@@ -30,7 +30,10 @@
 - A filled shape with no stroke is outlined all the way around, even if its path isn't closed. A shape with a stroke is drawn just where the stroke goes.
 - Hidden and wholly transparent shapes are left out, and so are shapes with no stroke and a white fill or none. A stroke of width 0 counts as none, and a paint that isn't valid, such as `null`, counts as not set. Shapes that are covered by others are kept. So is ink that lies off the drawing's page, with a warning.
 - A white shape that's left out gets a warning if any ink comes before it in the file. A white stroke is drawn in black, with a warning unless its shape has a darker fill.
-- Style sheets, clip paths, masks, markers, dashes, patterns, filters, animations, scripts, XML entities and defaults, `systemLanguage`, `requiredExtensions`, `preserveAspectRatio="none"`, a shape's size or position in its `style`, SVG elements with a prefix other than `svg:`, and the CSS properties `transform-origin`, `transform-box`, `translate`, `rotate` and `scale` are ignored, with a warning. If there's a style sheet, a shape counts as stroked unless it says otherwise.
+- The simple rules of every `<style>` are applied, wherever it stands. A rule is simple if its selector is one element name, one `.class`, one `#id`, or a comma list of those. A selector's case matters. Comments and CDATA are allowed, and a declaration means what it would in a `style` attribute, with the same warnings and refusals.
+- `!important` is strongest, and then the `style` attribute, an id, a class, an element name and a plain attribute. Between equals, the later rule wins.
+- Other rules, at-rules, linked sheets and sheets with a `media` attribute are ignored, with a warning. So is a sheet whose `type` isn't CSS. A rule is ignored whole if any selector in its list isn't simple or has a backslash, or if another rule is nested in it. Only in a file with one of these does a shape count as stroked unless it says otherwise.
+- Clip paths, masks, markers, dashes, patterns, filters, animations, scripts, XML entities and defaults, `systemLanguage`, `requiredExtensions`, `preserveAspectRatio="none"`, a shape's size or position in its `style`, SVG elements with a prefix other than `svg:`, and the CSS properties `transform-origin`, `transform-box`, `translate`, `rotate` and `scale` are ignored, with a warning.
 - The file has to be UTF-8 or close to it, and is split into tags by HTML's rules. So a name's case doesn't matter, and a change of the default namespace isn't noticed.
 - Lengths in percent or em, nested `<svg>`, `<switch>`, `<foreignObject>` and any element after the closing `</svg>` are refused, with their line number.
 - `--out` is refused if it's the drawing's file, or holds the same bytes as the drawing. Any other file is replaced.

@@ -184,7 +184,7 @@ test "a drawing that's pasted on top of itself makes the same puzzle" with scena
 
 test "the teacher is told of all that the reader ignored, whatever is made" with scenarios {
   with_tool(() => {
-    styled = kite.replace("<polygon", "<style/><polygon clip-path='url(#a)'")
+    styled = kite.replace("<polygon", "<style media='print'/><polygon clip-path='url(#a)'")
     result = run_command(each("-", "- -o puzzle.svg", "- --page grid"), input: styled)
     expect result.exit_code == 0
     expect result.stderr

@@ -5,7 +5,8 @@ import scan
 import ../curves { Outline }
 import ./page { Page }
 import ./shapes { Shape }
-import ./style { Paint, is_zero, keyword }
+import ./sheet
+import ./style { Paint, Style }
 import ./transforms { Transform }
 
 pub data Drawing { outlines: List<Outline> = [], warnings: List<Text> = [] }
@@ -71,26 +72,26 @@ fn Element.shows_stroke(self) -> Bool { @shown_stroke() is not :clear }
 // A white fill with no stroke is usually a background, which has no outline to see.
 fn Element.shows_ink(self) -> Bool { @shows_stroke() or @shown_fill() is :ink }
 
-fn Element.child(self, name: Str, role: Role, tag: Tag) -> Element {
+fn Element.child(self, name: Str, role: Role, tag: Tag, style: Style) -> Element {
   is_drawn = @is_drawn
     and not @is_shape
     and role is not :not_drawn
-    and keyword(tag, "display") != "none"
-    and is_zero(tag, "opacity") != true
+    and style.keyword("display") != "none"
+    and style.is_zero("opacity") != true
   if not is_drawn { return Element { name, is_drawn } }
 
   Element {
     name,
     page: if name == "svg" { page.of(tag) } else { @page },
-    transform: @transform.after(transforms.read(style.text(tag, "transform") else "")),
+    transform: @transform.after(transforms.read(style.text("transform") else "")),
     is_shape: role is :shape(_),
-    is_visible: style.is_visible(tag) else @is_visible,
-    stroke: style.paint(tag, "stroke") else @stroke,
-    fill: style.paint(tag, "fill") else @fill,
-    color: style.paint(tag, "color") else @color,
-    is_stroke_clear: is_zero(tag, "stroke-opacity") else @is_stroke_clear,
-    is_width_zero: is_zero(tag, "stroke-width") else @is_width_zero,
-    is_fill_clear: is_zero(tag, "fill-opacity") else @is_fill_clear,
+    is_visible: style.is_visible() else @is_visible,
+    stroke: style.paint("stroke") else @stroke,
+    fill: style.paint("fill") else @fill,
+    color: style.paint("color") else @color,
+    is_stroke_clear: style.is_zero("stroke-opacity") else @is_stroke_clear,
+    is_width_zero: style.is_zero("stroke-width") else @is_width_zero,
+    is_fill_clear: style.is_zero("fill-opacity") else @is_fill_clear,
   }
 }
 
@@ -109,9 +110,9 @@ fn Drawing.warn_of_white(edit self, element: Element) {
   }
 }
 
-fn Drawing.warn_of_ignored(edit self, tag: Tag) {
+fn Drawing.warn_of_ignored(edit self, tag: Tag, style: Style) {
   for name in ignored_properties {
-    if keyword(tag, name) is some(value) and value != "none" { @warn("{name} is") }
+    if style.keyword(name) is some(value) and value != "none" { @warn("{name} is") }
   }
 
   // That lets a viewer stretch the drawing to fit its page.
@@ -131,24 +132,24 @@ fn Drawing.warn_of_ignored(edit self, tag: Tag) {
 }
 
 // Adds what the element itself draws.
-fn Drawing.add(edit self, element: Element, role: Role, tag: Tag) {
+fn Drawing.add(edit self, element: Element, role: Role, tag: Tag, style: Style) {
   if ignored_elements.has(element.name) { @warn("<{element.name}> is") }
   if not element.is_drawn { return }
-  @warn_of_ignored(tag)
+  @warn_of_ignored(tag, style)
 
   if role is :unsupported {
     fail scan.new("").error("it isn't made of lines and arcs. Convert it to a path, or remove it")
   }
 
-  if role is :shape(shape) { @add_shape(element, shape, tag) }
+  if role is :shape(shape) { @add_shape(element, shape, tag, style) }
 }
 
-fn Drawing.add_shape(edit self, element: Element, shape: Shape, tag: Tag) {
+fn Drawing.add_shape(edit self, element: Element, shape: Shape, tag: Tag, style: Style) {
   @warn_of_white(element)
   if not element.shows_ink() { return }
 
   for name in geometry_properties {
-    if not style.declared(tag, name).is_empty() { @warn("{name} in a style is") }
+    if style.declares(name) { @warn("{name} in a style is") }
   }
 
   for outline in shapes.outlines(shape, tag) {
@@ -190,15 +191,13 @@ fn refuse_more_tags(text: Str, edit tokens: html.Tokenizer) {
 pub fn read(text: Str) -> Drawing {
   var drawing = Drawing {}, open = List<Element>(), tokens = html.tokenizer(text)
   markup = markup_in(text)
-
-  // A style sheet could give any shape a stroke, so none is dropped for seeming to lack one.
-  has_style_sheet =
-    ["<style", "<svg:style", "<?xml-stylesheet"].any(start => markup.contains(start))
-  if has_style_sheet { drawing.warn("style sheets are") }
+  rules = sheet.read(text)
+  if rules.has_ignored_rules { drawing.warn("style sheets are") }
   if markup.contains("<!ENTITY") { drawing.warn("XML entities are") }
   if markup.contains("<!ATTLIST") { drawing.warn("XML defaults are") }
 
-  document = Element { stroke: if has_style_sheet { :ink } else { :clear } }
+  // An ignored rule could give any shape a stroke, so none is dropped for seeming to lack one.
+  document = Element { stroke: if rules.has_ignored_rules { :ink } else { :clear } }
 
   loop {
     offset = tokens.position
@@ -215,9 +214,10 @@ pub fn read(text: Str) -> Drawing {
         }
 
         role = if open.is_empty() { Role.group } else { role_of(name) }
+        style = Style(name, tag, rules)
         {
-          element = (open.last() else document).child(name, role, tag)
-          drawing.add(element, role, tag)
+          element = (open.last() else document).child(name, role, tag, style)
+          drawing.add(element, role, tag, style)
           if not tag.is_self_closing { open.push(element) }
         } catch e {
           fail error_at(text, offset, "<{name}>: {e.message}")

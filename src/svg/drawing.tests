@@ -203,7 +203,7 @@ test "a dashed line is drawn solid, with a warning" {
 
 test "what's ignored is warned of, once" {
   drawing = read("""
-    <svg fill='none'><style>.a \{ stroke: red }</style>
+    <svg fill='none'><style>svg > .a \{ stroke: red }</style>
     <line class='a' clip-path='url(#b)'/><line clip-path='url(#b)' mask='none'/></svg>
     """)
   expect drawing.outlines.size == 2
@@ -318,12 +318,12 @@ const drawn_elements = "a circle ellipse g line path polygon polyline rect"
 // These show nothing, or only by way of a property or a <use>, which has its own warning or
 // refusal.
 const inert_elements = """
-  clipPath defs desc filter linearGradient marker mask metadata mpath radialGradient stop symbol
-  textPath title tspan view
+  clipPath defs desc filter linearGradient marker mask metadata mpath radialGradient stop style
+  symbol textPath title tspan view
   """
 
 const other_elements = """
-  animate animateMotion animateTransform discard foreignObject image pattern script set style svg
+  animate animateMotion animateTransform discard foreignObject image pattern script set svg
   switch text use
   """
 

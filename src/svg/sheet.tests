@@ -95,6 +95,7 @@ test "a sheet is applied wherever it stands, and however it's wrapped" {
     `<![CDATA[ <!-- .a{display:none} --> ]]>`,
     `&#46;a{dis<![CDATA[play]]>:none} <!-- .a{display:inline} -->`,
     `.b{font-family:"}"} .a{display:none;font-family:";display:inline"}`,
+    `/* by <a href="b">me</a> */ .a{display:none}`,
     `.a{display:none`,
   )
 

@@ -1,54 +1,40 @@
-// The properties that an element sets, by their own attributes or in its `style`. Each function
-// returns none if the element leaves the property to its parent.
+// The properties that an element is given, by its attributes, its `style` and the style sheets.
+// Each method returns none if the property is left to the element's parent.
 import colors
 import html { Tag }
+import ./sheet { Block, Sheet }
 
-fn without_comments(style: Str) -> Text {
-  var kept = "", rest = style
-  while rest.cut_text("/*") is (before, some(comment)) {
-    kept.add(before)
-    rest = comment.cut_text("*/").1 else ""
-  }
+pub type Style { tag: read Tag, blocks: List<Frozen<Block>> }
 
-  kept + rest
+pub fn Style.new(name: Str, tag: Tag, rules: Sheet) -> Style {
+  from tag
+
+  Style { tag, blocks: rules.blocks_for(name, tag) }
 }
 
-// Returns the values that the `style` attribute gives the property, with the strongest last.
-pub fn declared(tag: Tag, name: Str) -> List<Text> {
-  var plain = List<Text>(), important = List<Text>()
-  style = without_comments(tag.get("style") else "")
-  for declaration in style.split(';') {
-    (key, some(given)) = declaration.cut(':') else continue
-    if not key.trim().equals_no_case_ascii(name) { continue }
+// Returns whether CSS gives the property a value, as opposed to an attribute.
+pub fn Style.declares(self, name: Str) -> Bool { @blocks.any(block => block.value.has(name)) }
 
-    if given.cut_last('!') is (value, some(mark))
-        and mark.trim().equals_no_case_ascii("important") {
-      important.push(value)
-    } else {
-      plain.push(given)
-    }
-  }
+fn is_inherited(value: Str) -> Bool { value.lower_ascii() is "inherit" | "unset" | "revert" }
 
-  plain + important
+fn is_valid<T: Owned>(value: Str, parse: fn(Str) -> T?) -> Bool {
+  is_inherited(value) or (not value.is_empty() and parse(value) is not none)
 }
 
 // As in a viewer, a value that isn't valid is passed over for the next strongest.
-fn strongest<T: Owned>(tag: Tag, name: Str, parse: fn(Str) -> T?) -> T? {
-  var values = declared(tag, name)
-  if tag.get(name) is some(attribute) { values.insert(0, attribute) }
+fn Style.strongest<T: Owned>(self, name: Str, parse: fn(Str) -> T?) -> T? {
+  declared = @blocks.filter_map(block => {
+    block.value.get(name)?.last_where(declaration => is_valid(declaration.value, parse))
+  })
 
-  for given in reverse values {
-    value = given.trim()
-    if value.lower_ascii() is "inherit" | "unset" | "revert" { return none }
-    if not value.is_empty() and parse(value) is some(parsed) { return parsed }
-  }
-
-  none
+  winner = declared.max_by(declaration => declaration.strength())
+  value: Str = winner?.value[..] else (try @tag.get(name)).trim()
+  if value.is_empty() or is_inherited(value) { none } else { parse(value) }
 }
 
-pub fn text(tag: Tag, name: Str) -> Text? { strongest<Text>(tag, name, value => value) }
+pub fn Style.text(self, name: Str) -> Text? { @strongest<Text>(name, value => value) }
 
-pub fn keyword(tag: Tag, name: Str) -> Text? { text(tag, name).map(value => value.lower_ascii()) }
+pub fn Style.keyword(self, name: Str) -> Text? { @text(name).map(value => value.lower_ascii()) }
 
 // What a function such as url() or var() gives can't be known here, so it's taken to show.
 fn is_function(value: Str) -> Bool { value.has('(') }
@@ -61,8 +47,8 @@ fn parse_is_zero(value: Str) -> Bool? {
   value.trim_chars(unit_letters).to_float().map(number => number == 0.0)
 }
 
-pub fn is_zero(tag: Tag, name: Str) -> Bool? {
-  strongest(tag, name, value => parse_is_zero(value.lower_ascii()))
+pub fn Style.is_zero(self, name: Str) -> Bool? {
+  @strongest(name, value => parse_is_zero(value.lower_ascii()))
 }
 
 table parse_visibility(value: Str) -> Bool? {
@@ -71,8 +57,8 @@ table parse_visibility(value: Str) -> Bool? {
   else                   => none
 }
 
-pub fn is_visible(tag: Tag) -> Bool? {
-  strongest(tag, "visibility", value => parse_visibility(value.lower_ascii()))
+pub fn Style.is_visible(self) -> Bool? {
+  @strongest("visibility", value => parse_visibility(value.lower_ascii()))
 }
 
 // `current` stands for the `color` property.
@@ -102,6 +88,6 @@ fn parse_paint(name: Str, value: Str) -> Paint? {
   }
 }
 
-pub fn paint(tag: Tag, name: Str) -> Paint? {
-  strongest(tag, name, value => parse_paint(name, value.lower_ascii()))
+pub fn Style.paint(self, name: Str) -> Paint? {
+  @strongest(name, value => parse_paint(name, value.lower_ascii()))
 }

@@ -1,0 +1,152 @@
+// Reads the CSS in a drawing: the simple rules of its style sheets, and its `style` attributes.
+import html { Tag }
+import html/css_syntax { cut_outside, is_ident_byte, split_outside, strip_comments }
+
+// How a declaration reaches an element, from the weakest way to the strongest.
+type Reach = name | class | id | own_style
+type Selector = (Reach, Text)
+
+pub type Declaration { pub value: Text, is_important: Bool, reach: Reach, rule_number: Int }
+
+pub fn Declaration.strength(self) -> (Bool, Int, Int) { (@is_important, Int(@reach), @rule_number) }
+
+// All that one selector or one `style` attribute declares, by property, with the strongest last.
+pub type Block = Map<Text, List<Declaration>>
+
+fn declare(edit block: Block, declarations: Str, reach: Reach, rule_number: Int) {
+  for declaration in split_outside(declarations, ";") {
+    (key, some(given)) = declaration.cut(':') else continue
+    (before_mark, mark) = given.cut_last('!')
+    is_important = mark?.trim().equals_no_case_ascii("important") == true
+    value = if is_important { before_mark } else { given }
+
+    edit rivals = block.get_or_insert(key.trim().lower_ascii(), [])
+    place = rivals.partition_point(rival => is_important or not rival.is_important)
+    rivals.insert(place, Declaration { value: value.trim(), is_important, reach, rule_number })
+  }
+}
+
+// All of a drawing's style sheets, as one.
+pub type Sheet {
+  blocks: Map<Selector, Frozen<Block>> = Map(),
+  rule_count: Int = 0,
+  pub readonly has_ignored_rules: Bool = false,
+}
+
+// Returns the blocks that apply to an element, including that of its own `style`.
+pub fn Sheet.blocks_for(self, name: Str, tag: Tag) -> List<Frozen<Block>> {
+  var selectors: List<Selector> = [(:name, name)]
+  for class in (tag.get("class") else "").words() { selectors.push((:class, class)) }
+  if tag.get("id") is some(id) { selectors.push((:id, id)) }
+
+  var own: Block = Map()
+  declare(edit own, strip_comments(tag.get("style") else ""), :own_style, 0)
+  selectors.filter_map(selector => @blocks.get(selector)) + [Frozen.of(own)]
+}
+
+fn is_identifier(word: Str) -> Bool {
+  first = word.trim_prefix("-").get(0) else return false
+  not first.is_digit() and word.bytes.all(byte => is_ident_byte(byte))
+}
+
+// Returns none unless it's one element name, one class or one id.
+fn parse_selector(text: Str) -> Selector? {
+  selector: Selector = match text.get(0) {
+    some('.') => (:class, text[1..])
+    some('#') => (:id, text[1..])
+    // A selector's case matters, but tags are read in lower case. Only these two can show and have
+    // capitals.
+    else => (:name, if text is "foreignObject" | "flowRoot" { text.lower_ascii() } else { text })
+  }
+
+  if is_identifier(selector.1) { selector } else { none }
+}
+
+fn Sheet.add_rule(edit self, selector_list: Str, declarations: Str) {
+  parts = selector_list.split(',').list()
+  selectors = parts.filter_map(part => parse_selector(part.trim()))
+  has_nested_rule = cut_outside(declarations, "\{").1 is not none
+  if selectors.size < parts.size or has_nested_rule {
+    @has_ignored_rules = true
+    return
+  }
+
+  @rule_count += 1
+  rule_number = @rule_count
+  for selector in selectors {
+    edit shared_block = @blocks.get_or_insert(selector, Frozen.of(Map()))
+    shared_block.edit_value(block => declare(edit block, declarations, selector.0, rule_number))
+  }
+}
+
+const at_rule_stops = ascii_set(";\{")
+
+fn Sheet.add_rules(edit self, css: Str) {
+  rules = strip_comments(css)
+  var rest = rules.trim()
+  while not rest.is_empty() {
+    // Between rules, CSS passes over the two ends of an XML comment.
+    if (rest.strip_prefix("<!--") else rest.strip_prefix("-->")) is some(after) {
+      rest = after.trim()
+      continue
+    }
+
+    is_at_rule = rest.starts_with("@")
+    if is_at_rule { @has_ignored_rules = true }
+
+    stops: AsciiSet = if is_at_rule { at_rule_stops } else { "\{" }
+    (head, some(after_head)) = cut_outside(rest, stops) else return
+    if rest[head.size] == ';' {
+      rest = after_head.trim()
+      continue
+    }
+
+    (declarations, after_rule) = cut_outside(after_head, "}")
+    @add_rule(head, declarations)
+    rest = (after_rule else "").trim()
+  }
+}
+
+// Returns the text of the element that has just been opened, without its comments and CDATA marks.
+fn read_content(text: Str, name: Str, edit tokens: html.Tokenizer) -> Text {
+  start = tokens.position
+  var end = start
+  while tokens.next() is some(token) and token != :end(name) { end = tokens.position }
+
+  // HTML's rules only know CDATA in a plain <svg>, and not in an <svg:svg>.
+  var content = ""
+  for token in html.tokens("<svg>{text[start..end]}") {
+    if token is :text(part) { content.add(part) }
+  }
+
+  content
+}
+
+// A viewer only applies a sheet if it's CSS, and suits the medium.
+fn always_applies(style: Tag) -> Bool {
+  style.get("media") is none and (style.get("type") else "").lower_ascii() is "" | "text/css"
+}
+
+fn links_to_sheet(tag: Tag) -> Bool {
+  tag.name.split(':').last() == "link"
+    and (tag.get("rel") else "").lower_ascii().words().has("stylesheet")
+}
+
+// Finds the sheets in an SVG file.
+pub fn read(text: Str) -> Sheet {
+  var sheet = Sheet {}, tokens = html.tokenizer(text)
+  loop {
+    offset = tokens.position
+    match tokens.next() else return sheet {
+      :start(tag) if tag.name is "style" | "svg:style" => if not always_applies(tag) {
+        sheet.has_ignored_rules = true
+      } else if not tag.is_self_closing {
+        sheet.add_rules(read_content(text, tag.name, edit tokens))
+      }
+      :start(tag) if links_to_sheet(tag) => sheet.has_ignored_rules = true
+      :comment(_) if text[offset..].starts_with("<?xml-stylesheet") =>
+        sheet.has_ignored_rules = true
+      else => {}
+    }
+  }
+}
