@@ -275,6 +275,31 @@ test "simple rules still apply beside those that are ignored" with scenarios {
   })
 }
 
+const scrap_warning = "ink that lies wholly off the page is left out"
+
+test "a scrap beside the page leaves the puzzle as it was" with scenarios {
+  with_tool(() => {
+    expect owl_with("<path d='M900 100l10 10'/>") == with_warning(scrap_warning, owl_with(""))
+  })
+}
+
+test "so does a subpath there, a ring around the page, or a line past its corner" with scenarios {
+  with_tool(() => {
+    expect answer_for([
+      stroked("<path d='M10 20L90 35L45 90Z M900 10l10 10'/>"),
+      stroked("<circle cx='50' cy='50' r='200'/><path d='M-40 20L20 -40'/>"),
+    ]) == with_warning(scrap_warning, answer_for([stroked(triangle)]))
+  })
+}
+
+test "a line that only cuts the page's corner is kept whole" with scenarios {
+  with_tool(() => {
+    shapes = stroked("{triangle}<path d='M-10 14L390 -386'/>")
+    with_no_page = run_command("- -n 3 -p answer", input: "<svg>{shapes}</svg>")
+    expect answer_for([shapes]) == with_warning("ink that lies off the page is kept", with_no_page)
+  })
+}
+
 test "neither the file's name nor its title reaches the puzzle" with scenarios {
   with_tool(() => {
     titled = kite.replace("<svg>", "<svg id='kite'><title>kite</title>")
