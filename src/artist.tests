@@ -140,7 +140,11 @@ fn Move.svg(self) -> Text {
 
 fn transform(moves: Moves) -> Text { "transform='{moves.map(move => move.svg()).join(" ")}'" }
 
-fn Part.points(self) -> List<Position> {
+pub fn Part.svg(self) -> Text {
+  "<g {transform(@of_group)}><{@figure.svg()} {transform(@own)}/></g>"
+}
+
+pub fn Part.points(self) -> List<Position> {
   var points = @figure.points()
   for move in reverse @of_group + @own { points = points.map(point => move.apply(point)) }
   points
@@ -161,10 +165,7 @@ fn corner_dots(sketch: Sketch) -> List<Position> {
 
 pub fn svg(sketch: Sketch) -> Text {
   dots = corner_dots(sketch).map(dot => "<path d='M{spelled([dot])}z'/>")
-  groups = sketch.map(part => {
-    "<g {transform(part.of_group)}><{part.figure.svg()} {transform(part.own)}/></g>"
-  })
-
+  groups = sketch.map(part => part.svg())
   "<svg fill='none' stroke='black'>{(groups + dots).join("\n")}</svg>"
 }
 

@@ -1,0 +1,84 @@
+import ../artist { Figure, Move, Part, Pin }
+import ../printer { Position }
+import ./drawing { Drawing }
+
+const left_out = "ink that lies wholly off the page is left out, so check the answer page"
+const kept = "ink that lies off the page is kept, so check the answer page"
+
+fn drawing_of(page: Str, body: Str) -> Drawing {
+  drawing.read("<svg {page} fill='none' stroke='black'>{body}</svg>")
+}
+
+// Walks along the line in small steps, and returns the half side of the smallest square around the
+// center that it touches.
+fn nearest_approach(points: [Position], center: Position) -> F64 {
+  var nearest = F64.infinity()
+  for segment in printer.segments(points) {
+    steps = ((segment.to - segment.from).length() * 100.0 + 1.0).to_int() else panic("a length")
+    for i in 0..=steps {
+      point = segment.from.mix(segment.to, F64(i) / F64(steps))
+      nearest = min(nearest, (point - center).max_abs_component())
+    }
+  }
+
+  nearest
+}
+
+test "a figure is kept whole if it touches the page, and else is left out with a warning" (
+  figure: Figure,
+  move: Move,
+  center: Pin,
+) {
+  part = Part { figure, own: [move] }
+  found = drawing_of("viewBox='{center.0 - 5} {center.1 - 5} 10 10'", part.svg())
+  is_left_out = found.warnings.has(left_out)
+  if is_left_out {
+    expect found.outlines.is_empty() and not found.warnings.has(kept)
+  } else {
+    expect found.outlines == drawing_of("", part.svg()).outlines
+  }
+
+  // With its leeway, the page reaches 5.05 from its center. The walk is good to 0.01.
+  nearest = nearest_approach(part.points(), Position { x: F64(center.0), y: F64(center.1) })
+  expect if is_left_out { nearest > 5.04 } else { nearest < 5.06 }
+}
+
+const square_page = "viewBox='0 0 100 100'"
+
+test "a huge curve that only just reaches the page is kept" {
+  (y, reaches) = each((-0.49, true), (-0.51, false))
+  shape = each(
+    "<path d='M-1e6 {y}H3e6'/>",
+    "<circle cx='50' cy='{y - 1e6}' r='1e6' transform='rotate(17 50 {y - 1e6})'/>",
+    "<path d='M-99950 {y - 1e5}q150000 3e5 3e5 -3e5'/>",
+  )
+
+  expect drawing_of(square_page, shape).warnings == [if reaches { kept } else { left_out }]
+}
+
+test "the side that closes a fill counts as part of its line" {
+  expect drawing_of(square_page, "<path d='M-9 -9H109V109' fill='red' stroke='none'/>").warnings
+    == [kept]
+}
+
+test "a transform of the whole drawing takes the page with it" {
+  moved = "transform='{each("rotate(90)", "matrix(-1 0 0 1 0 0)", "translate(500) scale(3 9)")}'"
+  circle = "<circle cx='50' cy='50' r='9'/>"
+  expect drawing_of("{square_page} {moved}", "{circle}<path d='M900 9h5'/>")
+    == Drawing { outlines: drawing_of(moved, circle).outlines, warnings: [left_out] }
+}
+
+test "nothing is off a page that has no size" {
+  page = each("", "width='9'", "width='9%' height='9%'", "viewBox='0 0 0 0'", "viewBox='0 0 9 -9'")
+  found = drawing_of(page, "<path d='M900 9h5'/>")
+  expect found.outlines.size == 1 and found.warnings.is_empty()
+}
+
+test "what wouldn't show on the page gets no warning for being off it" {
+  unseen = each("display='none'", "stroke='none'", "stroke='none' fill='white'")
+  expect drawing_of(square_page, "<circle cx='900' r='5' {unseen}/>") == Drawing {}
+}
+
+test "a white scrap isn't said to be drawn in black" {
+  expect drawing_of(square_page, "<path d='M900 9h5' stroke='white'/>").warnings == [left_out]
+}
