@@ -5,7 +5,7 @@
 - **Who sees the assembled picture?** The spec puts it in the same SVG as the tiles, but pupils mustn't know the subject. So it has a page to itself.
 - **What are "neighboring" and "side by side"?** Both mean sharing an edge, across or down. Touching at a corner doesn't count.
 - **Should lines that a filled shape covers be left out?** They're kept, with no warning, so a head that's drawn over a body shows the body through it. Leaving them out means cutting each line against every later fill.
-- **Should white details on a dark shape, such as eyes, be outlined?** They're left out with a warning, since a white shape may also be an eraser. White strokes are drawn in black, and ink off the page is kept, each with a warning. All three could go the other way.
+- **Should white details on a dark shape, such as eyes, be outlined?** They're left out with a warning, since a white shape may also be an eraser. White strokes are drawn in black, with a warning. Both could go the other way.
 - **Should marks that a viewer leaves unpainted be drawn?** A `<line>` with no stroke, a shape that's scaled to nothing and a dot with no round cap are drawn, with no warning. That's kind to a file that's written by hand, but it can add a mark that the teacher never saw.
 
 ## Rules that must always hold
@@ -16,6 +16,8 @@
 5. The pupils' pages don't give the subject away.
 6. The teacher's drawing is never overwritten, and a run that fails leaves no half-written puzzle.
 7. A drawing gives the same puzzle whether its properties come from simple rules or from attributes.
+8. A mark that's left out changes nothing: the puzzle is byte for byte that of the drawing without it.
+9. No line that a viewer shows on the page is left out without a warning. A white background's edge isn't a line.
 
 ## Other rules that a user would notice
 - The drawing is scaled so that its longer side is one square shorter than the grid's, and then slid in steps of 1/25 of a square. The grid has only as many rows and columns as the ink reaches.
@@ -28,7 +30,8 @@
 - Arcs and curves are drawn as short straight lines, within about 0.02 mm on paper.
 - The number of turned tiles is rounded up. A turn is a quarter, a half or three quarters, and labels stay upright.
 - A filled shape with no stroke is outlined all the way around, even if its path isn't closed. A shape with a stroke is drawn just where the stroke goes.
-- Hidden and wholly transparent shapes are left out, and so are shapes with no stroke and a white fill or none. A stroke of width 0 counts as none, and a paint that isn't valid, such as `null`, counts as not set. Shapes that are covered by others are kept. So is ink that lies off the drawing's page, with a warning.
+- Hidden and wholly transparent shapes are left out, and so are shapes with no stroke and a white fill or none. A stroke of width 0 counts as none, and a paint that isn't valid, such as `null`, counts as not set. Shapes that are covered by others are kept.
+- A shape or a subpath with no point of its line on the page is left out, with a warning. One that's partly on the page is kept whole, with another. The page reaches 0.5% past each edge, and moves with any transform on the `<svg>` itself. If the file gives no page size, or only one that's zero or negative, nothing is off the page.
 - A white shape that's left out gets a warning if any ink comes before it in the file. A white stroke is drawn in black, with a warning unless its shape has a darker fill.
 - The simple rules of every `<style>` are applied, wherever it stands. A rule is simple if its selector is one element name, one `.class`, one `#id`, or a comma list of those. A selector's case matters. Comments and CDATA are allowed, and a declaration means what it would in a `style` attribute, with the same warnings and refusals.
 - `!important` is strongest, and then the `style` attribute, an id, a class, an element name and a plain attribute. Between equals, the later rule wins.

@@ -4,6 +4,9 @@ import vectors { Vec2, vec2 }
 
 pub type Vector = Vec2<F64>
 
+// A difference of less than this share of a number is put down to rounding.
+pub const rounding = 1e-12
+
 // Part of an ellipse. It's measured from its start and not from its center, which loses no
 // precision when a nearly straight arc has a huge radius.
 pub data Arc {
@@ -83,5 +86,52 @@ pub fn Curve.bend(self) -> F64 {
     :arc(arc) => arc.sweep * arc.sweep * arc.radius.length().hypot(arc.next_radius.length())
     :bezier(from, first, second, to) =>
       6.0 * max((from - first * 2.0 + second).length(), (first - second * 2.0 + to).length())
+  }
+}
+
+// A square, and how closely a curve has to be followed inside it.
+pub data Window { center: Vector, half_side: F64, tolerance: F64 }
+
+// Returns whether the straight line stays clear of the window, by more than the margin. A line
+// whose numbers have overflowed isn't known to.
+pub fn Window.is_missed_by(self, from: Vector, to: Vector, margin: F64 = 0.0) -> Bool {
+  (a, b, reach) = (from - @center, to - @center, @half_side + margin)
+  (low, high) = (a.min(b), a.max(b))
+  is_to_one_side = max(low.x, low.y) > reach or min(high.x, high.y) < -reach
+  is_past_corner = a.cross(b).abs() > reach * (high.x - low.x + (high.y - low.y))
+  is_to_one_side or is_past_corner
+}
+
+// A smaller share of a curve than this bends by less than its numbers are rounded.
+const smallest_share = 1e-9
+
+// Returns points that trace the outline. Away from the window they may cut corners, but never
+// across it, so even a huge curve takes few.
+pub fn Window.trace(self, outline: Outline) -> List<Vector> {
+  var points: List<Vector> = [outline[0].point_at(0.0)]
+  for curve in outline {
+    @trace_part(curve, 0.0, 1.0, curve.bend() / 8.0, edit points)
+  }
+
+  points
+}
+
+// `stray` is the furthest that this part of the curve can be from the line between its ends.
+fn Window.trace_part(
+  self,
+  curve: Curve,
+  start: F64,
+  end: F64,
+  stray: F64,
+  edit points: List<Vector>,
+) {
+  (from, to) = (curve.point_at(start), curve.point_at(end))
+  can_split = end - start > smallest_share and stray.is_finite() and (to - from).is_finite()
+  if stray > @tolerance and can_split and not @is_missed_by(from, to, stray) {
+    middle = (start + end) / 2.0
+    @trace_part(curve, start, middle, stray / 4.0, edit points)
+    @trace_part(curve, middle, end, stray / 4.0, edit points)
+  } else {
+    points.push(to)
   }
 }

@@ -3,7 +3,7 @@
 import html { Tag }
 import scan
 import ../curves { Outline }
-import ./page { Page }
+import ./page { Overlap, Page }
 import ./shapes { Shape }
 import ./sheet
 import ./style { Paint, Style }
@@ -80,10 +80,11 @@ fn Element.child(self, name: Str, role: Role, tag: Tag, style: Style) -> Element
     and style.is_zero("opacity") != true
   if not is_drawn { return Element { name, is_drawn } }
 
+  transform = @transform.after(transforms.read(style.text("transform") else ""))
   Element {
     name,
-    page: if name == "svg" { page.of(tag) } else { @page },
-    transform: @transform.after(transforms.read(style.text("transform") else "")),
+    page: if name == "svg" { page.of(tag, transform) } else { @page },
+    transform,
     is_shape: role is :shape(_),
     is_visible: style.is_visible() else @is_visible,
     stroke: style.paint("stroke") else @stroke,
@@ -93,6 +94,18 @@ fn Element.child(self, name: Str, role: Role, tag: Tag, style: Style) -> Element
     is_width_zero: style.is_zero("stroke-width") else @is_width_zero,
     is_fill_clear: style.is_zero("fill-opacity") else @is_fill_clear,
   }
+}
+
+// A shape, or one subpath of it, where it lies in the drawing.
+data Mark { outline: Outline, overlap: Overlap }
+
+fn Mark.is_seen(self) -> Bool { @overlap is not :wholly_off }
+
+fn Element.mark(self, outline: Outline) -> Mark {
+  // With no stroke, what shows is the edge of the fill, which goes all the way around.
+  shown = if @shows_stroke() { outline } else { curves.closed(outline) }
+  placed: Outline = shown.map(curve => @transform.apply(curve))
+  Mark { outline: placed, overlap: @page?.overlap(placed) else :on_page }
 }
 
 fn Drawing.warn_that(edit self, difference: Str) {
@@ -145,20 +158,29 @@ fn Drawing.add(edit self, element: Element, role: Role, tag: Tag, style: Style) 
 }
 
 fn Drawing.add_shape(edit self, element: Element, shape: Shape, tag: Tag, style: Style) {
-  @warn_of_white(element)
-  if not element.shows_ink() { return }
+  if not element.shows_ink() {
+    @warn_of_white(element)
+    return
+  }
+
+  marks = shapes.outlines(shape, tag).map(outline => element.mark(outline))
+  if marks.is_empty() or marks.any(mark => mark.is_seen()) { @warn_of_white(element) }
 
   for name in geometry_properties {
     if style.declares(name) { @warn("{name} in a style is") }
   }
 
-  for outline in shapes.outlines(shape, tag) {
-    // With no stroke, what shows is the edge of the fill, which goes all the way around.
-    shown = if element.shows_stroke() { outline } else { curves.closed(outline) }
-    placed: Outline = shown.map(curve => element.transform.apply(curve))
-    if element.page?.holds(placed) == false { @warn_that("ink that lies off the page is kept") }
-    @outlines.push(placed)
+  for mark in take marks { @add_mark(mark) }
+}
+
+fn Drawing.add_mark(edit self, take mark: Mark) {
+  match mark.overlap {
+    :on_page => {}
+    :partly_off => @warn_that("ink that lies off the page is kept")
+    :wholly_off => @warn_that("ink that lies wholly off the page is left out")
   }
+
+  if mark.is_seen() { @outlines.push(mark.outline) }
 }
 
 fn error_at(text: Str, offset: Size, message: Str) -> ReadError {

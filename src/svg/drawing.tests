@@ -269,11 +269,12 @@ test "the teacher is warned just when white makes the puzzle differ from the dra
 }
 
 const off_page_warning = "ink that lies off the page is kept, so check the answer page"
+const scrap_warning = "ink that lies wholly off the page is left out, so check the answer page"
 
 test "a scrap that was left beside the page is warned of" {
   drawing =
     read("<svg viewBox='0 0 99 99'><circle cx='50' cy='50' r='9'/><path d='M900 9h5'/></svg>")
-  expect drawing.outlines.size == 2 and drawing.warnings == [off_page_warning]
+  expect drawing.outlines.size == 1 and drawing.warnings == [scrap_warning]
 }
 
 type Place = Int where -30 <= it <= 126
@@ -291,7 +292,13 @@ test "there's a warning just when ink is off the page, however that's sized" (x:
   )
 
   is_on_page = left + 5 <= x <= left + 91 and top + 5 <= y <= top + 43
-  expect read("<svg {page}>{shape}</svg>").warnings.has(off_page_warning) == not is_on_page
+
+  // This is how far the shape's center is beyond the page and its leeway.
+  across = max(F64((x - left - 48).abs()) - 48.48, 0.0)
+  down = max(F64((y - top - 24).abs()) - 24.24, 0.0)
+  gap = if shape.starts_with("<circle") { across.hypot(down) } else { max(across, down) }
+  warning = if is_on_page { "" } else if gap <= 5.0 { off_page_warning } else { scrap_warning }
+  expect read("<svg {page}>{shape}</svg>").warnings.join("\n") == warning
   expect read("<svg width='100%' height='100%'>{shape}</svg>").warnings.is_empty()
 }
 

@@ -1,7 +1,7 @@
 // SVG's `transform` attribute, which moves, scales, turns and skews a shape.
 import scan
 import vectors { vec2 }
-import ../curves { Arc, Curve, Vector }
+import ../curves { Arc, Curve, Vector, rounding }
 import ./numbers { has_more, read_number }
 
 // Says where the two unit vectors and the origin go. By default, nothing moves.
@@ -22,6 +22,24 @@ pub fn Transform.after(self, inner: Transform) -> Transform {
     y_axis: @direction(inner.y_axis),
     origin: @point(inner.origin),
   }
+}
+
+// Returns whether everything ends up on one line or point, as far as rounding lets that be told.
+pub fn Transform.flattens(self) -> Bool {
+  size = max(@x_axis.max_abs_component(), @y_axis.max_abs_component())
+  size == 0.0 or (@x_axis / size).cross(@y_axis / size).abs() <= rounding
+}
+
+pub fn Transform.inverse(self) -> Transform? {
+  if @flattens() { return none }
+
+  area = @x_axis.cross(@y_axis)
+  linear = Transform {
+    x_axis: vec2(@y_axis.y, -@x_axis.y) / area,
+    y_axis: vec2(-@y_axis.x, @x_axis.x) / area,
+  }
+
+  Transform { ..linear, origin: -linear.direction(@origin) }
 }
 
 pub fn Transform.apply(self, curve: Curve) -> Curve {
