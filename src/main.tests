@@ -300,6 +300,34 @@ test "a line that only cuts the page's corner is kept whole" with scenarios {
   })
 }
 
+const unpainted_warning = "marks that a viewer doesn't paint are left out"
+
+test "a stray click leaves the puzzle as it was" with scenarios {
+  with_tool(() => {
+    expect owl_with("<path d='m10 10 0 0'/>") == with_warning(unpainted_warning, owl_with(""))
+  })
+}
+
+test "so do flattened shapes and unstroked lines, but a round dot is drawn" with scenarios {
+  with_tool(() => {
+    dot = "<g stroke-linecap='round'><path d='M40 42h0'/></g>"
+    plain = answer_for([stroked(triangle + dot)])
+    expect plain != answer_for([stroked(triangle)])
+    expect answer_for([
+      stroked("{triangle}<path d='m5 5 0 0'/><circle transform='scale(0)' r='5'/>"),
+      stroked("<circle transform='scale(1 0)' cx='50' r='5'/>{dot}"),
+      "<line x1='0' y1='100' x2='100' y2='60'/><path d='M0 97H50H100'/>",
+    ]) == with_warning(unpainted_warning, plain)
+  })
+}
+
+test "a drawing with only unpainted marks has no lines" with scenarios {
+  with_tool(() => {
+    expect answer_for(["<line x1='10' y1='10' x2='90' y2='60'/>"])
+      == with_warning(unpainted_warning, refusal(1, "the drawing has no lines"))
+  })
+}
+
 test "neither the file's name nor its title reaches the puzzle" with scenarios {
   with_tool(() => {
     titled = kite.replace("<svg>", "<svg id='kite'><title>kite</title>")
