@@ -166,7 +166,7 @@ fn corner_dots(sketch: Sketch) -> List<Position> {
 pub fn svg(sketch: Sketch) -> Text {
   dots = corner_dots(sketch).map(dot => "<path d='M{spelled([dot])}z'/>")
   groups = sketch.map(part => part.svg())
-  "<svg fill='none' stroke='black'>{(groups + dots).join("\n")}</svg>"
+  "<svg fill='none' stroke='black' stroke-linecap='round'>{(groups + dots).join("\n")}</svg>"
 }
 
 pub fn picture(sketch: Sketch) -> List<Segment> {

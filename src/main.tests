@@ -142,7 +142,7 @@ test "--page makes a handout with no answer in it" with scenarios {
 
 test "neighbors that can't be kept apart are reported" with scenarios {
   with_tool(() => {
-    result = run_command("- -n 2", input: "<svg><line x2='9'/></svg>")
+    result = run_command("- -n 2", input: "<svg stroke='black'><line x2='9'/></svg>")
     expect result.exit_code == 0
 
     // They're named in the sheet's order, and the default seed puts B1 first.
@@ -154,11 +154,11 @@ test "trouble that no grid position avoids is reported" with scenarios {
   with_tool(() => {
     // Every grid line cuts a scrap from one of these staggered dashes.
     dashes = List.filled_by(19, i => "M{i * 5} {i % 3}h11").join(" ")
-    expect run_command("- -n 2", input: "<svg><path d='{dashes}'/></svg>").stderr
+    expect run_command("- -n 2", input: "<svg stroke='black'><path d='{dashes}'/></svg>").stderr
       .starts_with("scramble: the best grid position still leaves tiny fragments in ")
 
     hatching = List.filled_by(21, i => "M0 {i}h20").join(" ")
-    expect run_command("- -n 2", input: "<svg><path d='{hatching}'/></svg>").stderr
+    expect run_command("- -n 2", input: "<svg stroke='black'><path d='{hatching}'/></svg>").stderr
       .starts_with("scramble: the best grid position still overloads A1")
   })
 }

@@ -24,7 +24,10 @@ fn off_center(shift: Shift) -> Int {
 
 test "a tie goes to the most central position" {
   strokes = strokes_of(
-    each("<svg><path d='M0 0h30 M0 10h16'/></svg>", "<svg><path d='M0 0h30 M0 5h30'/></svg>"),
+    each(
+      "<svg stroke='black'><path d='M0 0h30 M0 10h16'/></svg>",
+      "<svg stroke='black'><path d='M0 0h30 M0 5h30'/></svg>",
+    ),
     4,
   )
   best = best_shift(strokes)
@@ -34,24 +37,26 @@ test "a tie goes to the most central position" {
 }
 
 test "a drawing that's cut cleanly anywhere stays in the middle" {
-  expect best_shift(strokes_of("<svg><line x2='10'/></svg>", 4)) == middle
+  expect best_shift(strokes_of("<svg stroke='black'><line x2='10'/></svg>", 4)) == middle
 }
 
 test "the grid moves so as not to nip the end off a line" {
-  strokes = strokes_of("<svg><path d='M0 0h30 M0 10h16'/></svg>", 4)
+  strokes = strokes_of("<svg stroke='black'><path d='M0 0h30 M0 10h16'/></svg>", 4)
   expect clip_at(strokes, middle).sum(trouble.tiny_fragments) == 1
   expect trouble.total(clip_at_best_position(strokes)) == 0
 }
 
 test "the grid moves to split a crowded patch" {
-  strokes =
-    strokes_of("<svg><path d='M0 0h30 M6 6h8 m0 1h-8 m0 1h8 m0 4h-8 m0 1h8 m0 1h-8'/></svg>", 4)
+  strokes = strokes_of(
+    "<svg stroke='black'><path d='M0 0h30 M6 6h8 m0 1h-8 m0 1h8 m0 4h-8 m0 1h8 m0 1h-8'/></svg>",
+    4,
+  )
   expect clip_at(strokes, middle).any(tile => trouble.overload(tile) > 0)
   expect trouble.total(clip_at_best_position(strokes)) == 0
 }
 
 test "the grid moves out from under a line" {
-  strokes = strokes_of("<svg><path d='M0 0h30 M0 5h30'/></svg>", 4)
+  strokes = strokes_of("<svg stroke='black'><path d='M0 0h30 M0 5h30'/></svg>", 4)
   expect trouble_at(strokes, middle) > 0 and trouble.total(clip_at_best_position(strokes)) == 0
 }
 

@@ -36,21 +36,22 @@ test "a file from an editor gives just its visible shapes" {
 
 test "a group's transform reaches its own children, and no further" {
   expect starts(
-    "<g transform='translate(10)'><line transform='scale(2)' x1='1'/></g><line x1='1'/>"
+    "<g transform='translate(10)'><circle transform='scale(2)' r='1'/></g><circle r='1'/>"
   ) == "12,0 1,0"
 }
 
 test "what a viewer wouldn't show is left out" {
-  expect starts("<g display='none'><line display='inline'/><text>a</text></g>") == ""
-  expect starts("<g style='opacity: 0'><line/></g>") == ""
-  expect starts("<g visibility='hidden'><line/><line x1='1' visibility='visible'/></g>") == "1,0"
-  expect starts("<g fill='none'><line/><line x1='1' stroke='white'/></g>") == "1,0"
-  expect starts("<line fill='none' stroke='red' style='stroke:none'/>") == ""
+  expect starts("<g display='none'><circle r='9' display='inline'/><text>a</text></g>") == ""
+  expect starts("<g style='opacity: 0'><circle r='9'/></g>") == ""
+  expect starts("<g visibility='hidden'><circle r='9'/><circle r='1' visibility='visible'/></g>")
+    == "1,0"
+  expect starts("<g fill='none'><circle r='9'/><circle r='1' stroke='white'/></g>") == "1,0"
+  expect starts("<circle r='9' fill='none' stroke='red' style='stroke:none'/>") == ""
 }
 
 test "paint that's wholly transparent isn't ink" {
-  expect starts("<g fill-opacity='0'><line/><line x1='1' fill-opacity='.5'/></g>") == "1,0"
-  expect starts("<g fill='none' stroke-opacity='0'><line stroke='red'/></g>") == ""
+  expect starts("<g fill-opacity='0'><circle r='9'/><circle r='1' fill-opacity='.5'/></g>") == "1,0"
+  expect starts("<g fill='none' stroke-opacity='0'><circle r='9' stroke='red'/></g>") == ""
 }
 
 test "a stroke that doesn't show adds no line, however that's spelled" {
@@ -67,12 +68,14 @@ test "a stroke that doesn't show adds no line, however that's spelled" {
     "visibility='collapse'",
   )
 
-  expect starts("<g fill='none' stroke='red'><line {hidden}/><g {hidden}><line/></g></g>") == ""
+  expect starts(
+    "<g fill='none' stroke='red'><line x2='9' {hidden}/><g {hidden}><line x2='9'/></g></g>"
+  ) == ""
 }
 
 test "nor does a fill that's white or clear" {
   fill = each("White", "#ffffffff", "rgb(100%, 100%, 100%)", "rgb(255 255 255)", "rgba(9,9,9,0)")
-  expect starts("<line fill='{fill}'/>") == ""
+  expect starts("<circle r='9' fill='{fill}'/>") == ""
 }
 
 test "a stroke that shows is never lost, however that's spelled" {
@@ -92,8 +95,8 @@ test "a stroke that shows is never lost, however that's spelled" {
     "stroke='red' visibility=''",
   )
 
-  expect starts("<line fill='none' {shown}/>") == "0,0"
-  expect starts("<g stroke-width='0'><line fill='none' stroke='red' stroke-width='1'/></g>")
+  expect starts("<line x2='9' fill='none' {shown}/>") == "0,0"
+  expect starts("<g stroke-width='0'><line x2='9' fill='none' stroke='red' stroke-width='1'/></g>")
     == "0,0"
 }
 
@@ -103,15 +106,16 @@ test "a background isn't framed for having a stroke that isn't a paint" {
 }
 
 test "an important stroke isn't lost to a later one" {
-  expect starts("<line style='fill: none; stroke: red !important; stroke: none'/>") == "0,0"
+  expect starts("<line x2='9' style='fill: none; stroke: red !important; stroke: none'/>") == "0,0"
 }
 
 test "currentColor is the color that's inherited" {
-  expect starts("<g color='white' fill='currentColor'><line/><line x1='1' color='red'/></g>")
-    == "1,0"
+  expect starts(
+    "<g color='white' fill='currentColor'><circle r='9'/><circle r='1' color='red'/></g>"
+  ) == "1,0"
 }
 
-// Each property decides whether a line shows, given the rest of these attributes.
+// Each property decides whether a shape shows, given the rest of these attributes.
 table Switch     | property: Str    | on: Str   | off: Str | rest: Str {
   stroke         | "stroke"         | "red"     | "none"   | "fill='none'"
   fill           | "fill"           | "red"     | "white"  | ""
@@ -153,9 +157,10 @@ test "the last valid value wins, unless an earlier one is more important" (
   })
 
   parent = "{switch.rest} {switch.property}='{if is_parent_on { switch.on } else { switch.off }}'"
-  line = "<line {switch.property}='{attribute.spelled(switch)}' style='{style.join(";")}'/>"
+  circle =
+    "<circle r='9' {switch.property}='{attribute.spelled(switch)}' style='{style.join(";")}'/>"
   shows = winner is :on or (winner is not :off and is_parent_on)
-  expect outlines_in("<g {parent}>{line}</g>").size == if shows { 1 } else { 0 }
+  expect outlines_in("<g {parent}>{circle}</g>").size == if shows { 1 } else { 0 }
 }
 
 type Sketchy = List<(u8, u8)> where 2 <= it.size <= 4
@@ -192,11 +197,11 @@ test "a fill is outlined all the way around, and a stroke just where it goes" (
 }
 
 test "only a group's children are drawn" {
-  expect starts("<line x1='1'><line/></line><a><line x1='2'/></a>") == "1,0 2,0"
+  expect starts("<circle r='1'><circle r='9'/></circle><a><circle r='2'/></a>") == "1,0 2,0"
 }
 
 test "a dashed line is drawn solid, with a warning" {
-  drawing = read("<svg><line stroke-dasharray='2 1'/></svg>")
+  drawing = read("<svg><line x2='9' stroke='red' stroke-dasharray='2 1'/></svg>")
   expect drawing.outlines.size == 1
   expect drawing.warnings == ["stroke-dasharray is ignored, so check the answer page"]
 }
@@ -204,7 +209,7 @@ test "a dashed line is drawn solid, with a warning" {
 test "what's ignored is warned of, once" {
   drawing = read("""
     <svg fill='none'><style>svg > .a \{ stroke: red }</style>
-    <line class='a' clip-path='url(#b)'/><line clip-path='url(#b)' mask='none'/></svg>
+    <line x2='9' class='a' clip-path='url(#b)'/><line x2='9' clip-path='url(#b)' mask='none'/></svg>
     """)
   expect drawing.outlines.size == 2
   expect drawing.warnings == [
@@ -214,7 +219,7 @@ test "what's ignored is warned of, once" {
 }
 
 test "a style sheet in another file could stroke a shape too" {
-  drawing = read("<?xml-stylesheet href='a.css'?><svg fill='none'><line class='a'/></svg>")
+  drawing = read("<?xml-stylesheet href='a.css'?><svg fill='none'><line x2='9' class='a'/></svg>")
   expect drawing.outlines.size == 1
   expect drawing.warnings == ["style sheets are ignored, so check the answer page"]
 }
@@ -223,7 +228,7 @@ test "no line is lost or moved without a warning" {
   (text, warning) = each(
     ("<!DOCTYPE svg [<!ENTITY a '<line/>'>]><svg>&a;</svg>", "XML entities are"),
     ("<svg xmlns:s='http://www.w3.org/2000/svg'><s:line/></svg>", "whatever has the prefix s: is"),
-    ("<svg preserveAspectRatio='none'><line/></svg>", "preserveAspectRatio is"),
+    ("<svg preserveAspectRatio='none'><circle r='9'/></svg>", "preserveAspectRatio is"),
   )
 
   expect read(text).warnings == ["{warning} ignored, so check the answer page"]
@@ -273,7 +278,7 @@ const scrap_warning = "ink that lies wholly off the page is left out, so check t
 
 test "a scrap that was left beside the page is warned of" {
   drawing =
-    read("<svg viewBox='0 0 99 99'><circle cx='50' cy='50' r='9'/><path d='M900 9h5'/></svg>")
+    read("<svg viewBox='0 0 99 99'><circle cx='50' cy='50' r='9'/><path d='M900 9h5v5'/></svg>")
   expect drawing.outlines.size == 1 and drawing.warnings == [scrap_warning]
 }
 
@@ -304,16 +309,22 @@ test "there's a warning just when ink is off the page, however that's sized" (x:
 
 test "hatching, and whatever else a viewer adds, moves or hides, is warned of" {
   (text, warning) = each(
-    ("<svg><pattern id='a'><line/></pattern><circle r='1' fill='url(#a)'/></svg>", "<pattern> is"),
     (
-      "<svg><line display='none'><set attributeName='display' to='block'/></line></svg>",
+      "<svg><pattern id='a'><circle r='9'/></pattern><circle r='1' fill='url(#a)'/></svg>",
+      "<pattern> is",
+    ),
+    (
+      "<svg><circle r='9' display='none'><set attributeName='display' to='block'/></circle></svg>",
       "<set> is",
     ),
-    ("<svg><line filter='url(#a)'/></svg>", "filter is"),
+    ("<svg><circle r='9' filter='url(#a)'/></svg>", "filter is"),
     ("<svg><circle style='r: 5px'/></svg>", "r in a style is"),
-    ("<svg><line systemLanguage='fr'/></svg>", "systemLanguage is"),
-    ("<svg preserveAspectRatio=' none meet'><line/></svg>", "preserveAspectRatio is"),
-    ("<!DOCTYPE svg [<!ATTLIST line x2 CDATA '9'>]><svg><line/></svg>", "XML defaults are"),
+    ("<svg><circle r='9' systemLanguage='fr'/></svg>", "systemLanguage is"),
+    ("<svg preserveAspectRatio=' none meet'><circle r='9'/></svg>", "preserveAspectRatio is"),
+    (
+      "<!DOCTYPE svg [<!ATTLIST circle cx CDATA '9'>]><svg><circle r='9'/></svg>",
+      "XML defaults are",
+    ),
   )
 
   expect read(text).warnings == ["{warning} ignored, so check the answer page"]
@@ -340,7 +351,7 @@ fn is_passed_in_silence(body: Str) -> Bool {
 
 test "every element of SVG is drawn, refused or warned of, unless it shows nothing" {
   for name in drawn_elements.words().list() + inert_elements.words().list() {
-    expect is_passed_in_silence("<{name}></{name}>")
+    expect is_passed_in_silence("<{name} x2='9' stroke='red'></{name}>")
   }
 
   for name in other_elements.words() { expect not is_passed_in_silence("<{name}></{name}>") }
@@ -349,12 +360,13 @@ test "every element of SVG is drawn, refused or warned of, unless it shows nothi
 test "each of SVG's geometry properties is warned of in a shape's style, and nowhere else" {
   name = each("cx", "cy", "r", "rx", "ry", "x", "y", "width", "height", "d")
   expect not is_passed_in_silence("<rect style='{name}: 1px'/>")
-  expect read("<svg style='{name}: 1px'><line {name}='1'/></svg>").warnings.is_empty()
+  expect read("<svg style='{name}: 1px'><line x2='9' stroke='red' {name}='1'/></svg>").warnings
+    .is_empty()
 }
 
 test "the prefix svg: and a drawing that keeps its shape need no warning" {
   drawing = read("""
-    <svg xmlns:svg='http://www.w3.org/2000/svg' preserveAspectRatio='xMidYMid'><svg:line/></svg>
+    <svg xmlns:svg='http://www.w3.org/2000/svg' preserveAspectRatio='xMidYMid'><svg:circle r='9'/></svg>
     """)
   expect drawing.outlines.size == 1 and drawing.warnings.is_empty()
 }
