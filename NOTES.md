@@ -6,7 +6,6 @@
 - **What are "neighboring" and "side by side"?** Both mean sharing an edge, across or down. Touching at a corner doesn't count.
 - **Should lines that a filled shape covers be left out?** They're kept, with no warning, so a head that's drawn over a body shows the body through it. Leaving them out means cutting each line against every later fill.
 - **Should white details on a dark shape, such as eyes, be outlined?** They're left out with a warning, since a white shape may also be an eraser. White strokes are drawn in black, with a warning. Both could go the other way.
-- **Should marks that a viewer leaves unpainted be drawn?** A `<line>` with no stroke, a shape that's scaled to nothing and a dot with no round cap are drawn, with no warning. That's kind to a file that's written by hand, but it can add a mark that the teacher never saw.
 
 ## Rules that must always hold
 1. Every square with ink in it is on the tile sheet exactly once, and no empty square is.
@@ -32,6 +31,7 @@
 - A filled shape with no stroke is outlined all the way around, even if its path isn't closed. A shape with a stroke is drawn just where the stroke goes.
 - Hidden and wholly transparent shapes are left out, and so are shapes with no stroke and a white fill or none. A stroke of width 0 counts as none, and a paint that isn't valid, such as `null`, counts as not set. Shapes that are covered by others are kept.
 - A shape or a subpath with no point of its line on the page is left out, with a warning. One that's partly on the page is kept whole, with another. The page reaches 0.5% past each edge, and moves with any transform on the `<svg>` itself. If the file gives no page size, or only one that's zero or negative, nothing is off the page.
+- Marks that a viewer doesn't paint are left out, with a warning: a dot, unless it has a stroke and a round or square cap; a wholly straight shape or subpath with no stroke; and a shape that its transform flattens to a point or a line. One that's also wholly off the page gets both warnings. A shape that's hidden, or has no size or no ink, gets neither.
 - A white shape that's left out gets a warning if any ink comes before it in the file. A white stroke is drawn in black, with a warning unless its shape has a darker fill.
 - The simple rules of every `<style>` are applied, wherever it stands. A rule is simple if its selector is one element name, one `.class`, one `#id`, or a comma list of those. A selector's case matters. Comments and CDATA are allowed, and a declaration means what it would in a `style` attribute, with the same warnings and refusals.
 - `!important` is strongest, and then the `style` attribute, an id, a class, an element name and a plain attribute. Between equals, the later rule wins.

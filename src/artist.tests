@@ -169,7 +169,12 @@ pub fn svg(sketch: Sketch) -> Text {
   "<svg fill='none' stroke='black' stroke-linecap='round'>{(groups + dots).join("\n")}</svg>"
 }
 
+// A viewer paints nothing of a figure that's squashed onto a line.
+fn Part.is_flattened(self) -> Bool {
+  (@own + @of_group).any(move => move is :matrix((a, b), (c, d), _) and a * d == b * c)
+}
+
 pub fn picture(sketch: Sketch) -> List<Segment> {
-  sketch.flat_map(part => printer.segments(part.points()))
+  sketch.filter(part => not part.is_flattened()).flat_map(part => printer.segments(part.points()))
     + corner_dots(sketch).map(dot => Segment { from: dot, to: dot })
 }

@@ -31,6 +31,23 @@ pub fn closed(outline: Outline) -> Outline {
   if start == end { outline } else { outline + [Curve.line(end, start)] }
 }
 
+pub type Form = dot | straight | bent
+
+// Numbers that have overflowed count as bent.
+pub fn form_of(outline: Outline) -> Form {
+  // If four points of an arc or a Bézier curve are in line, all of it is.
+  points = outline.flat_map(curve => List.filled_by(4, i => curve.point_at(F64(i) / 3.0)))
+  start = points[0]
+  offsets = points.map(point => point - start)
+  if not offsets.all(offset => offset.is_finite()) { return :bent }
+
+  longest = offsets.max_by(offset => offset.max_abs_component()) else panic("there are points")
+  size = longest.max_abs_component()
+  slack = max(start.max_abs_component(), size) * rounding
+  if size <= slack { return :dot }
+  if offsets.all(offset => offset.cross(longest / size).abs() <= slack) { :straight } else { :bent }
+}
+
 // Returns the arc that SVG's A command draws (SVG 2, appendix B.2). `tilt` is in degrees.
 pub fn arc_between(
   from: Vector,

@@ -2,7 +2,7 @@
 // refused, so that the puzzle doesn't silently lack a part of the drawing.
 import html { Tag }
 import scan
-import ../curves { Outline }
+import ../curves { Form, Outline }
 import ./page { Overlap, Page }
 import ./shapes { Shape }
 import ./sheet
@@ -53,6 +53,7 @@ data Element {
   is_stroke_clear: Bool = false,
   is_width_zero: Bool = false,
   is_fill_clear: Bool = false,
+  has_cap: Bool = false,  // the stroke goes on past a line's ends
 }
 
 fn Element.resolve(self, paint: Paint) -> Paint {
@@ -71,6 +72,16 @@ fn Element.shows_stroke(self) -> Bool { @shown_stroke() is not :clear }
 
 // A white fill with no stroke is usually a background, which has no outline to see.
 fn Element.shows_ink(self) -> Bool { @shows_stroke() or @shown_fill() is :ink }
+
+// Returns whether an element that shows ink leaves any on a subpath of this form.
+fn Element.paints(self, form: Form) -> Bool {
+  if @transform.flattens() { return false }
+  match form {
+    :dot => @shows_stroke() and @has_cap
+    :straight => @shows_stroke()
+    :bent => true
+  }
+}
 
 fn Element.child(self, name: Str, role: Role, tag: Tag, style: Style) -> Element {
   is_drawn = @is_drawn
@@ -93,19 +104,24 @@ fn Element.child(self, name: Str, role: Role, tag: Tag, style: Style) -> Element
     is_stroke_clear: style.is_zero("stroke-opacity") else @is_stroke_clear,
     is_width_zero: style.is_zero("stroke-width") else @is_width_zero,
     is_fill_clear: style.is_zero("fill-opacity") else @is_fill_clear,
+    has_cap: style.has_cap() else @has_cap,
   }
 }
 
 // A shape, or one subpath of it, where it lies in the drawing.
-data Mark { outline: Outline, overlap: Overlap }
+data Mark { outline: Outline, overlap: Overlap, is_painted: Bool }
 
-fn Mark.is_seen(self) -> Bool { @overlap is not :wholly_off }
+fn Mark.is_seen(self) -> Bool { @is_painted and @overlap is not :wholly_off }
 
 fn Element.mark(self, outline: Outline) -> Mark {
   // With no stroke, what shows is the edge of the fill, which goes all the way around.
   shown = if @shows_stroke() { outline } else { curves.closed(outline) }
   placed: Outline = shown.map(curve => @transform.apply(curve))
-  Mark { outline: placed, overlap: @page?.overlap(placed) else :on_page }
+  Mark {
+    outline: placed,
+    overlap: @page?.overlap(placed) else :on_page,
+    is_painted: @paints(curves.form_of(outline)),
+  }
 }
 
 fn Drawing.warn_that(edit self, difference: Str) {
@@ -176,10 +192,11 @@ fn Drawing.add_shape(edit self, element: Element, shape: Shape, tag: Tag, style:
 fn Drawing.add_mark(edit self, take mark: Mark) {
   match mark.overlap {
     :on_page => {}
-    :partly_off => @warn_that("ink that lies off the page is kept")
+    :partly_off => if mark.is_painted { @warn_that("ink that lies off the page is kept") }
     :wholly_off => @warn_that("ink that lies wholly off the page is left out")
   }
 
+  if not mark.is_painted { @warn_that("marks that a viewer doesn't paint are left out") }
   if mark.is_seen() { @outlines.push(mark.outline) }
 }
 

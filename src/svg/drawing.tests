@@ -168,6 +168,12 @@ type Command = line | arc | curve | move | close
 
 fn outlines_in(body: Str) -> List<Outline> { read("<svg>{body}</svg>").outlines }
 
+fn is_bent(outline: Outline) -> Bool {
+  start = outline[0].point_at(0.0)
+  offsets = outline.flat_map(curve => [0.5, 1.0].map(t => curve.point_at(t) - start))
+  offsets.any(a => offsets.any(b => a.cross(b) > 1e-6))
+}
+
 test "a fill is outlined all the way around, and a stroke just where it goes" (
   points: Sketchy,
   commands: [Command; 4],
@@ -184,15 +190,16 @@ test "a fill is outlined all the way around, and a stroke just where it goes" (
     })
   }
 
-  shape = each("path d='{path}'", "polyline points='{list}'")
+  shape = each("path d='{path}'", "polyline points='{list}'") + " stroke-linecap='round'"
   stroked = outlines_in("<{shape} fill='none' stroke='red'/>")
   expect outlines_in("<{shape} fill='blue' stroke='red'/>") == stroked
 
   filled = outlines_in("<{shape} fill='blue'/>")
-  expect filled.size == stroked.size
+  bent = stroked.filter(outline => is_bent(outline))
+  expect filled.size == bent.size
   for i, outline in filled {
     expect outline[outline.size - 1].point_at(1.0) == outline[0].point_at(0.0)
-    expect outline[..stroked[i].size] == stroked[i] and outline.size <= stroked[i].size + 1
+    expect outline[..bent[i].size] == bent[i] and outline.size <= bent[i].size + 1
   }
 }
 

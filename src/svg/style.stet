@@ -61,6 +61,16 @@ pub fn Style.is_visible(self) -> Bool? {
   @strongest("visibility", value => parse_visibility(value.lower_ascii()))
 }
 
+table parse_has_cap(value: Str) -> Bool? {
+  "round" or "square" => true
+  "butt" or "initial" => false
+  else                => none
+}
+
+pub fn Style.has_cap(self) -> Bool? {
+  @strongest("stroke-linecap", value => parse_has_cap(value.lower_ascii()))
+}
+
 // `current` stands for the `color` property.
 pub type Paint = clear | white | ink | current
 

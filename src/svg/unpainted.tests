@@ -58,7 +58,7 @@ test "a shape is left out just when its transforms flatten it" (
   turns: (Hours, Hours),
 ) {
   (a, b) = across
-  (c, d) = each(down, (3 * a, 3 * b))
+  (c, d) = each((Int(down.0), Int(down.1)), (3 * a, 3 * b))
   matrix = "rotate({15 * turns.0}) matrix({a}e-1 {b}e-1 {c}e-1 {d}e-1 5 5)"
   shape =
     each("circle r='5'", "line x2='5' stroke='red'", "line stroke='red' stroke-linecap='round'")
