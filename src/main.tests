@@ -328,6 +328,24 @@ test "a drawing with only unpainted marks has no lines" with scenarios {
   })
 }
 
+const covered_warning = "lines that a filled shape covers are kept"
+
+test "a beak under a white circle is kept, with a warning" with scenarios {
+  with_tool(() => {
+    circle = "circle cx='100' cy='99' r='16'"
+    expect owl_with("<{circle} fill='white'/>")
+      == with_warning(covered_warning, owl_with("<{circle}/>"))
+  })
+}
+
+test "so is a line that only passes under a shape" with scenarios {
+  with_tool(() => {
+    box = "rect x='40' y='15' width='20' height='25'"
+    expect answer_for([stroked("{triangle}<{box} fill='white'/>")])
+      == with_warning(covered_warning, answer_for([stroked("{triangle}<{box}/>")]))
+  })
+}
+
 test "neither the file's name nor its title reaches the puzzle" with scenarios {
   with_tool(() => {
     titled = kite.replace("<svg>", "<svg id='kite'><title>kite</title>")
