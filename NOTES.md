@@ -4,7 +4,6 @@
 - **What form does the drawing come in?** The spec doesn't say. It's an SVG file, since any drawing program saves one.
 - **Who sees the assembled picture?** The spec puts it in the same SVG as the tiles, but pupils mustn't know the subject. So it has a page to itself.
 - **What are "neighboring" and "side by side"?** Both mean sharing an edge, across or down. Touching at a corner doesn't count.
-- **Should lines that a filled shape covers be left out?** They're kept, with no warning, so a head that's drawn over a body shows the body through it. Leaving them out means cutting each line against every later fill.
 - **Should white details on a dark shape, such as eyes, be outlined?** They're left out with a warning, since a white shape may also be an eraser. White strokes are drawn in black, with a warning. Both could go the other way.
 
 ## Rules that must always hold
@@ -29,7 +28,8 @@
 - Arcs and curves are drawn as short straight lines, within about 0.02 mm on paper.
 - The number of turned tiles is rounded up. A turn is a quarter, a half or three quarters, and labels stay upright.
 - A filled shape with no stroke is outlined all the way around, even if its path isn't closed. A shape with a stroke is drawn just where the stroke goes.
-- Hidden and wholly transparent shapes are left out, and so are shapes with no stroke and a white fill or none. A stroke of width 0 counts as none, and a paint that isn't valid, such as `null`, counts as not set. Shapes that are covered by others are kept.
+- Hidden and wholly transparent shapes are left out, and so are shapes with no stroke and a white fill or none. A stroke of width 0 counts as none, and a paint that isn't valid, such as `null`, counts as not set.
+- Lines that a filled shape covers are kept. There's a warning if ink passes through the inside of a later shape's fill, white or not, that isn't hidden or wholly transparent. A hole isn't inside, and `fill-rule` says what's a hole. For ink within a thousandth of the drawing's longer side from the fill's edge, either answer will do. A white shape whose size can't be read, such as 100%, is taken to cover any ink before it.
 - A shape or a subpath with no point of its line on the page is left out, with a warning. One that's partly on the page is kept whole, with another. The page reaches 0.5% past each edge, and moves with any transform on the `<svg>` itself. If the file gives no page size, or only one that's zero or negative, nothing is off the page.
 - Marks that a viewer doesn't paint are left out, with a warning: a dot, unless it has a stroke and a round or square cap; a wholly straight shape or subpath with no stroke; and a shape that its transform flattens to a point or a line. One that's also wholly off the page gets both warnings. A shape that's hidden, or has no size or no ink, gets neither.
 - A white shape that's left out gets a warning if any ink comes before it in the file. A white stroke is drawn in black, with a warning unless its shape has a darker fill.

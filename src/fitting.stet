@@ -22,7 +22,7 @@ const tolerance = 1e-4
 // overflow or rounding has spoiled its measurements.
 const max_lines_in_curve = 10_000
 
-data Bounds { corner: Vector, longer_side: F64 }
+pub data Bounds { corner: Vector, longer_side: F64 }
 
 fn bounds_of(paths: [List<Vector>]) -> Bounds {
   var low = vec2(F64.infinity(), F64.infinity()), high = -low
@@ -56,9 +56,8 @@ fn lines_needed(curve: Curve, drawing_size: F64) -> Int {
   max(count.to_int(0, max_lines_in_curve) else fail FitError.out_of_range, 1)
 }
 
-// Returns the drawing pushed into the grid's top left corner. Its longer side is one square shorter
-// than the grid's, which leaves room to slide it. Ink that's drawn twice is kept once.
-pub fn fit(outlines: [Outline], size: GridSize) -> List<Stroke> {
+// Returns each outline as the points of its straight lines, and the bounds of them all.
+pub fn straighten(outlines: [Outline]) -> (List<List<Vector>>, Bounds) {
   if outlines.is_empty() { fail FitError.no_lines }
 
   // How finely to follow a curve depends on the drawing's size, so that's first measured roughly.
@@ -69,6 +68,13 @@ pub fn fit(outlines: [Outline], size: GridSize) -> List<Stroke> {
   paths = outlines.map(outline => flatten(outline, curve => lines_needed(curve, rough.longer_side)))
 
   bounds = bounds_of(paths)
+  (paths, bounds)
+}
+
+// Returns the drawing pushed into the grid's top left corner. Its longer side is one square shorter
+// than the grid's, which leaves room to slide it. Ink that's drawn twice is kept once.
+pub fn fit(outlines: [Outline], size: GridSize) -> List<Stroke> {
+  (paths, bounds) = straighten(outlines)
   span = (size - 1) * side
   overlaps.remove(paths.map(path => to_stroke(path, bounds, span)))
 }

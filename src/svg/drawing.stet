@@ -2,6 +2,7 @@
 // refused, so that the puzzle doesn't silently lack a part of the drawing.
 import html { Tag }
 import scan
+import ../covering { Fill, FillRule }
 import ../curves { Form, Outline }
 import ./page { Overlap, Page }
 import ./shapes { Shape }
@@ -9,7 +10,12 @@ import ./sheet
 import ./style { Paint, Style }
 import ./transforms { Transform }
 
-pub data Drawing { outlines: List<Outline> = [], warnings: List<Text> = [] }
+pub data Drawing {
+  outlines: List<Outline> = [],
+  fills: List<Fill> = [],  // those that could cover some of the outlines
+  warnings: List<Text> = [],
+}
+
 pub data ReadError { line: Int, message: Text }
 
 type Role = group | shape(Shape) | unsupported | not_drawn
@@ -49,6 +55,7 @@ data Element {
   is_visible: Bool = true,
   stroke: Paint = :clear,
   fill: Paint = :ink,
+  fill_rule: FillRule = :nonzero,
   color: Paint = :ink,
   is_stroke_clear: Bool = false,
   is_width_zero: Bool = false,
@@ -100,6 +107,7 @@ fn Element.child(self, name: Str, role: Role, tag: Tag, style: Style) -> Element
     is_visible: style.is_visible() else @is_visible,
     stroke: style.paint("stroke") else @stroke,
     fill: style.paint("fill") else @fill,
+    fill_rule: style.fill_rule() else @fill_rule,
     color: style.paint("color") else @color,
     is_stroke_clear: style.is_zero("stroke-opacity") else @is_stroke_clear,
     is_width_zero: style.is_zero("stroke-width") else @is_width_zero,
@@ -113,10 +121,14 @@ data Mark { outline: Outline, overlap: Overlap, is_painted: Bool }
 
 fn Mark.is_seen(self) -> Bool { @is_painted and @overlap is not :wholly_off }
 
+fn Element.place(self, outline: Outline) -> Outline {
+  outline.map(curve => @transform.apply(curve))
+}
+
 fn Element.mark(self, outline: Outline) -> Mark {
   // With no stroke, what shows is the edge of the fill, which goes all the way around.
   shown = if @shows_stroke() { outline } else { curves.closed(outline) }
-  placed: Outline = shown.map(curve => @transform.apply(curve))
+  placed = @place(shown)
   Mark {
     outline: placed,
     overlap: @page?.overlap(placed) else :on_page,
@@ -138,6 +150,8 @@ fn Drawing.warn_of_white(edit self, element: Element) {
     else => {}
   }
 }
+
+fn Drawing.warn_of_covered(edit self) { @warn_that("lines that a filled shape covers are kept") }
 
 fn Drawing.warn_of_ignored(edit self, tag: Tag, style: Style) {
   for name in ignored_properties {
@@ -173,7 +187,21 @@ fn Drawing.add(edit self, element: Element, role: Role, tag: Tag, style: Style) 
   if role is :shape(shape) { @add_shape(element, shape, tag, style) }
 }
 
+// A fill can cover ink even if its own outline is left out.
+fn Drawing.add_fill(edit self, element: Element, shape: Shape, tag: Tag) {
+  if @outlines.is_empty() or element.shown_fill() is :clear { return }
+
+  // A white shape isn't refused for a size such as 100%, so it may lie anywhere.
+  outlines = shapes.outlines(shape, tag) catch _ { return @warn_of_covered() }
+  bent = outlines.filter(outline => curves.form_of(outline) is :bent)
+  if bent.is_empty() or element.transform.flattens() { return }
+
+  placed = bent.map(outline => element.place(outline))
+  @fills.push(Fill { outlines: placed, rule: element.fill_rule, ink_before: @outlines.size })
+}
+
 fn Drawing.add_shape(edit self, element: Element, shape: Shape, tag: Tag, style: Style) {
+  @add_fill(element, shape, tag)
   if not element.shows_ink() {
     @warn_of_white(element)
     return
@@ -272,5 +300,6 @@ pub fn read(text: Str) -> Drawing {
   }
 
   refuse_more_tags(text, edit tokens)
+  if covering.is_any_covered(drawing.outlines, drawing.fills) { drawing.warn_of_covered() }
   drawing
 }

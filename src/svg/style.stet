@@ -2,6 +2,7 @@
 // Each method returns none if the property is left to the element's parent.
 import colors
 import html { Tag }
+import ../covering { FillRule }
 import ./sheet { Block, Sheet }
 
 pub type Style { tag: read Tag, blocks: List<Frozen<Block>> }
@@ -69,6 +70,14 @@ table parse_has_cap(value: Str) -> Bool? {
 
 pub fn Style.has_cap(self) -> Bool? {
   @strongest("stroke-linecap", value => parse_has_cap(value.lower_ascii()))
+}
+
+fn parse_fill_rule(value: Str) -> FillRule? {
+  if value == "initial" { :nonzero } else { FillRule.from_name(value) }
+}
+
+pub fn Style.fill_rule(self) -> FillRule? {
+  @strongest("fill-rule", value => parse_fill_rule(value.lower_ascii()))
 }
 
 // `current` stands for the `color` property.
