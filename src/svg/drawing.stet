@@ -136,8 +136,13 @@ fn Element.mark(self, outline: Outline) -> Mark {
   }
 }
 
+fn warning_that(difference: Str) -> Text { "{difference}, so check the answer page" }
+
 fn Drawing.warn_that(edit self, difference: Str) {
-  @warnings.push_unique("{difference}, so check the answer page")
+  claim @warnings.has(warning_that(difference))
+  claim every earlier in old @warnings { @warnings.has(earlier) }
+
+  @warnings.push_unique(warning_that(difference))
 }
 
 fn Drawing.warn(edit self, what_is: Str) { @warn_that("{what_is} ignored") }
@@ -217,14 +222,29 @@ fn Drawing.add_shape(edit self, element: Element, shape: Shape, tag: Tag, style:
   for mark in take marks { @add_mark(mark) }
 }
 
+const scraps_are_left_out = "ink that lies wholly off the page is left out"
+const unpainted_marks_are_left_out = "marks that a viewer doesn't paint are left out"
+
 fn Drawing.add_mark(edit self, take mark: Mark) {
+  // A mark is kept whole if it's painted and touches the page. Any other leaves the ink as it was.
+  claim if mark.is_painted and mark.overlap is :on_page | :partly_off {
+    identical(@outlines, old @outlines + [mark.outline])
+  } else {
+    identical(@outlines, old @outlines)
+  }
+
+  // No mark is lost in silence.
+  claim @outlines.size > old @outlines.size
+    or @warnings.has(warning_that(scraps_are_left_out))
+    or @warnings.has(warning_that(unpainted_marks_are_left_out))
+
   match mark.overlap {
     :on_page => {}
     :partly_off => if mark.is_painted { @warn_that("ink that lies off the page is kept") }
-    :wholly_off => @warn_that("ink that lies wholly off the page is left out")
+    :wholly_off => @warn_that(scraps_are_left_out)
   }
 
-  if not mark.is_painted { @warn_that("marks that a viewer doesn't paint are left out") }
+  if not mark.is_painted { @warn_that(unpainted_marks_are_left_out) }
   if mark.is_seen() { @outlines.push(mark.outline) }
 }
 
