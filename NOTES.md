@@ -1,10 +1,7 @@
 # Notes
 
 ## Open questions about the spec
-- **What form does the drawing come in?** The spec doesn't say. It's an SVG file, since any drawing program saves one.
-- **Who sees the assembled picture?** The spec puts it in the same SVG as the tiles, but pupils mustn't know the subject. So it has a page to itself.
-- **What are "neighboring" and "side by side"?** Both mean sharing an edge, across or down. Touching at a corner doesn't count.
-- **Should white details on a dark shape, such as eyes, be outlined?** They're left out with a warning, since a white shape may also be an eraser. White strokes are drawn in black, with a warning. Both could go the other way.
+None.
 
 ## Rules that must always hold
 1. Every square with ink in it is on the tile sheet exactly once, and no empty square is.
@@ -13,11 +10,14 @@
 4. The grid lies where it makes the least trouble, of all the positions that were tried.
 5. The pupils' pages don't give the subject away.
 6. The teacher's drawing is never overwritten, and a run that fails leaves no half-written puzzle.
-7. A drawing gives the same puzzle whether its properties come from simple rules or from attributes.
+7. A drawing gives the same puzzle whether its properties come from simple rules or from attributes. A shape's size and position are the exception: a rule's are ignored with a warning, as a `style`'s are.
 8. A mark that's left out changes nothing: the puzzle is byte for byte that of the drawing without it.
 9. No line that a viewer shows on the page is left out without a warning. A white background's edge isn't a line.
 
 ## Other rules that a user would notice
+- The drawing is an SVG file.
+- The assembled picture has a page to itself.
+- Squares are neighbors, and tiles are side by side, if they share an edge, across or down. Touching at a corner doesn't count.
 - The drawing is scaled so that its longer side is one square shorter than the grid's, and then slid in steps of 1/25 of a square. The grid has only as many rows and columns as the ink reaches.
 - A grid has at most 26 squares a side, since a column is one letter. All the tiles go on one page.
 - A tiny fragment is ink that reaches a square's edge and is shorter than a fifth of a side, along with any lines that join it end to end. A stub that meets another line at a corner joins it, and one that meets it part way along still counts.
@@ -32,7 +32,7 @@
 - Lines that a filled shape covers are kept. There's a warning if ink passes through the inside of a later shape's fill, white or not, that isn't hidden or wholly transparent. A hole isn't inside, and `fill-rule` says what's a hole. For ink within a thousandth of the drawing's longer side from the fill's edge, either answer will do. A white shape whose size can't be read, such as 100%, is taken to cover any ink before it.
 - A shape or a subpath with no point of its line on the page is left out, with a warning. One that's partly on the page is kept whole, with another. The page reaches 0.5% past each edge, and moves with any transform on the `<svg>` itself. If the file gives no page size, or only one that's zero or negative, nothing is off the page.
 - Marks that a viewer doesn't paint are left out, with a warning: a dot, unless it has a stroke and a round or square cap; a wholly straight shape or subpath with no stroke; and a shape that its transform flattens to a point or a line. One that's also wholly off the page gets both warnings. A shape that's hidden, or has no size or no ink, gets neither.
-- A white shape that's left out gets a warning if any ink comes before it in the file. A white stroke is drawn in black, with a warning unless its shape has a darker fill.
+- A white shape with no stroke is left out, even if it's a detail on a dark one. It gets a warning if any ink that's kept comes before it in the file. A white stroke is drawn in black, with a warning unless its shape has a darker fill.
 - The simple rules of every `<style>` are applied, wherever it stands. A rule is simple if its selector is one element name, one `.class`, one `#id`, or a comma list of those. A selector's case matters. Comments and CDATA are allowed, and a declaration means what it would in a `style` attribute, with the same warnings and refusals.
 - `!important` is strongest, and then the `style` attribute, an id, a class, an element name and a plain attribute. Between equals, the later rule wins.
 - Other rules, at-rules, linked sheets and sheets with a `media` attribute are ignored, with a warning. So is a sheet whose `type` isn't CSS. A rule is ignored whole if any selector in its list isn't simple or has a backslash, or if another rule is nested in it. Only in a file with one of these does a shape count as stroked unless it says otherwise.

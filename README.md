@@ -17,12 +17,25 @@ The puzzle is one SVG with three pages: the tiles, the blank grid and the answer
 | `--paper NAME` | `a4` or `letter` | `a4` |
 | `--seed N` | Another number gives another shuffle, and the same one repeats it | 1 |
 
-The drawing is an SVG file, or `-` for standard input. It may have paths, lines, polylines, polygons, rectangles, circles and ellipses, in groups and with transforms. Each is drawn whole as a black outline, even where another shape covers it, so look at the answer page before you print. Text, photos and `<use>` copies are refused, so convert them to paths first.
+The drawing is an SVG file, or `-` for standard input. It may have paths, lines, polylines, polygons, rectangles, circles and ellipses, in groups and with transforms. Each is drawn whole as a black outline. Text, photos and `<use>` copies are refused unless they're hidden, so convert them to paths first.
+
+A `<style>`'s rules are applied if they select by one element name, one `.class`, one `#id` or a comma list of those. Hidden layers and white backgrounds are left out. Each of these gets a warning, so look at the answer page before you print:
+- Other rules, at-rules, linked sheets and sheets with a `media` attribute are ignored. Shapes then count as stroked unless they say otherwise.
+- A shape or a subpath that's wholly off the page is left out. One that's partly on it is kept whole.
+- Marks that a viewer doesn't paint are left out: dots with no round or square cap, straight lines with no stroke, and shapes that a transform flattens.
+- Lines that a later filled shape covers are kept.
+- White shapes with no stroke are left out even on top of ink, and white lines are drawn in black.
 
 The command tries 625 grid positions and reshuffles neighbors apart. It names any tiny fragments, overloaded squares and side-by-side neighbors that remain on standard error, and still exits with 0. It exits with 1 for a drawing that it can't use, 2 for a wrong option or a file that it can't read, and 3 if it can't write the puzzle.
 
+## Limits
+- **Writing through the shell.** Nothing protects a drawing that the shell writes to, as in `scramble d.svg > d.svg` or `>> d.svg`. Use `--out`.
+- **Partly overlapping curves.** A curve or a slanting line that lies along just a part of another may count as ink twice. That can move the grid, or get a square called overloaded.
+- **Reading tags by HTML's rules.** A tag's case doesn't matter, and a change of the default namespace isn't noticed. So `<Circle>` is drawn with no warning, though a viewer doesn't show it. UTF-16 and some valid but unusual XML are refused.
+
 ## What's proved
-The proofs about ink start once the drawing has been scaled, turned into straight lines and rid of repeated ink, and stop at the tiles that are handed over to be drawn. They cover the runs that finish.
+The proofs about tiles start once the drawing has been scaled, turned into straight lines and rid of repeated ink, and stop at the tiles that are handed over to be drawn. They cover the runs that finish.
+- Once a mark has been found to be unpainted or wholly off the page, the step that adds it leaves the ink as it was, and records a warning. It adds any other mark whole. Finding those marks is only tested, and so is the rest of the reader.
 - A straight line is cut into pieces that join up from one end to the other. Each is inside its own square, none doubles back or runs past the end, and no cut is more than a thousandth of a square from the line.
 - The puzzle has one tile for each square with ink, and no other. Turned until its marked edge is up, and never mirrored, each tile has all of its square's pieces and no others. The grid is large enough for them all.
 - Those tiles are cut at one of the positions that are tried, and no other has a lower trouble score. The score itself, and which positions are tried, are only tested.
@@ -32,13 +45,14 @@ The proofs about ink start once the drawing has been scaled, turned into straigh
 - The only way that the program changes a file is by saving the puzzle, and it does so only after checking that file against the drawing that was read. If the drawing is given by name, the system has also just said that the two aren't the same file.
 
 ## What's checked on every run
-`--out` is refused if it's the drawing's file, or holds the same bytes as the drawing. The comparison of bytes is only tested. Nothing protects a drawing that the shell writes to with `>` or `>>`. One that comes on standard input is protected only while its file holds just the bytes that were read.
+`--out` is refused if it's the drawing's file, or holds the same bytes as the drawing. The comparison of bytes is only tested. A drawing that comes on standard input is protected only while its file holds just the bytes that were read.
 
 ## What's only tested
 - **The printed pages.** A simulated printer cuts the SVG into sheets. Each page has to have a sheet of the right size to itself, with every mark on the paper and dark enough to see. The tests run no real browser.
 - **Rebuilding the drawing.** A simulated pupil, who sees only those sheets, follows the labels and arrowheads on generated drawings. For straight lines, the copy has to match the drawing and the answer page to 0.05 mm. For arcs, curves and transforms, which go through the whole command as SVG, the answer page has to match both the copy and the drawing that closely. The pupil also looks for repeated labels, and for empty or overlapping tiles.
 - **The warnings.** A simulated teacher measures the printed tiles, and the warnings have to name just the flawed ones and the neighbors that are side by side. A tile that print leaves in doubt, such as one that's right at a limit, may go either way.
-- **Reading the SVG:** which shapes show, what's refused, and what's ignored with a warning.
+- **Reading the SVG:** which shapes show, what's refused, and what's ignored with a warning. Generated style rules have to give what attributes do, in CSS's order of strength. Generated figures have to be left out just when they're off the page or unpainted. On the owl, a mark that's left out has to leave the puzzle the same, byte for byte.
+- **Covered lines.** The warning has to agree with a slow model on random layers, and be right to a thousandth of the drawing at a circle's edge. A script runs 40,000 filled shapes through the built program.
 - **Scoring a position.** Ink that's drawn twice is kept once, and none is lost. A tile's score doesn't depend on the order of its lines, and counts just the part of a line that runs along an edge.
 - **Keeping the subject secret:** how well the shuffle keeps neighbors apart, and that the drawing's name and title stay out of the puzzle.
 - **Saving:** a crash or a failing disk leaves the old output file, or none if there was none, or the whole new one.
