@@ -169,3 +169,22 @@ test "so is a sheet that's linked, is for some media, or isn't CSS" {
 
   expect_ignored("{other}<style>.b \{display: none}</style>")
 }
+
+// Chromium shows the circle under each of these.
+test "no odd sheet loses a line in silence" {
+  sheets = each(
+    `<style>.a{opacity:0px}</style>`,
+    `<style>.a{fill-opacity:0.}</style>`,
+    `<style>.a{fill:none;stroke:red;stroke-width:0x}</style>`,
+    `<style title="first"/><style title="alternative">.a{display:none}</style>`,
+    `<style>.a{fill:none;str\6f ke:red}</style>`,
+    `<style>.a{fill:none;stroke:r\65 d}</style>`,
+    `<style>.a{fill:none;all:initial}</style>`,
+    `<style>.a{fill:none} .b{background:url(a/*b)} .a{stroke:red}</style>`,
+    `<style>.a{fill:none}</style><h:style>.a{stroke:red}</h:style>`,
+  )
+
+  found =
+    drawing_of("<g xmlns:h='http://www.w3.org/1999/xhtml'>{sheets}<circle class='a' r='1'/></g>")
+  expect found.outlines.size == 1
+}
