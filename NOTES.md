@@ -35,7 +35,7 @@ None.
 - A white shape with no stroke is left out, even if it's a detail on a dark one. It gets a warning if any ink that's kept comes before it in the file. A white stroke is drawn in black, with a warning unless its shape has a darker fill.
 - The simple rules of every `<style>` are applied, wherever it stands. A rule is simple if its selector is one element name, one `.class`, one `#id`, or a comma list of those. A selector's case matters. Comments and CDATA are allowed, and a declaration means what it would in a `style` attribute, with the same warnings and refusals.
 - `!important` is strongest, and then the `style` attribute, an id, a class, an element name and a plain attribute. Between equals, the later rule wins.
-- Other rules, at-rules, linked sheets and sheets with a `media` attribute are ignored, with a warning. So is a sheet whose `type` isn't CSS. A rule is ignored whole if any selector in its list isn't simple or has a backslash, or if another rule is nested in it. Only in a file with one of these does a shape count as stroked unless it says otherwise.
+- Other rules, at-rules, linked sheets and sheets with a `media` attribute are ignored, with a warning. So are a sheet whose `type` isn't CSS, one whose `title` differs from an earlier one's, an XHTML sheet with a prefix, the property `all`, and a declaration with a backslash that isn't in a string, an address or a font's name. A `/*` in an unquoted `url()` gets that warning too. A rule is ignored whole if any selector in its list isn't simple or has a backslash, or if another rule is nested in it. Only in a file with one of these does a shape count as stroked unless it says otherwise.
 - Clip paths, masks, markers, dashes, patterns, filters, animations, scripts, XML entities and defaults, `systemLanguage`, `requiredExtensions`, `preserveAspectRatio="none"`, a shape's size or position in its `style`, SVG elements with a prefix other than `svg:`, and the CSS properties `transform-origin`, `transform-box`, `translate`, `rotate` and `scale` are ignored, with a warning.
 - The file has to be UTF-8 or close to it, and is split into tags by HTML's rules. So a name's case doesn't matter, and a change of the default namespace isn't noticed.
 - Lengths in percent or em, nested `<svg>`, `<switch>`, `<foreignObject>` and any element after the closing `</svg>` are refused, with their line number.

@@ -62,6 +62,23 @@ fn parse_selector(text: Str) -> Selector? {
   if is_identifier(selector.1) { selector } else { none }
 }
 
+const quotes_and_bracket = ascii_set(`"'(`)
+
+// Escapes aren't decoded, and `all` isn't obeyed, though either could make a shape show. An escape
+// in a string, an address or a font's name can't.
+fn is_obscure(declaration: Str) -> Bool {
+  key = declaration.cut(':').0.trim().lower_ascii()
+  bare = declaration[..(declaration.find_in(quotes_and_bracket) else declaration.size)]
+  key == "all" or (bare.has('\\') and not key.contains("font"))
+}
+
+// In a url() with no quotes, /* doesn't start a comment, but `strip_comments` takes it for one.
+fn has_false_comment(css: Str) -> Bool {
+  css.split_text("url(").list()[1..].any(address => {
+    address.get(0) is not some('"' | '\'') and address.cut(')').0.contains("/*")
+  })
+}
+
 fn Sheet.add_rule(edit self, selector_list: Str, declarations: Str) {
   parts = selector_list.split(',').list()
   selectors = parts.filter_map(part => parse_selector(part.trim()))
@@ -70,6 +87,8 @@ fn Sheet.add_rule(edit self, selector_list: Str, declarations: Str) {
     @has_ignored_rules = true
     return
   }
+
+  if split_outside(declarations, ";").any(part => is_obscure(part)) { @has_ignored_rules = true }
 
   @rule_count += 1
   rule_number = @rule_count
@@ -82,6 +101,8 @@ fn Sheet.add_rule(edit self, selector_list: Str, declarations: Str) {
 const at_rule_stops = ascii_set(";\{")
 
 fn Sheet.add_rules(edit self, css: Str) {
+  if has_false_comment(css) { @has_ignored_rules = true }
+
   rules = strip_comments(css)
   var rest = rules.trim()
   while not rest.is_empty() {
@@ -122,9 +143,13 @@ fn read_content(text: Str, name: Str, edit tokens: html.Tokenizer) -> Text {
   content
 }
 
-// A viewer only applies a sheet if it's CSS, and suits the medium.
-fn always_applies(style: Tag) -> Bool {
-  style.get("media") is none and (style.get("type") else "").lower_ascii() is "" | "text/css"
+// A viewer only applies a sheet if it's CSS, and suits the medium. Sheets with different titles are
+// alternatives, of which it takes the first.
+fn always_applies(style: Tag, first_title: Str) -> Bool {
+  title = style.get("title") else ""
+  style.get("media") is none
+    and (style.get("type") else "").lower_ascii() is "" | "text/css"
+    and (title.is_empty() or title == first_title)
 }
 
 fn links_to_sheet(tag: Tag) -> Bool {
@@ -134,15 +159,20 @@ fn links_to_sheet(tag: Tag) -> Bool {
 
 // Finds the sheets in an SVG file.
 pub fn read(text: Str) -> Sheet {
-  var sheet = Sheet {}, tokens = html.tokenizer(text)
+  var sheet = Sheet {}, tokens = html.tokenizer(text), first_title = ""
+  has_html = text.contains("http://www.w3.org/1999/xhtml")
   loop {
     offset = tokens.position
     match tokens.next() else return sheet {
-      :start(tag) if tag.name is "style" | "svg:style" => if not always_applies(tag) {
-        sheet.has_ignored_rules = true
-      } else if not tag.is_self_closing {
-        sheet.add_rules(read_content(text, tag.name, edit tokens))
+      :start(tag) if tag.name is "style" | "svg:style" => {
+        if first_title.is_empty() { first_title = tag.get("title") else "" }
+        if not always_applies(tag, first_title) {
+          sheet.has_ignored_rules = true
+        } else if not tag.is_self_closing {
+          sheet.add_rules(read_content(text, tag.name, edit tokens))
+        }
       }
+      :start(tag) if has_html and tag.name.ends_with(":style") => sheet.has_ignored_rules = true
       :start(tag) if links_to_sheet(tag) => sheet.has_ignored_rules = true
       :comment(_) if text[offset..].starts_with("<?xml-stylesheet") =>
         sheet.has_ignored_rules = true

@@ -188,3 +188,8 @@ test "no odd sheet loses a line in silence" {
     drawing_of("<g xmlns:h='http://www.w3.org/1999/xhtml'>{sheets}<circle class='a' r='1'/></g>")
   expect found.outlines.size == 1
 }
+
+test "a title or a harmless escape gets no warning" {
+  sheet = `<style title="a">.a{fill:none;font-family:\5fae;content:"\22";cursor:url(a\ b)}</style>`
+  expect drawing_of("{sheet}{sheet}<circle class='a' r='1'/>") == Drawing {}
+}

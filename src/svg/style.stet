@@ -41,15 +41,22 @@ pub fn Style.keyword(self, name: Str) -> Text? { @text(name).map(value => value.
 fn is_function(value: Str) -> Bool { value.has('(') }
 
 const unit_letters = ascii_set_where(c => c is 'a'..='z' | '%')
+const length_units = "px pt pc mm cm in q em ex ch rem vw vh vmin vmax"
 
-// Zero is the same in any unit.
-fn parse_is_zero(value: Str) -> Bool? {
+// A zero hides ink, so it only counts if a viewer would take it as valid.
+fn parse_is_zero(name: Str, value: Str) -> Bool? {
   if value == "initial" or is_function(value) { return false }
-  value.trim_chars(unit_letters).to_float().map(number => number == 0.0)
+
+  digits = value.trim_chars(unit_letters)
+  if (try digits.to_float()) != 0.0 { return false }
+
+  unit = try value.strip_prefix(digits)
+  is_allowed = unit is "" | "%" or (name == "stroke-width" and length_units.words().has(unit))
+  if is_allowed and not digits.ends_with(".") { true } else { none }
 }
 
 pub fn Style.is_zero(self, name: Str) -> Bool? {
-  @strongest(name, value => parse_is_zero(value.lower_ascii()))
+  @strongest(name, value => parse_is_zero(name, value.lower_ascii()))
 }
 
 table parse_visibility(value: Str) -> Bool? {
