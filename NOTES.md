@@ -4,29 +4,36 @@
 None.
 
 ## Rules that must always hold
-1. Every square with ink in it is on the tile sheet exactly once, and no empty square is.
+1. Every square with ink in it is on the tile sheets exactly once, counting them all, and no empty square is.
 2. A pupil who follows the labels and the turn marks gets the drawing back, with no line lost, added or moved.
-3. If two neighboring squares are side by side on the tile sheet, the teacher is told which.
+3. If two neighboring squares are side by side on a tile sheet, the teacher is told which.
 4. The grid lies where it makes the least trouble, of all the positions that were tried.
 5. The pupils' pages don't give the subject away.
 6. The teacher's drawing is never overwritten, and a run that fails leaves no half-written puzzle.
 7. A drawing gives the same puzzle whether its properties come from simple rules or from attributes. A shape's size and position are the exception: a rule's are ignored with a warning, as a `style`'s are.
 8. A mark that's left out changes nothing: the puzzle is byte for byte that of the drawing without it.
 9. No line that a viewer shows on the page is left out without a warning. A white background's edge isn't a line.
+10. With `--size`, every tile and blank square is just that size, and whole on one sheet. The grid sheets, joined as they say, have every square exactly once, in its place.
+11. `--size` never changes how the drawing is cut into squares.
 
 ## Other rules that a user would notice
 - The drawing is an SVG file.
-- The assembled picture has a page to itself.
-- Squares are neighbors, and tiles are side by side, if they share an edge, across or down. Touching at a corner doesn't count.
+- The assembled picture has a page to itself, which is the same byte for byte with `--size` as without.
+- Squares are neighbors, and tiles are side by side, if they share an edge, across or down. Touching at a corner doesn't count, and tiles on different sheets aren't side by side.
 - The drawing is scaled so that its longer side is one square shorter than the grid's, and then slid in steps of 1/25 of a square. The grid has only as many rows and columns as the ink reaches.
-- A grid has at most 26 squares a side, since a column is one letter. All the tiles go on one page.
+- A grid has at most 26 squares a side, since a column is one letter. Without `--size`, all the tiles go on one page.
+- With `--size`, a tile sheet has as many columns and rows as fit. A tile takes 1.34 sides across and 1.44 down, out of 182 by 239 mm on A4, or 187.9 by 221.4 mm on letter. Tiles are shuffled over all the sheets, which fill in reading order. Only the last may have room left, and none is empty.
+- With `--size`, each grid sheet takes as many columns and rows as fit in 166 by 223 mm on A4, or 171.9 by 205.4 mm on letter, starting from A1. An exact fit counts. The sheets come in reading order, and all are printed, even one that no tile goes to.
+- A grid sheet has its own columns' letters, its own rows' numbers and the line for the pupil's name. At its foot it names any sheets that follow it: "Sheet 2 joins on the right. Sheet 3 joins below."
+- Where a kind has several sheets, they're headed like "Your grid, sheet 1 of 4", and a repeat counts from 1 again. With `--size`, each tile sheet and grid sheet also says, for example, "Squares are 30 mm". No text runs into a tile, the grid or other text.
+- The line that says what `--size` takes counts one set of each kind, whichever pages are made. It comes after the warnings, as the refusal of too many sheets does, and before the puzzle is saved. Without `--size`, a file may have any number of sheets.
 - A tiny fragment is ink that reaches a square's edge and is shorter than a fifth of a side, along with any lines that join it end to end. A stub that meets another line at a corner joins it, and one that meets it part way along still counts.
 - A square is overloaded if its ink is longer than four sides.
 - Ink that's drawn twice counts once. But a curve or a slanting line that lies along just a part of another may still count twice, since each is rounded in its own way.
 - Each tiny fragment and each overloaded square scores 1. So does each side's length of excess ink, or of ink that runs within 1/20 of a side from an edge, heading more along the edge than across it. The lowest score wins, and a tie goes to the most central position.
 - A line that lies exactly on a grid line belongs to the square below it or on its right. A dot is ink.
-- Arcs and curves are drawn as short straight lines, within about 0.02 mm on paper.
-- The number of turned tiles is rounded up. A turn is a quarter, a half or three quarters, and labels stay upright.
+- Arcs and curves are drawn as short straight lines, within about a ten-thousandth of the drawing's longer side. That's 0.02 mm on one page, and 0.25 mm on the largest grid that `--size` can make.
+- The number of turned tiles is a share of the whole puzzle, rounded up. A turn is a quarter, a half or three quarters, and labels stay upright. A sheet explains the arrowhead only if it has one.
 - A filled shape with no stroke is outlined all the way around, even if its path isn't closed. A shape with a stroke is drawn just where the stroke goes.
 - Hidden and wholly transparent shapes are left out, and so are shapes with no stroke and a white fill or none. A stroke of width 0 counts as none, and a paint that isn't valid, such as `null`, counts as not set.
 - Lines that a filled shape covers are kept. There's a warning if ink passes through the inside of a later shape's fill, white or not, that isn't hidden or wholly transparent. A hole isn't inside, and `fill-rule` says what's a hole. For ink within a thousandth of the drawing's longer side from the fill's edge, either answer will do. A white shape whose size can't be read, such as 100%, is taken to cover any ink before it.
