@@ -26,37 +26,43 @@ pub data Layout {
   paper: Paper,
   columns: Count,  // of the grid
   rows: Count,
-  tiles_per_row: Count,
+  tiles_per_sheet: Capacity,
   side: F64,
 }
 
 pub type Count = Int where it >= 1
+
+// How many columns and rows one sheet has room for.
+pub data Capacity { columns: Count, rows: Count }
+
+pub fn Capacity.total(self) -> Count { @columns * @rows }
 
 // Returns the layout with the largest squares.
 pub fn plan(paper: Paper, columns: Count, rows: Count, tile_count: Count) -> Layout {
   width = paper.width - 2.0 * margin
   height = paper.height - margin - content_top
 
-  var tiles_per_row: Count = 1, tile_side = 0.0
+  var tiles_per_sheet = Capacity { columns: 1, rows: tile_count }, tile_side = 0.0
   for across in 1..=tile_count {
     down = tile_count.ceil_div(across)
     side = min(width / (F64(across) * cell_width), height / (F64(down) * cell_height))
     if side > tile_side {
-      tiles_per_row = across
+      tiles_per_sheet = Capacity { columns: across, rows: down }
       tile_side = side
     }
   }
 
   grid_side =
     min((width - 2.0 * grid_border) / F64(columns), (height - 2.0 * grid_border) / F64(rows))
-  Layout { paper, columns, rows, tiles_per_row, side: min(tile_side, grid_side) }
+  Layout { paper, columns, rows, tiles_per_sheet, side: min(tile_side, grid_side) }
 }
 
 // Returns the top left corner of a tile. Places are counted from 0, in reading order.
 pub fn Layout.tile_corner(self, place: Size) -> Vector {
-  row_width = F64(@tiles_per_row - 1) * cell_width + 1.0
-  across = F64(place % @tiles_per_row) * cell_width - row_width / 2.0
-  down = F64(place / @tiles_per_row) * cell_height + label_room
+  per_row = @tiles_per_sheet.columns
+  row_width = F64(per_row - 1) * cell_width + 1.0
+  across = F64(place % per_row) * cell_width - row_width / 2.0
+  down = F64(place / per_row) * cell_height + label_room
   vec2(@paper.width / 2.0, content_top) + vec2(across, down) * @side
 }
 

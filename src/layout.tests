@@ -7,7 +7,7 @@ fn is_within_margins(layout: Layout, corner: Vector) -> Bool {
 
 test "thirty tiles are laid out five to a row, each about an inch wide" {
   layout = plan(:a4, 6, 6, 30)
-  expect layout.tiles_per_row == 5 and layout.side.is_near(27.2, 0.1)
+  expect layout.tiles_per_sheet.columns == 5 and layout.side.is_near(27.2, 0.1)
 }
 
 test "the tiles and the grid stay within the margins" (

@@ -3,7 +3,7 @@ import random { Rng }
 import ./curves { Outline }
 import ./fitting { GridSize }
 import ./grid { Square }
-import ./layout { Count, Layout, Paper }
+import ./layout { Capacity, Layout, Paper }
 import ./placement { moved, shifts, trouble_at }
 import ./shuffling
 import ./tiles { Tile }
@@ -31,11 +31,11 @@ fn plan_layout(inked: [Tile], paper: Paper) -> Layout {
   layout.plan(paper, last_column + 1, last_row + 1, inked.size)
 }
 
-fn deal(inked: [Tile], per_row: Count, turned: Percent, edit rng: Rng) -> List<Card> {
+fn deal(inked: [Tile], per_sheet: Capacity, turned: Percent, edit rng: Rng) -> List<Card> {
   // Once the marks are followed, the sheet has just the tiles that were clipped.
   claim is_permutation(result.map(card => card.upright()), inked)
 
-  turning.turn_some(shuffling.shuffle(inked, per_row, edit rng), turned, edit rng)
+  turning.turn_some(shuffling.shuffle(inked, per_sheet, edit rng), turned, edit rng)
 }
 
 pub fn make(outlines: [Outline], settings: Settings) -> Puzzle {
@@ -66,7 +66,10 @@ pub fn make(outlines: [Outline], settings: Settings) -> Puzzle {
   inked = placement.clip_at_best_position(strokes)
   plan = plan_layout(inked, settings.paper)
   var rng = random.new(settings.seed)
-  made = Puzzle { layout: plan, cards: deal(inked, plan.tiles_per_row, settings.turned, edit rng) }
+  made = Puzzle {
+    layout: plan,
+    cards: deal(inked, plan.tiles_per_sheet, settings.turned, edit rng),
+  }
 
   spec upright = made.upright_tiles()
   prove every shift in shifts {
@@ -110,7 +113,7 @@ pub fn Puzzle.warnings(self) -> List<Text> {
   spec sheet = @cards.map(card => card.printed.square)
   claim every second in 0..sheet.size {
     every first in 0..second {
-      if shuffling.gives_a_hint(sheet, @layout.tiles_per_row, first, second) {
+      if shuffling.gives_a_hint(sheet, @layout.tiles_per_sheet, first, second) {
         result.has(neighbors_warning(sheet[first], sheet[second]))
       }
     }
@@ -128,6 +131,6 @@ pub fn Puzzle.warnings(self) -> List<Text> {
   }
 
   squares = @cards.map(card => card.printed.square)
-  hints = shuffling.hints(squares, @layout.tiles_per_row)
+  hints = shuffling.hints(squares, @layout.tiles_per_sheet)
   warnings + hints.map(pair => neighbors_warning(squares[pair.first], squares[pair.second]))
 }

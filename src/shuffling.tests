@@ -4,19 +4,28 @@ fn block(columns: Int, rows: Int) -> List<Tile> {
   })
 }
 
-fn hints_after_shuffle(inked: [Tile], per_row: Count, seed: Int) -> Int {
+fn hints_after_shuffle(inked: [Tile], per_sheet: Capacity, seed: Int) -> Int {
   var rng = random.new(seed)
-  hints(shuffle(inked, per_row, edit rng).map(tile => tile.square), per_row).size
+  hints(shuffle(inked, per_sheet, edit rng).map(tile => tile.square), per_sheet).size
 }
 
 test "the end of a row isn't beside the start of the next" {
   squares = block(4, 1).map(tile => tile.square)
-  expect hints(squares, 2) == [Pair { first: 0, second: 1 }, Pair { first: 2, second: 3 }]
+  expect hints(squares, Capacity { columns: 2, rows: 2 })
+    == [Pair { first: 0, second: 1 }, Pair { first: 2, second: 3 }]
+}
+
+test "the foot of a sheet isn't beside the top of the next" {
+  squares = block(1, 4).map(tile => tile.square)
+  expect hints(squares, Capacity { columns: 1, rows: 2 })
+    == [Pair { first: 0, second: 1 }, Pair { first: 2, second: 3 }]
+  expect hints(squares, Capacity { columns: 1, rows: 1 }).is_empty()
 }
 
 test "a solid block is pulled wholly apart, up to the largest grid" {
   size = each(4, 5, 6, 12, 26)
-  expect hints_after_shuffle(block(size, size), size, each(0..3)) == 0
+  expect hints_after_shuffle(block(size, size), Capacity { columns: size, rows: size }, each(0..3))
+    == 0
 }
 
 test "tiles with no neighbors are shuffled too, and any of them can come first" {
@@ -24,20 +33,20 @@ test "tiles with no neighbors are shuffled too, and any of them can come first" 
   var firsts = Set<Square>()
   for seed in 0..100 {
     var rng = random.new(seed)
-    firsts.add(shuffle(diagonal, 3, edit rng)[0].square)
+    firsts.add(shuffle(diagonal, Capacity { columns: 3, rows: 2 }, edit rng)[0].square)
   }
 
   expect firsts.size == 6
 }
 
 // Tries every order of the squares from `done` on.
-fn fewest_possible(edit squares: [Square], per_row: Count, done: Size) -> Int {
-  if done == squares.size { return hints(squares, per_row).size }
+fn fewest_possible(edit squares: [Square], per_sheet: Capacity, done: Size) -> Int {
+  if done == squares.size { return hints(squares, per_sheet).size }
 
   var fewest = Int.max_value()
   for i in done..squares.size {
     squares.swap(done, i)
-    fewest = min(fewest, fewest_possible(edit squares, per_row, done + 1))
+    fewest = min(fewest, fewest_possible(edit squares, per_sheet, done + 1))
     squares.swap(done, i)
   }
 
@@ -46,7 +55,7 @@ fn fewest_possible(edit squares: [Square], per_row: Count, done: Size) -> Int {
 
 type Small = Int where 1 <= it <= 3
 
-test "a small sheet has no more hints than it must" (
+test "a few tiles have no more hints than they must, on one sheet or several" (
   per_row: Small,
   has_ink: [Bool; 9],
   seed: Int,
@@ -56,6 +65,7 @@ test "a small sheet has no more hints than it must" (
     if has_ink[i] and inked.size < 7 { inked.push(tile) }
   }
 
+  per_sheet = Capacity { columns: per_row, rows: each(1, 2, 7) }
   var squares = inked.map(tile => tile.square)
-  expect hints_after_shuffle(inked, per_row, seed) == fewest_possible(edit squares, per_row, 0)
+  expect hints_after_shuffle(inked, per_sheet, seed) == fewest_possible(edit squares, per_sheet, 0)
 }
