@@ -27,8 +27,12 @@ pub data Layout {
   columns: Count,  // of the grid
   rows: Count,
   tiles_per_sheet: Capacity,
+  squares_per_sheet: Capacity,
   side: F64,
 }
+
+// A side that the teacher may choose, in millimeters.
+pub type SquareSize = Int where 10 <= it <= 100
 
 pub type Count = Int where it >= 1
 
@@ -37,27 +41,59 @@ pub data Capacity { columns: Count, rows: Count }
 
 pub fn Capacity.total(self) -> Count { @columns * @rows }
 
-// Returns the layout with the largest squares.
+fn room_for_tiles(paper: Paper) -> Vector {
+  vec2(paper.width - 2.0 * margin, paper.height - margin - content_top)
+}
+
+fn room_for_grid(paper: Paper) -> Vector {
+  room_for_tiles(paper) - vec2(grid_border, grid_border) * 2.0
+}
+
+// Returns the layout with the largest squares that needs just one sheet of each kind.
 pub fn plan(paper: Paper, columns: Count, rows: Count, tile_count: Count) -> Layout {
-  width = paper.width - 2.0 * margin
-  height = paper.height - margin - content_top
+  (tile_room, grid_room) = (room_for_tiles(paper), room_for_grid(paper))
 
   var tiles_per_sheet = Capacity { columns: 1, rows: tile_count }, tile_side = 0.0
   for across in 1..=tile_count {
     down = tile_count.ceil_div(across)
-    side = min(width / (F64(across) * cell_width), height / (F64(down) * cell_height))
+    side = min(tile_room.x / (F64(across) * cell_width), tile_room.y / (F64(down) * cell_height))
     if side > tile_side {
       tiles_per_sheet = Capacity { columns: across, rows: down }
       tile_side = side
     }
   }
 
-  grid_side =
-    min((width - 2.0 * grid_border) / F64(columns), (height - 2.0 * grid_border) / F64(rows))
-  Layout { paper, columns, rows, tiles_per_sheet, side: min(tile_side, grid_side) }
+  grid_side = min(grid_room.x / F64(columns), grid_room.y / F64(rows))
+  squares_per_sheet = Capacity { columns, rows }
+  Layout {
+    paper,
+    columns,
+    rows,
+    tiles_per_sheet,
+    squares_per_sheet,
+    side: min(tile_side, grid_side),
+  }
 }
 
-// Returns the top left corner of a tile. Places are counted from 0, in reading order.
+fn capacity(room: Vector, cell: Vector) -> Capacity {
+  Capacity {
+    columns: (room.x / cell.x).to_int(low: 1) else panic("a sheet is wider than any square"),
+    rows: (room.y / cell.y).to_int(low: 1) else panic("a sheet is taller than any square"),
+  }
+}
+
+// Returns the same grid with squares of this size, on as many sheets as that takes.
+pub fn Layout.resized(self, size: SquareSize) -> Layout {
+  side = F64(size)
+  Layout {
+    ..self,
+    tiles_per_sheet: capacity(room_for_tiles(@paper), vec2(cell_width, cell_height) * side),
+    squares_per_sheet: capacity(room_for_grid(@paper), vec2(side, side)),
+    side,
+  }
+}
+
+// Returns the top left corner of a tile. A sheet's places are counted from 0, in reading order.
 pub fn Layout.tile_corner(self, place: Size) -> Vector {
   per_row = @tiles_per_sheet.columns
   row_width = F64(per_row - 1) * cell_width + 1.0
@@ -66,8 +102,37 @@ pub fn Layout.tile_corner(self, place: Size) -> Vector {
   vec2(@paper.width / 2.0, content_top) + vec2(across, down) * @side
 }
 
-// Returns the top left corner of a square of the grid.
-pub fn Layout.square_corner(self, square: Square) -> Vector {
-  across = F64(square.column) - F64(@columns) / 2.0
-  vec2(@paper.width / 2.0, content_top + grid_border) + vec2(across, F64(square.row)) * @side
+// The grid's columns or rows from `start` up to `end`, which isn't one of them.
+pub data Span { start: Int, end: Int }
+
+// The part of the grid that's on one sheet, and the numbers of the sheets that follow it.
+pub data GridSheet { columns: Span, rows: Span, on_right: Count?, below: Count? }
+
+pub fn Layout.sheets_across(self) -> Count { @columns.ceil_div(@squares_per_sheet.columns) }
+
+pub fn Layout.sheets_down(self) -> Count { @rows.ceil_div(@squares_per_sheet.rows) }
+
+fn span(index: Size, per_sheet: Count, total: Count) -> Span {
+  Span { start: index * per_sheet, end: min((index + 1) * per_sheet, total) }
+}
+
+// Splits the grid between whole squares. The sheets are in reading order, and numbered from 1.
+pub fn Layout.grid_sheets(self) -> List<GridSheet> {
+  (across, down) = (@sheets_across(), @sheets_down())
+  List.filled_by(across * down, i => {
+    (x, y, number) = (i % across, i / across, i + 1)
+    GridSheet {
+      columns: span(x, @squares_per_sheet.columns, @columns),
+      rows: span(y, @squares_per_sheet.rows, @rows),
+      on_right: if x + 1 < across { number + 1 } else { none },
+      below: if y + 1 < down { number + across } else { none },
+    }
+  })
+}
+
+// Returns the top left corner of a square of the grid, on the sheet that has it.
+pub fn Layout.square_corner(self, sheet: GridSheet, square: Square) -> Vector {
+  across = F64(square.column) - F64(sheet.columns.start + sheet.columns.end) / 2.0
+  down = F64(square.row - sheet.rows.start)
+  vec2(@paper.width / 2.0, content_top + grid_border) + vec2(across, down) * @side
 }

@@ -4,7 +4,7 @@ import markup
 import vectors { vec2 }
 import ./curves { Vector }
 import ./grid { Square }
-import ./layout { Layout, Paper }
+import ./layout { GridSheet, Layout, Paper }
 import ./puzzle { Puzzle }
 import ./tiles { Tile }
 import ./turning { Edge }
@@ -90,19 +90,19 @@ fn tile_sheet(made: Puzzle) -> Html {
   html
 }
 
-fn blank_grid(plan: Layout) -> Html {
+fn blank_grid(sheet: GridSheet, plan: Layout) -> Html {
   size = label_size(plan)
   var html: Html = ""
-  for row in 0..plan.rows {
-    for column in 0..plan.columns {
-      corner = plan.square_corner(Square { column, row })
+  for row in sheet.rows.start..sheet.rows.end {
+    for column in sheet.columns.start..sheet.columns.end {
+      corner = plan.square_corner(sheet, Square { column, row })
       html.add(frame(corner, plan))
-      if row == 0 {
+      if row == sheet.rows.start {
         above = corner + vec2(plan.side / 2.0, -0.45 * size)
         html.add(label(grid.column_name(column), above, "middle", plan))
       }
 
-      if column == 0 {
+      if column == sheet.columns.start {
         beside = corner + vec2(-0.45 * size, plan.side / 2.0 + 0.36 * size)
         html.add(label(grid.row_name(row), beside, "end", plan))
       }
@@ -112,23 +112,24 @@ fn blank_grid(plan: Layout) -> Html {
   html
 }
 
-fn grid_sheet(plan: Layout) -> Html {
+fn grid_sheet(sheet: GridSheet, plan: Layout) -> Html {
   top = heading("Your grid", [
     "Find a square by the letter above it and the number beside it. If it has no tile, it stays empty.",
     "",
     "Name: ______________________________ I think it's: ______________________________",
   ])
 
-  "{top}{blank_grid(plan)}"
+  "{top}{blank_grid(sheet, plan)}"
 }
 
 // The picture is put together from the tiles, so it shows what pupils will really get.
 fn answer_sheet(made: Puzzle) -> Html {
   plan = made.layout
+  [whole] = plan.grid_sheets() else panic("the answer is one page")
   var html = heading("The answer", ["For the teacher. Keep this page out of sight until the end."])
-  html.add(blank_grid(plan))
+  html.add(blank_grid(whole, plan))
   for card in made.cards {
-    html.add(ink(card.upright(), plan.square_corner(card.printed.square), plan))
+    html.add(ink(card.upright(), plan.square_corner(whole, card.printed.square), plan))
   }
 
   html
@@ -147,7 +148,7 @@ pub fn render(made: Puzzle, pages: [Page]) -> Text {
   for i, page in pages {
     content = match page {
       :tiles => tile_sheet(made)
-      :grid => grid_sheet(made.layout)
+      :grid => grid_sheet(made.layout.grid_sheets()[0], made.layout)
       :answer => answer_sheet(made)
     }
 
