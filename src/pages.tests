@@ -33,6 +33,7 @@ fn expect_a_sheet_for_each(pages: [Page], svg: Str, paper: Paper) {
   }
 
   expect sheets.all(sheet => (sheet.size - size).length() < 0.001)
+  expect sheets.all(pupil.is_writing_clear)
 }
 
 fn expect_pupil_rebuilds(doodles: Doodles, settings: Settings) {

@@ -10,7 +10,7 @@ pub type Position = Vec2<F64>
 
 pub data Segment { from: Position, to: Position }
 pub data Frame { corner: Position, side: F64 }
-pub data Words { text: Text, at: Position, height: F64 }
+pub data Words { text: Text, at: Position, height: F64, left: F64, right: F64 }
 
 // All that's printed on one sheet.
 pub data Sheet {
@@ -130,6 +130,22 @@ fn is_background(tag: Tag, sheets: [Sheet]) -> Bool {
     and sheets.all(sheet => sheet == Sheet { size: sheet.size })
 }
 
+// As a share of the font's size. Over a word or a label, these are generous for Helvetica.
+table width_of(letter: u8) -> F64 {
+  'A'..='Z'                       => 0.95
+  ' ' or ',' or '.' or 'i' or 'l' => 0.3
+  'f' or 'r' or 't'               => 0.4
+  else                            => 0.6
+}
+
+// The share of a text's width that's on the left of its position.
+table share_before(anchor: Str) -> F64? {
+  "start"  => 0.0
+  "middle" => 0.5
+  "end"    => 1.0
+  else     => none
+}
+
 fn draw(edit sheets: [Sheet], origin: Position, tag: Tag, text: Str) {
   match tag.name {
     "path" => for run in (tag.get("d") else "").split('M') {
@@ -156,9 +172,20 @@ fn draw(edit sheets: [Sheet], origin: Position, tag: Tag, text: Str) {
     "text" => {
       at = vec2(number(tag.get("x")), number(tag.get("y")))
       height = number(tag.get("font-size"))
-      (index, points) = land(sheets, origin, [at, at - vec2(0.0, height)])
+      var width = 0.0
+      for letter in text.bytes { width += width_of(letter) * height }
+
+      share = share_before(tag.get("text-anchor") else "start") else panic("an anchor")
+      start = at - vec2(share * width, 0.0)
+      (index, points) = land(sheets, origin, [at, start, start + vec2(width, -height)])
       if not text.is_empty() {
-        sheets[index].words.push(Words { text, at: points[0], height })
+        sheets[index].words.push(Words {
+          text,
+          at: points[0],
+          height,
+          left: points[1].x,
+          right: points[2].x,
+        })
       }
     }
     else => {}

@@ -59,14 +59,31 @@ fn Frame.room_on(self, sheet: Sheet) -> (Position, Position) {
   (low, high)
 }
 
+fn boxes_meet(a: (Position, Position), b: (Position, Position)) -> Bool {
+  overlap = a.1.min(b.1) - a.0.max(b.0)
+  overlap.x >= 0.0 and overlap.y >= 0.0
+}
+
 // Whether no tile, label or arrowhead runs into another tile's.
 pub fn are_tiles_apart(sheet: Sheet) -> Bool {
   rooms = sheet.frames.map(frame => frame.room_on(sheet))
-  for i, (low, high) in rooms {
-    for (other_low, other_high) in rooms[..i] {
-      overlap = high.min(other_high) - low.max(other_low)
-      if overlap.x >= 0.0 and overlap.y >= 0.0 { return false }
-    }
+  for i, room in rooms {
+    if rooms[..i].any(other => boxes_meet(room, other)) { return false }
+  }
+
+  true
+}
+
+// Whether no writing, down to the tails of its letters, runs into a frame or other writing.
+pub fn is_writing_clear(sheet: Sheet) -> Bool {
+  var taken = sheet.frames.map(frame => (frame.corner, frame.corner + vec2(frame.side, frame.side)))
+  for words in sheet.words {
+    room = (
+      vec2(words.left, words.at.y - words.height),
+      vec2(words.right, words.at.y + 0.22 * words.height),
+    )
+    if taken.any(other => boxes_meet(room, other)) { return false }
+    taken.push(room)
   }
 
   true
