@@ -4,10 +4,10 @@ import markup
 import vectors { vec2 }
 import ./curves { Vector }
 import ./grid { Square }
-import ./layout { GridSheet, Layout, Paper }
-import ./puzzle { Puzzle }
+import ./layout { GridSheet, Layout, Paper, SquareSize }
+import ./puzzle { Answer, Puzzle }
 import ./tiles { Tile }
-import ./turning { Edge }
+import ./turning { Card, Edge }
 
 pub type Page = tiles | grid | answer
 
@@ -15,14 +15,28 @@ fn mm(length: F64) -> Text { "{length.round_to(2)}" }
 
 fn pair(point: Vector) -> Text { "{mm(point.x)},{mm(point.y)}" }
 
+fn small_print(text: Str, y: F64) -> Html {
+  "<text x='{mm(layout.margin)}' y='{mm(y)}' font-size='3.7'>{text}</text>\n"
+}
+
 fn heading(title: Str, lines: [Text]) -> Html {
   x = mm(layout.margin)
   var html: Html = "<text x='{x}' y='22' font-size='7' font-weight='bold'>{title}</text>\n"
-  for i, line in lines {
-    html.add("<text x='{x}' y='{mm(29.5 + 5.2 * F64(i))}' font-size='3.7'>{line}</text>\n")
-  }
+  for i, line in lines { html.add(small_print(line, 29.5 + 5.2 * F64(i))) }
 
   html
+}
+
+fn numbered(title: Str, index: Size, count: Size) -> Text {
+  if count == 1 { title } else { "{title}, sheet {index + 1} of {count}" }
+}
+
+// This is level with the heading, on the right. It lets the teacher catch a printer that shrinks
+// the page.
+fn size_note(square_size: SquareSize?, paper: Paper) -> Html {
+  size = square_size else return ""
+  x = mm(paper.width - layout.margin)
+  "<text x='{x}' y='22' font-size='3.7' text-anchor='end'>Squares are {size} mm</text>\n"
 }
 
 fn label_size(plan: Layout) -> F64 { min(0.24 * plan.side, 4.5) }
@@ -67,19 +81,18 @@ fn turn_mark(marked: Edge, corner: Vector, plan: Layout) -> Html {
   "<polygon points='{points}' fill='#d9480f'/>\n"
 }
 
-fn tile_sheet(made: Puzzle) -> Html {
-  plan = made.layout
+fn tile_sheet(title: Str, cards: [Card], plan: Layout) -> Html {
   var instructions: List<Text> = [
     "Copy each tile into the grid square with the same label. Draw just the lines that you see!",
   ]
-  if made.cards.any(card => card.marked is not :top) {
+  if cards.any(card => card.marked is not :top) {
     instructions.push(
       "If a tile has an arrowhead, turn this page until it points up, and then copy."
     )
   }
 
-  var html = heading("Scrambled squares", instructions)
-  for place, card in made.cards {
+  var html = heading(title, instructions)
+  for place, card in cards {
     corner = plan.tile_corner(place)
     above = corner - vec2(0.0, 0.25 * label_size(plan))
     name = label(card.printed.square.label(), above, "start", plan)
@@ -112,27 +125,59 @@ fn blank_grid(sheet: GridSheet, plan: Layout) -> Html {
   html
 }
 
-fn grid_sheet(sheet: GridSheet, plan: Layout) -> Html {
-  top = heading("Your grid", [
+// This goes at the foot, below the largest grid, since the top needs its room for the pupil's name.
+fn joins_note(sheet: GridSheet, paper: Paper) -> Html {
+  var sentences = List<Text>()
+  if sheet.on_right is some(number) { sentences.push("Sheet {number} joins on the right.") }
+  if sheet.below is some(number) { sentences.push("Sheet {number} joins below.") }
+  if sentences.is_empty() { return "" }
+
+  small_print(sentences.join(" "), paper.height - layout.margin)
+}
+
+fn grid_sheet(title: Str, sheet: GridSheet, plan: Layout) -> Html {
+  top = heading(title, [
     "Find a square by the letter above it and the number beside it. If it has no tile, it stays empty.",
     "",
     "Name: ______________________________ I think it's: ______________________________",
   ])
 
-  "{top}{blank_grid(sheet, plan)}"
+  "{top}{blank_grid(sheet, plan)}{joins_note(sheet, plan.paper)}"
 }
 
 // The picture is put together from the tiles, so it shows what pupils will really get.
-fn answer_sheet(made: Puzzle) -> Html {
-  plan = made.layout
+fn answer_sheet(answer: Answer) -> Html {
+  plan = answer.layout
   [whole] = plan.grid_sheets() else panic("the answer is one page")
   var html = heading("The answer", ["For the teacher. Keep this page out of sight until the end."])
   html.add(blank_grid(whole, plan))
-  for card in made.cards {
+  for card in answer.cards {
     html.add(ink(card.upright(), plan.square_corner(whole, card.printed.square), plan))
   }
 
   html
+}
+
+fn sheets_of(made: Puzzle, page: Page) -> List<Html> {
+  plan = made.layout
+  note = size_note(made.square_size, plan.paper)
+  match page {
+    :tiles => {
+      sheets = made.tile_sheets()
+      List.filled_by(sheets.size, i => {
+        title = numbered("Scrambled squares", i, sheets.size)
+        "{tile_sheet(title, sheets[i], plan)}{note}"
+      })
+    }
+    :grid => {
+      sheets = plan.grid_sheets()
+      List.filled_by(sheets.size, i => {
+        title = numbered("Your grid", i, sheets.size)
+        "{grid_sheet(title, sheets[i], plan)}{note}"
+      })
+    }
+    :answer => [answer_sheet(made.answer)]
+  }
 }
 
 // Makes a browser print each page on its own sheet, so that the answer never shares one.
@@ -141,22 +186,19 @@ table print_style(paper: Paper) -> Html {
   :letter => "<style>@page \{ size: 8.5in 11in; margin: 0 }</style>"
 }
 
-// Returns an SVG file with these pages, one below another.
+// Returns an SVG file with all the sheets of these pages, one below another.
 pub fn render(made: Puzzle, pages: [Page]) -> Text {
   paper = made.layout.paper
-  var body: Html = ""
-  for i, page in pages {
-    content = match page {
-      :tiles => tile_sheet(made)
-      :grid => grid_sheet(made.layout.grid_sheets()[0], made.layout)
-      :answer => answer_sheet(made)
+  var body: Html = "", count = 0
+  for page in pages {
+    for content in sheets_of(made, page) {
+      top = mm(F64(count) * paper.height)
+      body.add("<g class='{page.name}' transform='translate(0 {top})'>\n{content}</g>\n")
+      count += 1
     }
-
-    top = mm(F64(i) * paper.height)
-    body.add("<g class='{page.name}' transform='translate(0 {top})'>\n{content}</g>\n")
   }
 
-  (width, height) = (mm(paper.width), mm(F64(pages.size) * paper.height))
+  (width, height) = (mm(paper.width), mm(F64(count) * paper.height))
   file: Html = """
     <svg xmlns='http://www.w3.org/2000/svg' width='{width}mm' height='{height}mm' viewBox='0 0 {width} {height}'
       font-family='Helvetica, Arial, sans-serif' fill='#27405c' stroke-linecap='round' stroke-linejoin='round'>

@@ -36,6 +36,21 @@ fn expect_a_sheet_for_each(pages: [Page], svg: Str, paper: Paper) {
   expect sheets.all(pupil.is_writing_clear)
 }
 
+fn once_for_each_sheet(pages: [Page], made: Puzzle) -> List<Page> {
+  if made.square_size is none { return pages }
+
+  pages.flat_map(
+    page => List.filled(
+      match page {
+        :tiles => made.tile_sheets().size
+        :grid => made.layout.grid_sheets().size
+        :answer => 1
+      },
+      page,
+    )
+  )
+}
+
 fn expect_pupil_rebuilds(doodles: Doodles, settings: Settings) {
   made = puzzle.make(doodles.map(outline_of), settings) catch e {
     expect e is :single_point and Set.of(doodles.flat_map(doodle => doodle)).size == 1
@@ -43,11 +58,16 @@ fn expect_pupil_rebuilds(doodles: Doodles, settings: Settings) {
   }
 
   svg = render(made, Page.all)
-  expect_a_sheet_for_each(Page.all, svg, settings.paper)
+  expect_a_sheet_for_each(once_for_each_sheet(Page.all, made), svg, settings.paper)
 
   copied = pupil.solve(svg)
   expect pupil.is_same_picture(copied, pupil.laid_over(doodles.flat_map(segments_of), copied))
-  expect pupil.is_same_picture(copied, pupil.look_at(svg, "answer").ink)
+  if settings.square_size is none {
+    expect pupil.is_same_picture(copied, pupil.look_at(svg, "answer").ink)
+  } else {
+    plain = puzzle.make(doodles.map(outline_of), Settings { ..settings, square_size: none })
+    expect render(made, [:answer]) == render(plain, [:answer])
+  }
 
   seen = pupil.tiles_on(pupil.look_at(svg, "tiles"))
   expect Set.of(seen.map(tile => copy tile.label)).size == seen.size
@@ -66,11 +86,27 @@ fn expect_pupil_rebuilds(doodles: Doodles, settings: Settings) {
 }
 
 test "a pupil who follows the sheet rebuilds the drawing" (doodles: Doodles, settings: Settings) {
-  expect_pupil_rebuilds(doodles, settings)
+  expect_pupil_rebuilds(doodles, Settings { ..settings, square_size: none })
+}
+
+test "that holds at any size of square, over several sheets" (
+  doodles: Doodles,
+  settings: Settings,
+  size: SquareSize,
+) {
+  expect_pupil_rebuilds(doodles, Settings { ..settings, square_size: size })
 }
 
 test "that holds on the smallest grid and the largest" {
   expect_pupil_rebuilds(flag, Settings { size: each(2, 26), turned: each(0, 50, 100) })
+}
+
+test "that holds with the smallest squares and the largest" {
+  expect_pupil_rebuilds(flag, Settings {
+    size: each(2, 26),
+    square_size: each(10, 100),
+    turned: 50,
+  })
 }
 
 test "that holds for a line that's drawn there and back" {
@@ -87,8 +123,14 @@ test "the pupil notices a tile with the wrong label" {
 type PageChoice = List<Page> where 1 <= it.size <= 5
 
 test "each page has a sheet to itself, whichever are chosen" (pages: PageChoice, paper: Paper) {
-  made = puzzle.make(flag.map(outline_of), Settings { size: 3, paper, turned: 100 })
-  expect_a_sheet_for_each(pages, render(made, pages), paper)
+  made = puzzle.make(flag.map(outline_of), Settings {
+    size: 3,
+    square_size: each(none, some(70)),
+    paper,
+    turned: 100,
+  })
+
+  expect_a_sheet_for_each(once_for_each_sheet(pages, made), render(made, pages), paper)
 }
 
 test "the fullest sheet still fits its paper, and is legible" {

@@ -17,13 +17,68 @@ table page_with(heading: Str) -> Str? {
 
 // Names the pages whose headings are on the sheet.
 pub fn pages_on(sheet: Sheet) -> List<Text> {
-  sheet.words.filter_map(words => page_with(words.text).map(page => "{page}"))
+  sheet.words.filter_map(
+    words => page_with(words.text.cut_text(", sheet ").0).map(page => "{page}")
+  )
 }
 
-// Returns the sheet that has the page, or a blank one if none does.
+pub fn sheets_with(page: Str, sheets: [Sheet]) -> List<Sheet> {
+  sheets.filter(sheet => pages_on(sheet).has(page))
+}
+
+// Finds the sheet that this one says joins it there, by the number in its heading.
+fn Sheet.follower(self, direction: Str, sheets: [Sheet]) -> Int? {
+  ending = " joins {direction}."
+  note = try @words.first_where(words => words.text.contains(ending))
+  number = note.text.cut_text(ending).0.words().last() else panic("a sheet's number")
+  title = "Your grid, sheet {number} of {sheets.size}"
+  sheets.find_where(sheet => sheet.words.any(words => words.text == title))
+    else panic("the sheet that's named")
+}
+
+// Returns how far each grid sheet moves when they're taped together as they say.
+pub fn tape(sheets: [Sheet]) -> List<Position> {
+  var moves = Map.of_pairs([(0, vec2(0.0, 0.0))])
+  for i, sheet in sheets {
+    (first, last) = (sheet.frames[0], sheet.frames[sheet.frames.size - 1])
+    for (direction, corner) in [
+      ("on the right", vec2(last.corner.x + last.side, first.corner.y)),
+      ("below", vec2(first.corner.x, last.corner.y + last.side)),
+    ] {
+      next = sheet.follower(direction, sheets) else continue
+      move = moves[i] + corner - sheets[next].frames[0].corner
+      if (moves.get_or_insert(next, move) - move).length() > rounding { panic("joins that agree") }
+    }
+  }
+
+  List.filled_by(sheets.size, i => moves.get(i) else panic("a place for every sheet"))
+}
+
+// Returns all of a page's sheets as one, which is blank if there are none. The grid's are taped
+// together, and the others are laid a meter apart.
 pub fn look_at(svg: Str, page: Str) -> Sheet {
-  sheets = printer.print(svg)
-  sheets.first_where(sheet => pages_on(sheet).has(page)) else Sheet { size: sheets[0].size }
+  printed = printer.print(svg)
+  sheets = sheets_with(page, printed)
+  moves = if page == "grid" {
+    tape(sheets)
+  } else {
+    List.filled_by(sheets.size, i => vec2(1000.0 * F64(i), 0.0))
+  }
+
+  var desk = Sheet { size: printed[0].size }
+  for i, sheet in sheets { desk.add(sheet, moves[i]) }
+  desk
+}
+
+fn Segment.moved(self, move: Position) -> Segment { Segment { from: @from + move, to: @to + move } }
+
+fn Sheet.add(edit self, other: Sheet, move: Position) {
+  @frames.append(other.frames.map(frame => Frame { ..frame, corner: frame.corner + move }))
+  @ink.append(other.ink.map(segment => segment.moved(move)))
+  @arrowheads.append(other.arrowheads.map(arrow => arrow.moved(move)))
+  @words.append(other.words.map(words => {
+    Words { ..words, at: words.at + move, left: words.left + move.x, right: words.right + move.x }
+  }))
 }
 
 fn Frame.center(self) -> Position { @corner + vec2(@side, @side) / 2.0 }

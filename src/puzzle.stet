@@ -1,20 +1,41 @@
 // Makes a puzzle from a drawing.
-import random { Rng }
+import random
 import ./curves { Outline }
 import ./fitting { GridSize }
 import ./grid { Square }
-import ./layout { Capacity, Layout, Paper }
+import ./layout { Capacity, Layout, Paper, SquareSize }
 import ./placement { moved, shifts, trouble_at }
 import ./shuffling
 import ./tiles { Tile }
 import ./trouble
 import ./turning { Card, Percent }
 
-pub data Settings { size: GridSize = 6, paper: Paper = :a4, seed: Int = 1, turned: Percent = 0 }
+pub data Settings {
+  size: GridSize = 6,
+  square_size: SquareSize? = none,  // with none, the squares shrink to fit one sheet
+  paper: Paper = :a4,
+  seed: Int = 1,
+  turned: Percent = 0,
+}
+
+// The puzzle as it is with no size chosen. Even the cards' order is kept, so that a size changes no
+// byte of the answer page.
+pub data Answer { layout: Layout, cards: List<Card> }
 
 pub data Puzzle {
   layout: Layout,
-  cards: List<Card>,  // in the tile sheet's order
+  cards: List<Card>,  // in the tile sheets' order
+  square_size: SquareSize?,
+  answer: Answer,
+}
+
+// Returns the cards on each tile sheet.
+pub fn Puzzle.tile_sheets(self) -> List<List<Card>> {
+  per_sheet = @layout.tiles_per_sheet.total()
+  List.filled_by(
+    @cards.size.ceil_div(per_sheet),
+    i => copy @cards[i * per_sheet..].first_items(per_sheet),
+  )
 }
 
 // The tiles as a pupil sees them, once she has followed the turn marks.
@@ -31,15 +52,16 @@ fn plan_layout(inked: [Tile], paper: Paper) -> Layout {
   layout.plan(paper, last_column + 1, last_row + 1, inked.size)
 }
 
-fn deal(inked: [Tile], per_sheet: Capacity, turned: Percent, edit rng: Rng) -> List<Card> {
-  // Once the marks are followed, the sheet has just the tiles that were clipped.
+fn deal(inked: [Tile], per_sheet: Capacity, settings: Settings) -> List<Card> {
+  // Once the marks are followed, the cards are just the tiles that were clipped.
   claim is_permutation(result.map(card => card.upright()), inked)
 
-  turning.turn_some(shuffling.shuffle(inked, per_sheet, edit rng), turned, edit rng)
+  var rng = random.new(settings.seed)
+  turning.turn_some(shuffling.shuffle(inked, per_sheet, edit rng), settings.turned, edit rng)
 }
 
 pub fn make(outlines: [Outline], settings: Settings) -> Puzzle {
-  // No square is on the sheet twice, and none there is empty.
+  // No square is on the sheets twice, and none there is empty.
   claim if succeeds { result.cards.all_distinct(card => card.printed.square) }
   claim if succeeds {
     every card in result.cards { card.printed.lines.size > 0 }
@@ -64,11 +86,18 @@ pub fn make(outlines: [Outline], settings: Settings) -> Puzzle {
 
   strokes = fitting.fit(outlines, settings.size)
   inked = placement.clip_at_best_position(strokes)
-  plan = plan_layout(inked, settings.paper)
-  var rng = random.new(settings.seed)
-  made = Puzzle {
-    layout: plan,
-    cards: deal(inked, plan.tiles_per_sheet, settings.turned, edit rng),
+  one_page = plan_layout(inked, settings.paper)
+  answer = Answer { layout: one_page, cards: deal(inked, one_page.tiles_per_sheet, settings) }
+  var made = Puzzle {
+    layout: one_page,
+    cards: answer.cards,
+    square_size: settings.square_size,
+    answer,
+  }
+
+  if settings.square_size is some(size) {
+    made.layout = one_page.resized(size)
+    made.cards = deal(inked, made.layout.tiles_per_sheet, settings)
   }
 
   spec upright = made.upright_tiles()
