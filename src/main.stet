@@ -3,7 +3,7 @@ import cli
 import io
 import system
 import ./fitting { GridSize }
-import ./layout { Paper }
+import ./layout { Paper, SquareSize }
 import ./pages { Page }
 import ./puzzle { Settings }
 import ./svg/drawing
@@ -15,6 +15,7 @@ data Options {
   drawing: cli.FileOrDash,
   out: cli.File?,         // where to save the puzzle, in place of printing it
   squares: GridSize = 6,  // how many squares along the grid's longer side
+  size: SquareSize?,      // each square's side in millimeters, on as many sheets as that takes
   turn: Percent = 0,      // what percentage of the tiles to turn, for older pupils
   pages: List<Page>,      // make only this page, and repeat it for more
   paper: Paper = :a4,     // the size of the pages
@@ -25,6 +26,7 @@ Options is cli.Cli {
   drawing as "DRAWING",
   out as "-o --out FILE",
   squares as "-n --squares N",
+  size as "--size MM",
   turn as "-t --turn PERCENT",
   pages as "-p --page",
   paper as "--paper"
@@ -97,6 +99,7 @@ fn run(options: Options) {
 
   settings = Settings {
     size: options.squares,
+    square_size: options.size,
     paper: options.paper,
     seed: options.seed,
     turned: options.turn,
@@ -104,6 +107,7 @@ fn run(options: Options) {
 
   made = puzzle.make(found.outlines, settings) catch e { fail Failure.bad_drawing(e.message) }
   warn(made.warnings())
+  if options.size is not none { io.print_error("scramble: {made.paper_needed()}") }
 
   svg = pages.render(made, if options.pages.is_empty() { Page.all } else { options.pages })
   save(svg, options.out?.path(), options.drawing.path(), source) catch io.Error(e) {

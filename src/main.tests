@@ -4,6 +4,7 @@ import server/scenarios {
 }
 import sim
 import ./artist { Figure, Oval, Part, Sketch }
+import ./printer
 import ./pupil
 import ./teacher
 
@@ -137,6 +138,53 @@ test "--page makes a handout with no answer in it" with scenarios {
     answer = run_command("kite.svg --page answer").stdout
     expect pupil.look_at(answer, "answer").ink.size == pupil.solve(whole).size
     expect pupil.look_at(answer, "tiles").frames.is_empty()
+  })
+}
+
+fn polyline(points: Str) -> Text {
+  "<svg viewBox='0 0 100 100'><polyline points='{points}' fill='none' stroke='black'/></svg>"
+}
+
+const wedge = polyline("10,20 90,35 45,90 10,20")
+const dash = polyline("10,50 90,50")
+
+test "--size says what it takes, and that's what is printed" with scenarios {
+  (input, options, tile_sheets, across, down, whole) = each(
+    (wedge[..], "-n 3 --size 40", 1, 1, 1, "120 by 80"),
+    (wedge[..], "-n 3 --size 83", 5, 2, 1, "249 by 166"),
+    (wedge[..], "-n 9 --size 34 --paper letter", 2, 2, 2, "306 by 272"),
+    (dash[..], "-n 20 --size 30", 1, 4, 1, "600 by 30"),
+    (dash[..], "-n 21 --size 30", 2, 5, 1, "630 by 30"),
+    (dash[..], "-n 20 --size 100", 20, 20, 1, "2000 by 100"),
+    (owl, "-n 10 --size 30", 3, 2, 2, "270 by 300"),
+  )
+
+  with_tool(() => {
+    result = run_command("- {options}", input: input)
+    expect result.exit_code == 0
+    expect result.stderr.lines().last()
+      == "scramble: tile sheets: {tile_sheets}, "
+        + "grid sheets: {across * down} ({across} across, {down} down), whole grid: {whole} mm"
+    expect printer.print(result.stdout).flat_map(pupil.pages_on).join(" ")
+      == "tiles ".repeat(tile_sheets) + "grid ".repeat(across * down) + "answer"
+  })
+}
+
+test "that line comes after the warnings, whichever pages are made" with scenarios {
+  with_tool(() => {
+    options = each("", "-p tiles", "-p answer -o p.svg", "-p grid -p grid")
+    expect run_command("- -n 2 --size 10 {options}", input: dash).stderr
+      == "scramble: neighbors B1 and A1 are side by side on the tile sheet\n"
+        + "scramble: tile sheets: 1, grid sheets: 1 (1 across, 1 down), whole grid: 20 by 10 mm\n"
+  })
+}
+
+test "--size is a whole number from 10 to 100" with scenarios {
+  with_tool(() => {
+    expect run_command("kite.svg --size {each(-30, 0, 9, 101)}")
+      == refusal(2, "--size must be 10 to 100 (see --help)")
+    expect run_command("kite.svg --size 12.5")
+      == refusal(2, "--size has to be an integer (see --help)")
   })
 }
 

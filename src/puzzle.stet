@@ -163,3 +163,12 @@ pub fn Puzzle.warnings(self) -> List<Text> {
   hints = shuffling.hints(squares, @layout.tiles_per_sheet)
   warnings + hints.map(pair => neighbors_warning(squares[pair.first], squares[pair.second]))
 }
+
+// Says what one set of tile sheets and one grid take.
+pub fn Puzzle.paper_needed(self) -> Text {
+  (across, down) = (@layout.sheets_across(), @layout.sheets_down())
+  (width, height) = (F64(@layout.columns) * @layout.side, F64(@layout.rows) * @layout.side)
+  "tile sheets: {@tile_sheets().size}, "
+    + "grid sheets: {across * down} ({across} across, {down} down), "
+    + "whole grid: {width} by {height} mm"
+}
