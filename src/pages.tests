@@ -1,6 +1,6 @@
 import random
 import ./curves { Curve, Outline }
-import ./printer { Segment }
+import ./printer { Segment, Sheet }
 import ./pupil
 import ./puzzle { Settings }
 import ./teacher
@@ -165,16 +165,106 @@ test "the warnings name just the flawed tiles, all over the grid" {
 }
 
 // The simulated pupil can't read, so these are the instructions that it's built to follow.
+const how_to_copy =
+  "Copy each tile into the grid square with the same label. Draw just the lines that you see!"
+
+const how_to_turn = "If a tile has an arrowhead, turn this page until it points up, and then copy."
+const how_to_find = "Find a square by the letter above it and the number beside it. If it has no tile, it stays empty."
+
+const name_line =
+  "Name: ______________________________ I think it's: ______________________________"
+
 test "the pupils' pages say how to copy, and nothing of the subject" {
   svg = render(puzzle.make(flag.map(outline_of), Settings { turned: 50 }), Page.all)
   writing =
     ["tiles", "grid"].flat_map(page => pupil.look_at(svg, page).words.map(words => copy words.text))
-  expect writing.filter(text => text.size > "Z26".size) == [
-    "Scrambled squares",
-    "Copy each tile into the grid square with the same label. Draw just the lines that you see!",
-    "If a tile has an arrowhead, turn this page until it points up, and then copy.",
-    "Your grid",
-    "Find a square by the letter above it and the number beside it. If it has no tile, it stays empty.",
-    "Name: ______________________________ I think it's: ______________________________",
-  ]
+  expect writing.filter(text => text.size > "Z26".size)
+    == ["Scrambled squares", how_to_copy, how_to_turn, "Your grid", how_to_find, name_line]
+}
+
+// Expects the sheet to have its heading, its size and these lines, and nothing else but labels.
+fn expect_writing(sheets: [Sheet], i: Size, title: Str, size: SquareSize, lines: List<Text>) {
+  number = if sheets.size > 1 { ", sheet {i + 1} of {sheets.size}" } else { "" }
+  writing = sheets[i].words.map(words => copy words.text).filter(text => text.size > "Z26".size)
+  expect writing == ["{title}{number}"] + lines + ["Squares are {size} mm"]
+  expect pupil.is_writing_clear(sheets[i])
+}
+
+fn expect_tile_sheets(sheets: [Sheet], size: SquareSize, paper: Paper) {
+  (width, height) = if paper is :a4 { (18200, 23900) } else { (18790, 22140) }
+  room = (width / (134 * size)) * (height / (144 * size))
+  for i, sheet in sheets {
+    expect sheet.frames.all(frame => frame.side == F64(size))
+    expect sheet.frames.size == room or (i == sheets.size - 1 and 0 < sheet.frames.size < room)
+    expect pupil.are_tiles_apart(sheet)
+
+    var lines: List<Text> = [how_to_copy]
+    if not sheet.arrowheads.is_empty() { lines.push(how_to_turn) }
+    expect_writing(sheets, i, "Scrambled squares", size, lines)
+  }
+}
+
+fn expect_grid_sheets(sheets: [Sheet], size: SquareSize, paper: Paper, columns: Int, rows: Int) {
+  (width, height) = if paper is :a4 { (1660, 2230) } else { (1719, 2054) }
+  (fit_across, fit_down) = (width / (10 * size), height / (10 * size))
+  across = columns.ceil_div(fit_across)
+  expect sheets.size == across * rows.ceil_div(fit_down)
+  for i, sheet in sheets {
+    on_right = if (i + 1) % across != 0 { "Sheet {i + 2} joins on the right." } else { "" }
+    below = if i + across < sheets.size { "Sheet {i + across + 1} joins below." } else { "" }
+    lines: List<Text> = [how_to_find, name_line, "{on_right} {below}".trim()]
+    expect_writing(sheets, i, "Your grid", size, lines.filter(line => not line.is_empty()))
+  }
+
+  // Each square is found by its own sheet's letters and numbers, and taping puts it in its place.
+  expect sheets.sum(sheet => sheet.frames.size) == columns * rows
+  moves = pupil.tape(sheets)
+  for row in 0..rows {
+    for column in 0..columns {
+      i = row / fit_down * across + column / fit_across
+      frame = pupil.square_for(Square { column, row }.label(), sheets[i])
+      place = sheets[0].frames[0].corner + vec2(F64(column), F64(row)) * F64(size)
+      expect frame.side == F64(size) and (frame.corner + moves[i] - place).length() < 0.001
+    }
+  }
+}
+
+// The drawing is an L, so some grid sheets get no tile.
+fn expect_sheets(width: Peg, height: Peg, settings: Settings, size: SquareSize) {
+  corner = outline_of([(0, 0), (0, height), (width, height)])
+  made = puzzle.make([corner], Settings { ..settings, square_size: size })
+  sheets = printer.print(render(made, [:tiles, :grid]))
+  expect_grid_sheets(
+    pupil.sheets_with("grid", sheets),
+    size,
+    settings.paper,
+    made.layout.columns,
+    made.layout.rows,
+  )
+
+  tile_sheets = pupil.sheets_with("tiles", sheets)
+  expect_tile_sheets(tile_sheets, size, settings.paper)
+  expect tile_sheets.sum(sheet => sheet.frames.size) == made.cards.size
+  expect tile_sheets.sum(sheet => sheet.arrowheads.size)
+    == (made.cards.size * settings.turned).ceil_div(100)
+}
+
+type Reach = Int where 1 <= it <= 10
+
+test "sheets of a chosen size are filled, headed and joined" (
+  width: Reach,
+  height: Reach,
+  settings: Settings,
+  size: SquareSize,
+) {
+  expect_sheets(width, height, settings, size)
+}
+
+test "that holds for the largest grid, with an exact fit and with just one turned tile" {
+  expect_sheets(
+    10,
+    10,
+    Settings { size: 26, paper: each(Paper.all), turned: each(1, 100) },
+    each(10, 19, 30, 83, 84, 100),
+  )
 }
