@@ -5,7 +5,7 @@ import system
 import ./fitting { GridSize }
 import ./layout { Paper, SquareSize }
 import ./pages { Page }
-import ./puzzle { Settings }
+import ./puzzle { Puzzle, Settings }
 import ./svg/drawing
 import ./turning { Percent }
 
@@ -32,7 +32,15 @@ Options is cli.Cli {
   paper as "--paper"
 }
 
-type Failure = bad_drawing(Text) | cannot_read(Text) | would_overwrite | cannot_write(Text)
+// Chromium prints each A4 page a little higher than the last, by 8 mm at the sixtieth.
+const max_sheets = 60
+
+type Failure =
+  | bad_drawing(Text)
+  | cannot_read(Text)
+  | too_many_sheets(Int)
+  | would_overwrite
+  | cannot_write(Text)
 
 // Only one call can change a file, and it replaces a file whole or not at all. It's made only once
 // that very file is known not to hold the drawing that was read.
@@ -67,6 +75,14 @@ fn save(svg: Str, out: Path?, original: Path?, source: [u8]) {
   }
 
   io.save_or_print(out, add => add(svg))
+}
+
+// Says how much paper a chosen size takes, unless these pages take too much.
+fn check_paper(made: Puzzle, chosen: [Page]) {
+  count = chosen.sum(page => pages.sheet_count(made, page))
+  if count > max_sheets { fail Failure.too_many_sheets(count) }
+
+  io.print_error("scramble: {made.paper_needed()}")
 }
 
 fn run(options: Options) {
@@ -107,9 +123,11 @@ fn run(options: Options) {
 
   made = puzzle.make(found.outlines, settings) catch e { fail Failure.bad_drawing(e.message) }
   warn(made.warnings())
-  if options.size is not none { io.print_error("scramble: {made.paper_needed()}") }
 
-  svg = pages.render(made, if options.pages.is_empty() { Page.all } else { options.pages })
+  chosen = if options.pages.is_empty() { Page.all } else { options.pages[..] }
+  if options.size is not none { check_paper(made, chosen) }
+
+  svg = pages.render(made, chosen)
   save(svg, options.out?.path(), options.drawing.path(), source) catch io.Error(e) {
     fail Failure.cannot_write("{e}")
   }
@@ -125,6 +143,11 @@ fn main() -> u8 {
     return match failure {
       :bad_drawing(message) => report_error(1, message)
       :cannot_read(message) => report_error(2, message)
+      :too_many_sheets(count) => report_error(
+        2,
+        "that takes {count} sheets, and {max_sheets} is the most, "
+          + "so try a smaller --size or fewer pages",
+      )
       :would_overwrite => report_error(2, "--out is the drawing itself, so choose another name")
       :cannot_write(message) => report_error(3, "the puzzle wasn't written: {message}")
     }

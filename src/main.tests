@@ -188,6 +188,40 @@ test "--size is a whole number from 10 to 100" with scenarios {
   })
 }
 
+test "with --size, a file may have 60 sheets, counting repeats" with scenarios {
+  with_tool(() => {
+    sixty = "- -n 20 --size 100 -p tiles -p grid -p grid"
+    expect printer.print(run_command(sixty, input: dash).stdout).size == 60
+    expect run_command("{sixty} -p answer {each("", "-o old.svg", "-o new.svg")}", input: dash)
+      == refusal(
+        2,
+        "that takes 61 sheets, and 60 is the most, so try a smaller --size or fewer pages",
+      )
+    expect read_file("old.svg") == "old" and read_file("new.svg") is none
+  })
+}
+
+test "only the pages that are asked for count, and warnings come before the refusal"
+    with scenarios {
+  with_tool(() => {
+    masked = kite.replace("<polygon", "<polygon mask='url(#a)'")
+    refused = run_command("- -n 26 --size 100", input: masked)
+    expect refused.exit_code == 2
+    expect refused.stderr.starts_with(
+      "scramble: mask is ignored, so check the answer page\nscramble: that takes "
+    )
+
+    answer = run_command("- -n 26 --size 100 -p answer", input: masked)
+    expect answer.exit_code == 0 and answer.stdout == run_command("kite.svg -n 26 -p answer").stdout
+  })
+}
+
+test "without --size, a file may have more sheets" with scenarios {
+  with_tool(() => {
+    expect printer.print(run_command("kite.svg" + " -p grid".repeat(61)).stdout).size == 61
+  })
+}
+
 test "neighbors that can't be kept apart are reported" with scenarios {
   with_tool(() => {
     result = run_command("- -n 2", input: "<svg stroke='black'><line x2='9'/></svg>")

@@ -158,6 +158,14 @@ fn answer_sheet(answer: Answer) -> Html {
   html
 }
 
+pub fn sheet_count(made: Puzzle, page: Page) -> Int {
+  match page {
+    :tiles => made.tile_sheet_count()
+    :grid => made.layout.sheets_across() * made.layout.sheets_down()
+    :answer => 1
+  }
+}
+
 fn sheets_of(made: Puzzle, page: Page) -> List<Html> {
   plan = made.layout
   note = size_note(made.square_size, plan.paper)

@@ -29,13 +29,14 @@ pub data Puzzle {
   answer: Answer,
 }
 
+pub fn Puzzle.tile_sheet_count(self) -> Size {
+  @cards.size.ceil_div(@layout.tiles_per_sheet.total())
+}
+
 // Returns the cards on each tile sheet.
 pub fn Puzzle.tile_sheets(self) -> List<List<Card>> {
   per_sheet = @layout.tiles_per_sheet.total()
-  List.filled_by(
-    @cards.size.ceil_div(per_sheet),
-    i => copy @cards[i * per_sheet..].first_items(per_sheet),
-  )
+  List.filled_by(@tile_sheet_count(), i => copy @cards[i * per_sheet..].first_items(per_sheet))
 }
 
 // The tiles as a pupil sees them, once she has followed the turn marks.
@@ -168,7 +169,7 @@ pub fn Puzzle.warnings(self) -> List<Text> {
 pub fn Puzzle.paper_needed(self) -> Text {
   (across, down) = (@layout.sheets_across(), @layout.sheets_down())
   (width, height) = (F64(@layout.columns) * @layout.side, F64(@layout.rows) * @layout.side)
-  "tile sheets: {@tile_sheets().size}, "
+  "tile sheets: {@tile_sheet_count()}, "
     + "grid sheets: {across * down} ({across} across, {down} down), "
     + "whole grid: {width} by {height} mm"
 }
