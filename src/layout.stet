@@ -116,10 +116,58 @@ fn span(index: Size, per_sheet: Count, total: Count) -> Span {
   Span { start: index * per_sheet, end: min((index + 1) * per_sheet, total) }
 }
 
+spec fn GridSheet.has(self, column: Int, row: Int) -> Bool {
+  @columns.start <= column < @columns.end and @rows.start <= row < @rows.end
+}
+
+spec fn Span.fits(self, per_sheet: Count, total: Count) -> Bool {
+  0 <= @start < @end <= total and @end - @start <= per_sheet
+}
+
+spec fn Span.overlaps(self, other: Span) -> Bool { @start < other.end and other.start < @end }
+
 // Splits the grid between whole squares. The sheets are in reading order, and numbered from 1.
 pub fn Layout.grid_sheets(self) -> List<GridSheet> {
+  // Each sheet has some of the grid, and no more than it has room for.
+  claim every sheet in result {
+    sheet.columns.fits(@squares_per_sheet.columns, @columns)
+      and sheet.rows.fits(@squares_per_sheet.rows, @rows)
+  }
+
+  // Every square is on a sheet, and none is on two.
+  claim every row in 0..@rows {
+    every column in 0..@columns {
+      any sheet in result { sheet.has(column, row) }
+    }
+  }
+
+  claim every i, sheet in result {
+    every j in 0..i {
+      not (sheet.columns.overlaps(result[j].columns) and sheet.rows.overlaps(result[j].rows))
+    }
+  }
+
+  // Wherever the grid goes on, the sheet that's named carries on from that very edge.
+  claim every sheet in result {
+    if sheet.on_right is some(number) {
+      result[number - 1].rows == sheet.rows
+        and result[number - 1].columns.start == sheet.columns.end
+    } else {
+      sheet.columns.end == @columns
+    }
+  }
+
+  claim every sheet in result {
+    if sheet.below is some(number) {
+      result[number - 1].columns == sheet.columns
+        and result[number - 1].rows.start == sheet.rows.end
+    } else {
+      sheet.rows.end == @rows
+    }
+  }
+
   (across, down) = (@sheets_across(), @sheets_down())
-  List.filled_by(across * down, i => {
+  sheets = List.filled_by(across * down, i => {
     (x, y, number) = (i % across, i / across, i + 1)
     GridSheet {
       columns: span(x, @squares_per_sheet.columns, @columns),
@@ -128,6 +176,33 @@ pub fn Layout.grid_sheets(self) -> List<GridSheet> {
       below: if y + 1 < down { number + across } else { none },
     }
   })
+
+  prove every i in 0..sheets.size {
+    (i + across) % across == i % across and (i + across) / across == i / across + 1
+  } by {
+    reading_order(i % across, i / across + 1, across)
+  }
+
+  spec room = @squares_per_sheet
+  prove every row in 0..@rows {
+    every column in 0..@columns {
+      any sheet in sheets { sheet.has(column, row) }
+    }
+  } by {
+    spec x = column / room.columns
+    spec y = row / room.rows
+    prove x < across and y < down
+    reading_order(x, y, across)
+    prove sheets[y * across + x].has(column, row)
+  }
+
+  sheets
+}
+
+proof fn reading_order(x: Int, y: Int, across: Int) {
+  require 0 <= x < across, y >= 0
+
+  claim (y * across + x) % across == x and (y * across + x) / across == y
 }
 
 // Returns the top left corner of a square of the grid, on the sheet that has it.

@@ -167,6 +167,9 @@ pub fn sheet_count(made: Puzzle, page: Page) -> Int {
 }
 
 fn sheets_of(made: Puzzle, page: Page) -> List<Html> {
+  // The limit on a file's sheets counts just those that are drawn.
+  claim result.size == sheet_count(made, page)
+
   plan = made.layout
   note = size_note(made.square_size, plan.paper)
   match page {

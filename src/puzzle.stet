@@ -35,6 +35,18 @@ pub fn Puzzle.tile_sheet_count(self) -> Size {
 
 // Returns the cards on each tile sheet.
 pub fn Puzzle.tile_sheets(self) -> List<List<Card>> {
+  // No sheet is empty or too full, and only the last has room left.
+  spec room = @layout.tiles_per_sheet.columns * @layout.tiles_per_sheet.rows
+  claim every i, sheet in result {
+    0 < sheet.size <= room and (sheet.size == room or i == result.size - 1)
+  }
+
+  // Each card is in its own place, and the sheets have nothing else.
+  claim every i, card in @cards { result[i / room][i % room] == card }
+  claim every i, sheet in result {
+    every place, card in sheet { card == @cards[i * room + place] }
+  }
+
   per_sheet = @layout.tiles_per_sheet.total()
   List.filled_by(@tile_sheet_count(), i => copy @cards[i * per_sheet..].first_items(per_sheet))
 }
@@ -75,6 +87,16 @@ pub fn make(outlines: [Outline], settings: Settings) -> Puzzle {
       tiles.are_tiles_of(result.upright_tiles(), tiles.pieces_of(moved(scaled, shift)))
         and every other in shifts { trouble_at(scaled, shift) <= trouble_at(scaled, other) }
     }
+  }
+
+  // The cuts depend on the drawing and the number of squares alone, and the answer has the same
+  // tiles.
+  claim if fitting.fit(outlines, settings.size) returns scaled {
+    succeeds and is_permutation(result.upright_tiles(), placement.clip_at_best_position(scaled))
+  }
+
+  claim if succeeds {
+    is_permutation(result.answer.cards.map(card => card.upright()), result.upright_tiles())
   }
 
   // The grid has a square for every card.
