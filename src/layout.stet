@@ -177,12 +177,12 @@ pub fn Layout.grid_sheets(self) -> List<GridSheet> {
     }
   })
 
+  // The sheet that comes a whole row later is directly below.
   prove every i in 0..sheets.size {
     (i + across) % across == i % across and (i + across) / across == i / across + 1
-  } by {
-    reading_order(i % across, i / across + 1, across)
   }
 
+  // Dividing a square's column and row by a sheet's capacity finds its sheet.
   spec room = @squares_per_sheet
   prove every row in 0..@rows {
     every column in 0..@columns {
@@ -191,18 +191,10 @@ pub fn Layout.grid_sheets(self) -> List<GridSheet> {
   } by {
     spec x = column / room.columns
     spec y = row / room.rows
-    prove x < across and y < down
-    reading_order(x, y, across)
     prove sheets[y * across + x].has(column, row)
   }
 
   sheets
-}
-
-proof fn reading_order(x: Int, y: Int, across: Int) {
-  require 0 <= x < across, y >= 0
-
-  claim (y * across + x) % across == x and (y * across + x) / across == y
 }
 
 // Returns the top left corner of a square of the grid, on the sheet that has it.
