@@ -11,9 +11,10 @@ The puzzle is one SVG with three pages: the tiles, the blank grid and the answer
 | Option | Meaning | Default |
 |-|-|-|
 | `-o`, `--out FILE` | Where to save the puzzle | standard output |
-| `-n`, `--squares N` | Squares along the grid's longer side, 2 to 26. More than about 12 makes them small | 6 |
+| `-n`, `--squares N` | Squares along the grid's longer side, 2 to 26. More than about 12 makes them small, unless you give `--size` | 6 |
+| `--size MM` | The side of every tile and blank square, in whole millimeters from 10 to 100 | as large as fits one page |
 | `-t`, `--turn PERCENT` | The share of tiles to turn. An arrowhead marks a turned tile's top | 0 |
-| `-p`, `--page NAME` | Make only `tiles`, `grid` or `answer`. It can be repeated | all three |
+| `-p`, `--page NAME` | Make only `tiles`, `grid` or `answer`, with all of its sheets. It can be repeated | all three |
 | `--paper NAME` | `a4` or `letter` | `a4` |
 | `--seed N` | Another number gives another shuffle, and the same one repeats it | 1 |
 
@@ -26,9 +27,19 @@ A `<style>`'s rules are applied if they select by one element name, one `.class`
 - Lines that a later filled shape covers are kept.
 - White shapes with no stroke are left out even on top of ink, and white lines are drawn in black.
 
-The command tries 625 grid positions and reshuffles neighbors apart. It names any tiny fragments, overloaded squares and side-by-side neighbors that remain on standard error, and still exits with 0. It exits with 1 for a drawing that it can't use, 2 for a wrong option or a file that it can't read, and 3 if it can't write the puzzle.
+The command tries 625 grid positions and reshuffles neighbors apart. It names any tiny fragments, overloaded squares and side-by-side neighbors that remain on standard error, and still exits with 0. It exits with 1 for a drawing that it can't use, 2 for a wrong option, too many sheets or a file that it can't read, and 3 if it can't write the puzzle.
+
+## Choosing the squares' size
+With `--size`, the tiles and the blank grid take as many sheets as they need. After any warnings, a line on standard error says how many:
+
+    $ out/scramble drawings/owl.svg -n 10 --size 30 -o out/owl.svg
+    scramble: the best grid position still leaves tiny fragments in C7, E3, H8, I6
+    scramble: tile sheets: 3, grid sheets: 4 (2 across, 2 down), whole grid: 270 by 300 mm
+
+Pupils trim the grid sheets, and tape them together as the foot of each one says. The pupils' sheets also say "Squares are 30 mm", so measure one to catch a printer that shrinks them. The answer stays one page, just as it is without `--size`.
 
 ## Limits
+- **60 sheets.** With `--size`, a file may have 60 sheets, counting just the pages that you ask for, with their repeats. That's because Chromium prints each A4 page a little higher than the last, by 8 mm at the sixtieth. For more, the command writes nothing and exits with 2. Try a smaller `--size`, or make the tiles and the grid in separate runs with `--page`.
 - **Writing through the shell.** Nothing protects a drawing that the shell writes to, as in `scramble d.svg > d.svg` or `>> d.svg`. Use `--out`.
 - **Partly overlapping curves.** A curve or a slanting line that lies along just a part of another may count as ink twice. That can move the grid, or get a square called overloaded.
 - **Reading tags by HTML's rules.** A tag's case doesn't matter, and a change of the default namespace isn't noticed. So `<Circle>` is drawn with no warning, though a viewer doesn't show it. UTF-16 and some valid but unusual XML are refused.
@@ -39,7 +50,10 @@ The proofs about tiles start once the drawing has been scaled, turned into strai
 - A straight line is cut into pieces that join up from one end to the other. Each is inside its own square, none doubles back or runs past the end, and no cut is more than a thousandth of a square from the line.
 - The puzzle has one tile for each square with ink, and no other. Turned until its marked edge is up, and never mirrored, each tile has all of its square's pieces and no others. The grid is large enough for them all.
 - Those tiles are cut at one of the positions that are tried, and no other has a lower trouble score. The score itself, and which positions are tried, are only tested.
-- There's a warning for every pair of neighbors that are side by side in the sheet's rows and columns, and the search for them finds no other pairs. Its wording is only tested.
+- The tiles are the same with any `--size` or none, and the answer is made of those same tiles.
+- Each tile is on just one tile sheet. No sheet is empty or has more than it has room for, and only the last has room left.
+- Each square of the grid is on just one grid sheet, and no sheet has more columns or rows than it has room for. Wherever the grid goes on to the right or below, a sheet has the number of the one that carries on from that edge. How much room a sheet of either kind has, and the words that are printed on it, are only tested.
+- There's a warning for every pair of neighbors that are side by side in one sheet's rows and columns, and the search for them finds no other pairs. Its wording is only tested.
 - The list of squares for a flaw has just the tiles that are found to have it. Finding the flaws, and wording that warning, are only tested.
 - No puzzle is written until the reader's warnings and the puzzle's have been passed on, with one message on standard error for each. What the messages say is only tested.
 - The only way that the program changes a file is by saving the puzzle, and it does so only after checking that file against the drawing that was read. If the drawing is given by name, the system has also just said that the two aren't the same file.
@@ -48,7 +62,8 @@ The proofs about tiles start once the drawing has been scaled, turned into strai
 `--out` is refused if it's the drawing's file, or holds the same bytes as the drawing. The comparison of bytes is only tested. A drawing that comes on standard input is protected only while its file holds just the bytes that were read.
 
 ## What's only tested
-- **The printed pages.** A simulated printer cuts the SVG into sheets. Each page has to have a sheet of the right size to itself, with every mark on the paper and dark enough to see. The tests run no real browser.
+- **The printed pages.** A simulated printer cuts the SVG into sheets. Each page has to have a sheet of the right size to itself, with every mark on the paper and dark enough to see. No text may run into a tile, the grid or other text, going by an estimate of its width. The tests run no real browser.
+- **Squares of a chosen size.** The room on a sheet is checked at every size, on both papers. On generated puzzles, every printed tile and blank square has to be just that size, each sheet has to have the right words, and the answer page can't change by a byte. A simulated pupil tapes the grid sheets together as they say, and rebuilds drawings of straight lines on them. The line on standard error and the limit of 60 sheets are tried on examples.
 - **Rebuilding the drawing.** A simulated pupil, who sees only those sheets, follows the labels and arrowheads on generated drawings. For straight lines, the copy has to match the drawing and the answer page to 0.05 mm. For arcs, curves and transforms, which go through the whole command as SVG, the answer page has to match both the copy and the drawing that closely. The pupil also looks for repeated labels, and for empty or overlapping tiles.
 - **The warnings.** A simulated teacher measures the printed tiles, and the warnings have to name just the flawed ones and the neighbors that are side by side. A tile that print leaves in doubt, such as one that's right at a limit, may go either way.
 - **Reading the SVG:** which shapes show, what's refused, and what's ignored with a warning. Generated style rules have to give what attributes do, in CSS's order of strength. Generated figures have to be left out just when they're off the page or unpainted. On the owl, a mark that's left out has to leave the puzzle the same, byte for byte.
