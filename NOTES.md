@@ -9,12 +9,13 @@ None.
 3. If two neighboring squares are side by side on a tile sheet, the teacher is told which.
 4. The grid lies where it makes the least trouble, of all the positions that were tried.
 5. The pupils' pages don't give the subject away.
-6. The teacher's drawing is never overwritten, and a run that fails leaves no half-written puzzle.
+6. The teacher's drawing is never overwritten, and a run that fails leaves no half-written puzzle or answer.
 7. A drawing gives the same puzzle whether its properties come from simple rules or from attributes. A shape's size and position are the exception: a rule's are ignored with a warning, as a `style`'s are.
 8. A mark that's left out changes nothing: the puzzle is byte for byte that of the drawing without it.
 9. No line that a viewer shows on the page is left out without a warning. A white background's edge isn't a line.
 10. With `--size`, every tile and blank square is just that size, and whole on one sheet. The grid sheets, joined as they say, have every square exactly once, in its place.
 11. `--size` never changes how the drawing is cut into squares.
+12. With `--answer`, the puzzle has no answer page. It and the answer's file are, byte for byte, what two runs with `--page` make, and neither is saved over the other.
 
 ## Other rules that a user would notice
 - The drawing is an SVG file.
@@ -46,4 +47,8 @@ None.
 - Clip paths, masks, markers, dashes, patterns, filters, animations, scripts, XML entities and defaults, `systemLanguage`, `requiredExtensions`, `preserveAspectRatio="none"`, a shape's size or position in its `style`, SVG elements with a prefix other than `svg:`, and the CSS properties `transform-origin`, `transform-box`, `translate`, `rotate` and `scale` are ignored, with a warning.
 - The file has to be UTF-8 or close to it, and is split into tags by HTML's rules. So a name's case doesn't matter, and a change of the default namespace isn't noticed.
 - Lengths in percent or em, nested `<svg>`, `<switch>`, `<foreignObject>` and any element after the closing `</svg>` are refused, with their line number.
-- `--out` is refused if it's the drawing's file, or holds the same bytes as the drawing. Any other file is replaced.
+- `--out` or `--answer` is refused if it's the drawing's file, or holds the same bytes as the drawing, and so are the two together if they name one file. Nothing is written then, and the exit code is 2. Any other file is replaced.
+- `--answer` with `--page answer` is refused before the drawing is read.
+- With `--answer`, each warning and the line about `--size` still come once, and the limit of 60 sheets counts just the puzzle's.
+- The answer's file is begun before the puzzle is written, and finished after it. So if either can't be begun, as when its folder is missing, neither is written, and a puzzle that fails leaves the old answer.
+- If the answer's file changes while the puzzle is written, it's taken to be the puzzle's file under another name, as in `--answer a.svg > a.svg`. It keeps the puzzle, the answer isn't written, and the exit code is 3.
