@@ -1,4 +1,5 @@
-// Reads the command line and the drawing, and writes the puzzle. No other module uses a port.
+// Reads the command line and the drawing, and writes the puzzle and its answer. No other module
+// uses a port.
 import cli
 import io
 import system
@@ -14,6 +15,7 @@ import ./turning { Percent }
 data Options {
   drawing: cli.FileOrDash,
   out: cli.File?,         // where to save the puzzle, in place of printing it
+  answer: cli.File?,      // where to save the answer page, which is then left out of the puzzle
   squares: GridSize = 6,  // how many squares along the grid's longer side
   size: SquareSize?,      // each square's side in millimeters, on as many sheets as that takes
   turn: Percent = 0,      // what percentage of the tiles to turn, for older pupils
@@ -25,6 +27,7 @@ data Options {
 Options is cli.Cli {
   drawing as "DRAWING",
   out as "-o --out FILE",
+  answer as "--answer FILE",
   squares as "-n --squares N",
   size as "--size MM",
   turn as "-t --turn PERCENT",
@@ -36,14 +39,16 @@ Options is cli.Cli {
 const max_sheets = 60
 
 type Failure =
+  | answer_asked_twice
   | bad_drawing(Text)
   | cannot_read(Text)
   | too_many_sheets(Int)
-  | would_overwrite
+  | would_overwrite(option: Text)
   | cannot_write(Text)
+  | cannot_write_answer(Text)
 
-// Only one call can change a file, and it replaces a file whole or not at all. It's made only once
-// that very file is known not to hold the drawing that was read.
+// Only one function can change a file, and it replaces a file whole or not at all. It's called only
+// once that very file is known not to hold the drawing that was read.
 claim never uses files except [files.read, io.save_or_print]
 
 claim before io.save_or_print(target, _) {
@@ -63,18 +68,51 @@ fn would_overwrite(out: Path?, source: [u8]) -> Bool {
   existing.kind is :file and existing.size == source.size and io.read(target) == source
 }
 
+fn refuse_if_drawing(option: Str, out: Path?, original: Path?, source: [u8]) {
+  if would_overwrite(out, source) { fail Failure.would_overwrite(option) }
+
+  // The drawing may have been edited since it was read.
+  if out is some(target) and original is some(input) and io.is_same_file(target, input) {
+    fail Failure.would_overwrite(option)
+  }
+}
+
 fn save(svg: Str, out: Path?, original: Path?, source: [u8]) {
   // Nothing is written until the output is known not to be the drawing.
   claim before io.save_or_print(_, _) { would_overwrite returned false }
 
-  if would_overwrite(out, source) { fail Failure.would_overwrite }
-
-  // The drawing may have been edited since it was read.
-  if out is some(target) and original is some(input) and io.is_same_file(target, input) {
-    fail Failure.would_overwrite
+  {
+    refuse_if_drawing("--out", out, original, source)
+    io.save_or_print(out, add => add(svg))
+  } catch io.Error(e) {
+    fail Failure.cannot_write("{e}")
   }
+}
 
-  io.save_or_print(out, add => add(svg))
+// The puzzle is saved inside the answer's save. So a wrong name for either leaves both as they
+// were, and the old answer still matches the old tiles.
+fn save_with_answer(
+  svg: Str,
+  out: Path?,
+  answer_svg: Str,
+  answer_file: Path,
+  original: Path?,
+  source: [u8],
+) {
+  {
+    refuse_if_drawing("--answer", answer_file, original, source)
+    io.save_or_print(answer_file, add => {
+      save(svg, out, original, source)
+      add(answer_svg)
+    })
+  } catch io.Error(e) {
+    fail Failure.cannot_write_answer("{e}")
+  }
+}
+
+fn puzzle_pages(named: [Page], is_answer_apart: Bool) -> List<Page> {
+  if not named.is_empty() { return named }
+  if is_answer_apart { [:tiles, :grid] } else { Page.all }
 }
 
 // Says how much paper a chosen size takes, unless these pages take too much.
@@ -102,6 +140,8 @@ fn run(options: Options) {
     }
   }
 
+  if options.answer is not none and options.pages.has(:answer) { fail Failure.answer_asked_twice }
+
   source = io.reader_or_stdin(options.drawing.path()).read_all() catch e {
     fail Failure.cannot_read("{e}")
   }
@@ -124,12 +164,15 @@ fn run(options: Options) {
   made = puzzle.make(found.outlines, settings) catch e { fail Failure.bad_drawing(e.message) }
   warn(made.warnings())
 
-  chosen = if options.pages.is_empty() { Page.all } else { options.pages[..] }
+  chosen = puzzle_pages(options.pages, options.answer is not none)
   if options.size is not none { check_paper(made, chosen) }
 
   svg = pages.render(made, chosen)
-  save(svg, options.out?.path(), options.drawing.path(), source) catch io.Error(e) {
-    fail Failure.cannot_write("{e}")
+  (out, original) = (options.out?.path(), options.drawing.path())
+  if options.answer is some(file) {
+    save_with_answer(svg, out, pages.render(made, [:answer]), file.path(), original, source)
+  } else {
+    save(svg, out, original, source)
   }
 }
 
@@ -141,6 +184,8 @@ fn main() -> u8 {
   options = cli.read<Options>("scramble") catch e { return cli.report(e) }
   run(options) catch failure {
     return match failure {
+      :answer_asked_twice =>
+        report_error(2, "--answer saves the answer by itself, so leave out --page answer")
       :bad_drawing(message) => report_error(1, message)
       :cannot_read(message) => report_error(2, message)
       :too_many_sheets(count) => report_error(
@@ -148,8 +193,10 @@ fn main() -> u8 {
         "that takes {count} sheets, and {max_sheets} is the most, "
           + "so try a smaller --size or fewer pages",
       )
-      :would_overwrite => report_error(2, "--out is the drawing itself, so choose another name")
+      :would_overwrite(option) =>
+        report_error(2, "{option} is the drawing itself, so choose another name")
       :cannot_write(message) => report_error(3, "the puzzle wasn't written: {message}")
+      :cannot_write_answer(message) => report_error(3, "the answer wasn't written: {message}")
     }
   }
 
