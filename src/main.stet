@@ -44,6 +44,7 @@ type Failure =
   | cannot_read(Text)
   | too_many_sheets(Int)
   | would_overwrite(option: Text)
+  | one_file_for_both
   | cannot_write(Text)
   | cannot_write_answer(Text)
 
@@ -89,6 +90,12 @@ fn save(svg: Str, out: Path?, original: Path?, source: [u8]) {
   }
 }
 
+// Neither file has to be there yet.
+fn is_one_file(first: Path, second: Path) -> Bool {
+  if io.exists(first) or io.exists(second) { return io.is_same_file(first, second) }
+  io.is_within(first, second) and io.is_within(second, first)
+}
+
 // The puzzle is saved inside the answer's save. So a wrong name for either leaves both as they
 // were, and the old answer still matches the old tiles.
 fn save_with_answer(
@@ -102,7 +109,22 @@ fn save_with_answer(
   {
     refuse_if_drawing("--answer", answer_file, original, source)
     io.save_or_print(answer_file, add => {
+      // The answer's file has been begun, so a path that fails here is the puzzle's.
+      if out is some(target) {
+        is_shared = is_one_file(target, answer_file) catch e { fail Failure.cannot_write("{e}") }
+        if is_shared { fail Failure.one_file_for_both }
+      }
+
+      // Only writing shows that the shell's >, or a link to a missing file, leads to the same
+      // place.
+      earlier = io.stat(answer_file)
       save(svg, out, original, source)
+      if io.stat(answer_file) is some(now) and now.kind is :file and earlier != now {
+        fail Failure.cannot_write_answer(
+          "its file changed as the puzzle was written, so choose another name"
+        )
+      }
+
       add(answer_svg)
     })
   } catch io.Error(e) {
@@ -195,6 +217,8 @@ fn main() -> u8 {
       )
       :would_overwrite(option) =>
         report_error(2, "{option} is the drawing itself, so choose another name")
+      :one_file_for_both =>
+        report_error(2, "--out and --answer are the same file, so choose another name")
       :cannot_write(message) => report_error(3, "the puzzle wasn't written: {message}")
       :cannot_write_answer(message) => report_error(3, "the answer wasn't written: {message}")
     }

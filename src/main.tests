@@ -605,11 +605,14 @@ test "if the answer's folder is missing, the puzzle isn't written either" with s
 }
 
 test "if the puzzle can't be written, the old answer stays" with scenarios {
+  (out, reason) =
+    each(("lost/p.svg", "no such file or folder"), ("old.svg/p.svg", "it isn't a folder"))
+
   with_tool(
     () => expect_nothing_written(
-      "kite.svg -o lost/p.svg --answer {each("old.svg", "new.svg")}",
+      "kite.svg -o {out} --answer {each("old.svg", "new.svg")}",
       3,
-      "the puzzle wasn't written: \"lost/p.svg\": no such file or folder",
+      "the puzzle wasn't written: \"{out}\": {reason}",
     )
   )
 }
@@ -625,5 +628,25 @@ test "with --answer, neither file may be the drawing" with scenarios {
 
     message = "{culprit} is the drawing itself, so choose another name"
     expect_nothing_written("{input} {options}", 2, message)
+  })
+}
+
+test "the puzzle and the answer can't share a file, even a new one" with scenarios {
+  name = each("old.svg", "new.svg")
+  with_tool(
+    () => expect_nothing_written(
+      "kite.svg -o {name} --answer {each("", "./")}{name}",
+      2,
+      "--out and --answer are the same file, so choose another name",
+    )
+  )
+}
+
+test "two files that only hold the same bytes are both replaced" with scenarios {
+  with_tool(() => {
+    write_file("twin.svg", "old")
+    expect run_command("kite.svg -o old.svg --answer twin.svg").exit_code == 0
+    expect read_file("old.svg") == run_command("kite.svg -p tiles -p grid").stdout
+    expect read_file("twin.svg") == run_command("kite.svg -p answer").stdout
   })
 }
