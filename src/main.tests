@@ -650,3 +650,23 @@ test "two files that only hold the same bytes are both replaced" with scenarios 
     expect read_file("twin.svg") == run_command("kite.svg -p answer").stdout
   })
 }
+
+test "whatever fails, each file is as it was or whole, and a new answer has its puzzle"
+    with scenarios {
+  with_tool(() => {
+    handout = run_command("kite.svg -n 3 -p tiles -p grid").stdout
+    answer = run_command("kite.svg -n 3 -p answer").stdout
+    (out, answer_file) = each(("old.svg", "new.svg"), ("new.svg", "old.svg"))
+    (old_puzzle, old_answer) = (read_file(out), read_file(answer_file))
+
+    result = simulate(() => run_command("kite.svg -n 3 -o {out} --answer {answer_file}"))
+    saved = (read_file(out), read_file(answer_file))
+    if saved != (some(handout), some(answer)) {
+      expect result.exit_code != 0
+      expect saved.0 == old_puzzle or saved.0 == handout
+      expect saved.1 == old_answer
+    }
+
+    expect read_file("kite.svg") == kite
+  })
+}

@@ -31,3 +31,8 @@ expect_every_tile --page tiles
 expect_every_tile --size 31
 expect_count sheets 59 "$(grep -c '<g class=' puzzle.svg)"
 expect_count 'tiles and blank squares' 1352 "$(grep -c "width='31' height='31'" puzzle.svg)"
+
+# That run again, with the answer saved by itself.
+expect_every_tile --size 31 --answer key.svg
+expect_count sheets 58 "$(grep -c '<g class=' puzzle.svg)"
+"$PROGRAM" waves.svg --squares 26 --turn 50 --page answer 2> err | cmp - key.svg
