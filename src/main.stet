@@ -133,6 +133,8 @@ fn save_with_answer(
 }
 
 fn puzzle_pages(named: [Page], is_answer_apart: Bool) -> List<Page> {
+  claim if is_answer_apart and not named.has(:answer) { not result.has(:answer) }
+
   if not named.is_empty() { return named }
   if is_answer_apart { [:tiles, :grid] } else { Page.all }
 }
@@ -160,6 +162,20 @@ fn run(options: Options) {
     if target is some(out) and options.drawing.path() is some(original) {
       last io.is_same_file(out, original) returned false
     }
+  }
+
+  // With --answer, both files are drawn from one puzzle. The pupils' has no answer page, and the
+  // teacher's has nothing else.
+  claim puzzle.make.calls.size <= 1
+  claim before pages.render(drawn, _) { puzzle.make returned drawn }
+  claim before save(svg, _, _, _) {
+    any pages.render(_, shown) returned text {
+      text == svg and (options.answer is none or not shown.has(:answer))
+    }
+  }
+
+  claim before save_with_answer(_, _, answer_svg, _, _, _) {
+    any pages.render(_, shown) returned text { text == answer_svg and shown == [:answer] }
   }
 
   if options.answer is not none and options.pages.has(:answer) { fail Failure.answer_asked_twice }
