@@ -5,16 +5,18 @@
     stet release -o out/scramble
     out/scramble drawings/owl.svg -o out/owl.svg
     out/scramble drawings/sailboat.svg --squares 8 --turn 50 --page tiles --page grid > out/handout.svg
+    out/scramble drawings/owl.svg -n 8 -o out/handout.svg --answer out/key.svg
 
 The puzzle is one SVG with three pages: the tiles, the blank grid and the answer. Print it from a browser. Tiles and grid squares are the same size.
 
 | Option | Meaning | Default |
 |-|-|-|
 | `-o`, `--out FILE` | Where to save the puzzle | standard output |
+| `--answer FILE` | Where to save the answer page, which is then left out of the puzzle | with the puzzle |
 | `-n`, `--squares N` | Squares along the grid's longer side, 2 to 26. More than about 12 makes them small, unless you give `--size` | 6 |
 | `--size MM` | The side of every tile and blank square, in whole millimeters from 10 to 100 | as large as fits one page |
 | `-t`, `--turn PERCENT` | The share of tiles to turn. An arrowhead marks a turned tile's top | 0 |
-| `-p`, `--page NAME` | Make only `tiles`, `grid` or `answer`, with all of its sheets. It can be repeated | all three |
+| `-p`, `--page NAME` | Make only `tiles`, `grid` or `answer`, with all of its sheets. It can be repeated | all three, or with `--answer` the first two |
 | `--paper NAME` | `a4` or `letter` | `a4` |
 | `--seed N` | Another number gives another shuffle, and the same one repeats it | 1 |
 
@@ -27,7 +29,10 @@ A `<style>`'s rules are applied if they select by one element name, one `.class`
 - Lines that a later filled shape covers are kept.
 - White shapes with no stroke are left out even on top of ink, and white lines are drawn in black.
 
-The command tries 625 grid positions and reshuffles neighbors apart. It names any tiny fragments, overloaded squares and side-by-side neighbors that remain on standard error, and still exits with 0. It exits with 1 for a drawing that it can't use, 2 for a wrong option, too many sheets or a file that it can't read, and 3 if it can't write the puzzle.
+The command tries 625 grid positions and reshuffles neighbors apart. It names any tiny fragments, overloaded squares and side-by-side neighbors that remain on standard error, and still exits with 0. It exits with 1 for a drawing that it can't use, 2 for a wrong option, too many sheets or a file that it can't read, and 3 if it can't write the puzzle or the answer.
+
+## Keeping the answer apart
+With `--answer FILE`, one run makes both the pupils' pages and your answer, so they match. FILE gets just what `--page answer` would make, and is replaced if it's there. It can't be `-`, the drawing or the `--out` file. The puzzle has the tiles and then the grid, or the pages that you name, which can't include `answer`.
 
 ## Choosing the squares' size
 With `--size`, the tiles and the blank grid take as many sheets as they need. After any warnings, a line on standard error says how many:
@@ -39,8 +44,9 @@ With `--size`, the tiles and the blank grid take as many sheets as they need. Af
 Pupils trim the grid sheets, and tape them together as the foot of each one says. The pupils' sheets also say "Squares are 30 mm", so measure one to catch a printer that shrinks them. The answer stays one page, just as it is without `--size`.
 
 ## Limits
-- **60 sheets.** With `--size`, a file may have 60 sheets, counting just the pages that you ask for, with their repeats. That's because Chromium prints each A4 page a little higher than the last, by 8 mm at the sixtieth. For more, the command writes nothing and exits with 2. Try a smaller `--size`, or make the tiles and the grid in separate runs with `--page`.
-- **Writing through the shell.** Nothing protects a drawing that the shell writes to, as in `scramble d.svg > d.svg` or `>> d.svg`. Use `--out`.
+- **60 sheets.** With `--size`, a file may have 60 sheets, counting just the pages that you ask for, with their repeats, and not the one in the `--answer` file. That's because Chromium prints each A4 page a little higher than the last, by 8 mm at the sixtieth. For more, the command writes nothing and exits with 2. Try a smaller `--size`, or make the tiles and the grid in separate runs with `--page`.
+- **Writing through the shell.** Nothing protects a drawing that the shell writes to, as in `scramble d.svg > d.svg` or `>> d.svg`. Use `--out`. With `--answer a.svg > a.svg`, the file gets the puzzle and the command exits with 3. With `--answer /dev/stdout`, the answer is printed after any puzzle that is.
+- **Two files aren't saved in one step.** If a folder is missing or read-only, neither is written. But a crash or a full disk between the two can leave the new puzzle with the old answer, so run it again after any failure. A run that's stopped, as by a closed pipe, may leave a hidden file beside the answer's, which the next save removes.
 - **Partly overlapping curves.** A curve or a slanting line that lies along just a part of another may count as ink twice. That can move the grid, or get a square called overloaded.
 - **Reading tags by HTML's rules.** A tag's case doesn't matter, and a change of the default namespace isn't noticed. So `<Circle>` is drawn with no warning, though a viewer doesn't show it. UTF-16 and some valid but unusual XML are refused.
 
@@ -56,10 +62,11 @@ The proofs about tiles start once the drawing has been scaled, turned into strai
 - There's a warning for every pair of neighbors that are side by side in one sheet's rows and columns, and the search for them finds no other pairs. Its wording is only tested.
 - The list of squares for a flaw has just the tiles that are found to have it. Finding the flaws, and wording that warning, are only tested.
 - No puzzle is written until the reader's warnings and the puzzle's have been passed on, with one message on standard error for each. What the messages say is only tested.
-- The only way that the program changes a file is by saving the puzzle, and it does so only after checking that file against the drawing that was read. If the drawing is given by name, the system has also just said that the two aren't the same file.
+- With `--answer`, the puzzle is made just once. What's handed over to be saved for the pupils is drawn from it without the answer page, and what's handed over for the teacher is drawn from it with that page alone. The bytes that reach each file are only tested.
+- The only way that the program changes a file is by saving the puzzle or the answer, and it does so only after checking that file against the drawing that was read. If the drawing is given by name, the system has also just said that the two aren't the same file.
 
 ## What's checked on every run
-`--out` is refused if it's the drawing's file, or holds the same bytes as the drawing. The comparison of bytes is only tested. A drawing that comes on standard input is protected only while its file holds just the bytes that were read.
+`--out` or `--answer` is refused if it's the drawing's file, or holds the same bytes as the drawing. The comparison of bytes is only tested, and so is the refusal of one file for both. A drawing that comes on standard input is protected only while its file holds just the bytes that were read.
 
 ## What's only tested
 - **The printed pages.** A simulated printer cuts the SVG into sheets. Each page has to have a sheet of the right size to itself, with every mark on the paper and dark enough to see. No text may run into a tile, the grid or other text, going by an estimate of its width. The tests run no real browser.
@@ -70,4 +77,5 @@ The proofs about tiles start once the drawing has been scaled, turned into strai
 - **Covered lines.** The warning has to agree with a slow model on random layers, and be right to a thousandth of the drawing at a circle's edge. A script runs 40,000 filled shapes through the built program.
 - **Scoring a position.** Ink that's drawn twice is kept once, and none is lost. A tile's score doesn't depend on the order of its lines, and counts just the part of a line that runs along an edge.
 - **Keeping the subject secret:** how well the shuffle keeps neighbors apart, and that the drawing's name and title stay out of the puzzle.
-- **Saving:** a crash or a failing disk leaves the old output file, or none if there was none, or the whole new one.
+- **The answer's own file.** On generated drawings and settings, `--answer` has to make the same bytes as two runs with `--page`, and the same messages as the run for the pupils' pages.
+- **Saving:** a crash or a failing disk leaves the old output file, or none if there was none, or the whole new one. That holds for the answer's file too, which is only replaced once the puzzle is saved.
