@@ -51,19 +51,30 @@ Pupils trim the grid sheets, and tape them together as the foot of each one says
 - **Reading tags by HTML's rules.** A tag's case doesn't matter, and a change of the default namespace isn't noticed. So `<Circle>` is drawn with no warning, though a viewer doesn't show it. UTF-16 and some valid but unusual XML are refused.
 
 ## What's proved
-The proofs about tiles start once the drawing has been scaled, turned into straight lines and rid of repeated ink, and stop at the tiles that are handed over to be drawn. They cover the runs that finish.
-- Once a mark has been found to be unpainted or wholly off the page, the step that adds it leaves the ink as it was, and records a warning. It adds any other mark whole. Finding those marks is only tested, and so is the rest of the reader.
+The proofs cover the middle of the job, in runs that finish: cutting the drawing into tiles, and sharing the tiles and the grid among sheets. These steps on either side are only tested:
+- **Before:** following your options, reading the SVG, scaling it, turning its curves into straight lines and removing repeated ink.
+- **After:** drawing each page, with its lines, labels, arrowheads and words, wording the warnings, and getting each page into the right file.
+
+**The tiles**
 - A straight line is cut into pieces that join up from one end to the other. Each is inside its own square, none doubles back or runs past the end, and no cut is more than a thousandth of a square from the line.
-- The puzzle has one tile for each square with ink, and no other. Turned until its marked edge is up, and never mirrored, each tile has all of its square's pieces and no others. The grid is large enough for them all.
-- Those tiles are cut at one of the positions that are tried, and no other has a lower trouble score. The score itself, and which positions are tried, are only tested.
-- The tiles are the same with any `--size` or none, and the answer is made of those same tiles.
-- Each tile is on just one tile sheet. No sheet is empty or has more than it has room for, and only the last has room left.
-- Each square of the grid is on just one grid sheet, and no sheet has more columns or rows than it has room for. Wherever the grid goes on to the right or below, a sheet has the number of the one that carries on from that edge. How much room a sheet of either kind has, and the words that are printed on it, are only tested.
-- There's a warning for every pair of neighbors that are side by side in one sheet's rows and columns, and the search for them finds no other pairs. Its wording is only tested.
-- The list of squares for a flaw has just the tiles that are found to have it. Finding the flaws, and wording that warning, are only tested.
-- No puzzle is written until the reader's warnings and the puzzle's have been passed on, with one message on standard error for each. What the messages say is only tested.
-- With `--answer`, the puzzle is made just once. What's handed over to be saved for the pupils is drawn from it without the answer page, and what's handed over for the teacher is drawn from it with that page alone. The bytes that reach each file are only tested.
-- The only way that the program changes a file is by saving the puzzle or the answer, and it does so only after checking that file against the drawing that was read. If the drawing is given by name, the system has also just said that the two aren't the same file.
+- The puzzle has one tile for each square with ink, and no other. The grid is large enough for them all.
+- Turned until its marked edge is up, each tile has all of its square's pieces and no others. No tile is mirrored.
+- Of the grid positions that are tried, none has a lower trouble score than the one that's used. The score itself, and which positions are tried, are only tested.
+- The drawing is cut the same way with any `--size` or none, though the tiles' order and turns may differ. The answer is made of those same tiles.
+
+**The sheets.** How much room a sheet has is only tested.
+- Each tile is on just one tile sheet. No sheet is empty or too full, and only the last has room left.
+- Each square of the grid is on just one grid sheet, and no sheet is too full. Wherever the grid goes on to the right or below, the sheet is given the number of the one that joins it there.
+
+**The warnings**
+- A mark that's found to be unpainted or wholly off the page is left out, with a warning. Any other mark that's read is kept whole. Telling which is which is only tested.
+- There's a warning for every pair of neighbors that are side by side on a tile sheet, and the search for them finds no other pairs.
+- The lists of squares with tiny fragments or too much ink have just the tiles where those flaws were found. Finding the flaws is only tested.
+- Nothing is saved or printed on standard output until there's been a message on standard error for each warning.
+
+**The files**
+- With `--answer`, the pupils' pages and yours are drawn from one puzzle. The answer isn't among the pages chosen for the pupils, and is the only one chosen for you. That your file is saved, and that the pupils' doesn't show the picture, are only tested.
+- The program changes a file only by saving the puzzle or the answer, and first checks that file against the drawing that it read. If you gave the drawing by name, it also first makes sure that the two aren't the same file.
 
 ## What's checked on every run
 `--out` or `--answer` is refused if it's the drawing's file, or holds the same bytes as the drawing. The comparison of bytes is only tested, and so is the refusal of one file for both. A drawing that comes on standard input is protected only while its file holds just the bytes that were read.
