@@ -428,6 +428,32 @@ test "so is a line that only passes under a shape" with scenarios {
   })
 }
 
+fn owl_over(marks: Str, root_style: Str = "") -> CommandResult {
+  run_command("-", input: owl.replace(`"black">`, "'black' style='{root_style}'>{marks}"))
+}
+
+test "a background that light-dark() makes white isn't framed" with scenarios {
+  with_tool(() => {
+    paper = "style='fill:light-dark(#ffffff,#121212);stroke:none'"
+    expect owl_over("<rect width='200' height='240' {paper}/>") == owl_with("")
+  })
+}
+
+test "a negative opacity hides a shape, and a display that isn't valid shows none" with scenarios {
+  with_tool(() => {
+    expect answer_for([
+      `<style>.h{display:none}</style><rect width="100" height="100"`,
+      "style='fill:light-dark(rgb(255, 255, 255), var(--dark, #121212))'/>",
+      stroked("{triangle}<circle cx='10' cy='85' r='6' class='h' style='display:bogus'/>"),
+      stroked("<circle cx='85' cy='85' r='6' style='display:none;display:visible'/>"),
+      stroked("<circle cx='85' cy='10' r='6' opacity='-1'/>"),
+      stroked("<circle cx='50' cy='10' r='6' stroke-opacity='-0.5'/>"),
+      "<path d='M35 40L60 45' class='h'",
+      "style='display:inline-block;stroke:light-dark(black,white)'/>",
+    ]) == answer_for([stroked("{triangle}<path d='M35 40L60 45'/>")])
+  })
+}
+
 test "neither the file's name nor its title reaches the puzzle" with scenarios {
   with_tool(() => {
     titled = kite.replace("<svg>", "<svg id='kite'><title>kite</title>")
