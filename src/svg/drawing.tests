@@ -124,6 +124,8 @@ table Switch     | property: Str    | on: Str   | off: Str | rest: Str {
   stroke_opacity | "stroke-opacity" | ".5"      | "0"      | "fill='none' stroke='red'"
   fill_opacity   | "fill-opacity"   | "50%"     | "0"      | ""
   visibility     | "visibility"     | "visible" | "hidden" | ""
+  opacity        | "opacity"        | "1"       | "0"      | ""
+  display        | "display"        | "block"   | "none"   | ""
 }
 
 type Value = on | off | inherit | unset | empty | nonsense
@@ -159,7 +161,8 @@ test "the last valid value wins, unless an earlier one is more important" (
   parent = "{switch.rest} {switch.property}='{if is_parent_on { switch.on } else { switch.off }}'"
   circle =
     "<circle r='9' {switch.property}='{attribute.spelled(switch)}' style='{style.join(";")}'/>"
-  shows = winner is :on or (winner is not :off and is_parent_on)
+  can_overrule_parent = switch is not :opacity | :display
+  shows = (winner is :on and can_overrule_parent) or (winner is not :off and is_parent_on)
   expect outlines_in("<g {parent}>{circle}</g>").size == if shows { 1 } else { 0 }
 }
 
