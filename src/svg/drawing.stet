@@ -94,7 +94,7 @@ fn Element.child(self, name: Str, role: Role, tag: Tag, style: Style) -> Element
   is_drawn = @is_drawn
     and not @is_shape
     and role is not :not_drawn
-    and style.keyword("display") != "none"
+    and style.is_displayed() != false
     and style.is_zero("opacity") != true
   if not is_drawn { return Element { name, is_drawn } }
 

@@ -2,6 +2,7 @@
 // Each method returns none if the property is left to the element's parent.
 import colors
 import html { Tag }
+import html/css_syntax { cut_outside, split_outside }
 import ../covering { FillRule }
 import ./sheet { Block, Sheet }
 
@@ -40,18 +41,52 @@ pub fn Style.keyword(self, name: Str) -> Text? { @text(name).map(value => value.
 // What a function such as url() or var() gives can't be known here, so it's taken to show.
 fn is_function(value: Str) -> Bool { value.has('(') }
 
+// A viewer takes such a value as valid for any property, since it's only filled in later.
+fn has_variable(value: Str) -> Bool {
+  ["var(", "env(", "attr(", "if("].any(function => value.contains(function))
+}
+
+const lone_displays = """
+  initial revert-layer contents inline-block inline-table inline-flex inline-grid table-row-group
+  table-header-group table-footer-group table-row table-cell table-column-group table-column
+  table-caption ruby-text -webkit-box -webkit-inline-box -webkit-flex -webkit-inline-flex
+  """
+
+// Apart from the lone ones, a display has at most one word of each kind (CSS Display 3, section 2).
+fn parse_is_displayed(value: Str) -> Bool? {
+  if value == "none" { return false }
+  if has_variable(value) or lone_displays.words().has(value) { return true }
+
+  words = value.words().list()
+  has_outer = words.any(word => word is "block" | "inline")
+  has_marker = words.has("list-item")
+  has_inner = words.any(word => {
+    word is "flow" | "flow-root"
+      or (not has_marker and word is "table" | "flex" | "grid" | "ruby" | "math")
+  })
+
+  if words.size == [has_outer, has_marker, has_inner].count(has => has) { true } else { none }
+}
+
+pub fn Style.is_displayed(self) -> Bool? {
+  @strongest("display", value => parse_is_displayed(value.lower_ascii()))
+}
+
 const unit_letters = ascii_set_where(c => c is 'a'..='z' | '%')
 const length_units = "px pt pc mm cm in q em ex ch rem vw vh vmin vmax"
 
-// A zero hides ink, so it only counts if a viewer would take it as valid.
+// A zero hides ink, so it only counts if a viewer would take it as valid. A negative opacity counts
+// as zero, but a negative width doesn't.
 fn parse_is_zero(name: Str, value: Str) -> Bool? {
   if value == "initial" or is_function(value) { return false }
 
   digits = value.trim_chars(unit_letters)
-  if (try digits.to_float()) != 0.0 { return false }
+  number = try digits.to_float()
+  is_width = name == "stroke-width"
+  if number > 0.0 or (number < 0.0 and is_width) { return false }
 
   unit = try value.strip_prefix(digits)
-  is_allowed = unit is "" | "%" or (name == "stroke-width" and length_units.words().has(unit))
+  is_allowed = unit is "" | "%" or (is_width and length_units.words().has(unit))
   if is_allowed and not digits.ends_with(".") { true } else { none }
 }
 
@@ -100,7 +135,24 @@ const system_colors = """
   threedshadow visitedtext window windowframe windowtext
   """
 
-fn parse_paint(name: Str, value: Str) -> Paint? {
+fn may_be_color(value: Str) -> Bool {
+  is_function(value)
+    or colors.parse(value) is not none
+    or value == "currentcolor"
+    or system_colors.words().has(value)
+}
+
+// Returns none unless the value is a light-dark() with two colors.
+fn first_of_light_dark(value: Str) -> Str? {
+  (inside, some("")) = cut_outside(try value.strip_prefix("light-dark("), ")") else return none
+  pair = split_outside(inside, ",")
+  if pair.size == 2 and pair.all(color => may_be_color(color)) { pair[0] } else { none }
+}
+
+fn parse_paint(name: Str, given: Str) -> Paint? {
+  var value = given
+  while first_of_light_dark(value) is some(light) { value = light }
+
   if colors.parse(value) is some(color) {
     if color.alpha() == 0 { return :clear }
     return if color.with_alpha(255) == colors.rgb(255, 255, 255) { :white } else { :ink }
