@@ -454,6 +454,30 @@ test "a negative opacity hides a shape, and a display that isn't valid shows non
   })
 }
 
+const guess_warning = "values such as var() and url() are taken to show ink"
+
+test "a background that var() paints is framed, with a warning" with scenarios {
+  with_tool(() => {
+    rules = `<style>svg{--paper:white} rect{fill:var(--paper);stroke:none}</style>`
+    frame = "<rect width='100' height='100'/>"
+    expect answer_for([rules, frame, stroked(triangle)])
+      == with_warning(guess_warning, answer_for([frame, stroked(triangle)]))
+  })
+}
+
+test "a circle that may be unseen is drawn, with a warning" with scenarios {
+  with_tool(() => {
+    (doubt, warning) = each(
+      ("stroke='url(#gone)'", guess_warning),
+      ("style='--show:none;display:var(--show)'", guess_warning),
+      ("style='all:unset'", "all is ignored"),
+    )
+
+    circle = "circle cx='20' cy='20' r='9'"
+    expect owl_with("<{circle} {doubt}/>") == with_warning(warning, owl_with("<{circle}/>"))
+  })
+}
+
 test "neither the file's name nor its title reaches the puzzle" with scenarios {
   with_tool(() => {
     titled = kite.replace("<svg>", "<svg id='kite'><title>kite</title>")
