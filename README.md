@@ -28,6 +28,7 @@ A `<style>`'s rules are applied if they select by one element name, one `.class`
 - Marks that a viewer doesn't paint are left out: dots with no round or square cap, straight lines with no stroke, and shapes that a transform flattens.
 - Lines that a later filled shape covers are kept.
 - White shapes with no stroke are left out even on top of ink, and white lines are drawn in black.
+- Values such as `var()` and `url()` are taken to show ink, and the property `all` is ignored.
 
 The command tries 625 grid positions and reshuffles neighbors apart. It names any tiny fragments, overloaded squares and side-by-side neighbors that remain on standard error, and still exits with 0. It exits with 1 for a drawing that it can't use, 2 for a wrong option, too many sheets or a file that it can't read, and 3 if it can't write the puzzle or the answer.
 
@@ -47,6 +48,7 @@ Pupils trim the grid sheets, and tape them together as the foot of each one says
 - **60 sheets.** With `--size`, a file may have 60 sheets, counting just the pages that you ask for, with their repeats, and not the one in the `--answer` file. That's because Chromium prints each A4 page a little higher than the last, by 8 mm at the sixtieth. For more, the command writes nothing and exits with 2. Try a smaller `--size`, or make the tiles and the grid in separate runs with `--page`.
 - **Writing through the shell.** Nothing protects a drawing that the shell writes to, as in `scramble d.svg > d.svg` or `>> d.svg`. Use `--out`. With `--answer a.svg > a.svg`, the file gets the puzzle and the command exits with 3. With `--answer /dev/stdout`, the answer is printed after any puzzle that is.
 - **Two files aren't saved in one step.** If a folder is missing or read-only, neither is written. But a crash or a full disk between the two can leave the new puzzle with the old answer, so run it again after any failure. A run that's stopped, as by a closed pipe, may leave a hidden file beside the answer's, which the next save removes.
+- **Values that aren't worked out.** `light-dark()` means its first color, but `var()`, `calc()`, `url()` and the like aren't followed. So a background that one makes white gets a frame, and a shape that one hides is drawn. A shape that `visibility` hides stays out, even if a variable would show it again. There's a warning wherever such a value decides whether a shape shows.
 - **Partly overlapping curves.** A curve or a slanting line that lies along just a part of another may count as ink twice. That can move the grid, or get a square called overloaded.
 - **Reading tags by HTML's rules.** A tag's case doesn't matter, and a change of the default namespace isn't noticed. So `<Circle>` is drawn with no warning, though a viewer doesn't show it. UTF-16 and some valid but unusual XML are refused.
 

@@ -7,7 +7,7 @@ import ../curves { Form, Outline }
 import ./page { Overlap, Page }
 import ./shapes { Shape }
 import ./sheet
-import ./style { Paint, Style }
+import ./style { Paint, Reading, Style, known }
 import ./transforms { Transform }
 
 pub data Drawing {
@@ -51,28 +51,31 @@ data Element {
   page: Page? = none,
   transform: Transform = Transform {},
   is_drawn: Bool = true,
-  is_shape: Bool = false,  // a viewer draws nothing that's inside one
-  is_visible: Bool = true,
-  stroke: Paint = :clear,
-  fill: Paint = :ink,
+  is_shape: Bool = false,       // a viewer draws nothing that's inside one
+  may_be_hidden: Bool = false,  // its display or opacity is a guess, or an ancestor's is
+  is_visible: Reading<Bool> = known(true),
+  stroke: Reading<Paint> = known(:clear),
+  is_stroke_assumed: Bool = false,  // only an ignored rule could give it one
+  fill: Reading<Paint> = known(:ink),
   fill_rule: FillRule = :nonzero,
-  color: Paint = :ink,
-  is_stroke_clear: Bool = false,
-  is_width_zero: Bool = false,
-  is_fill_clear: Bool = false,
-  has_cap: Bool = false,  // the stroke goes on past a line's ends
+  color: Reading<Paint> = known(:ink),
+  is_stroke_clear: Reading<Bool> = known(false),
+  is_width_zero: Reading<Bool> = known(false),
+  is_fill_clear: Reading<Bool> = known(false),
+  has_cap: Reading<Bool> = known(false),  // the stroke goes on past a line's ends
 }
 
-fn Element.resolve(self, paint: Paint) -> Paint {
-  if paint is :current { @color } else { paint }
+fn Element.resolve(self, paint: Reading<Paint>) -> Reading<Paint> {
+  if paint.value is :current { @color } else { paint }
 }
 
 fn Element.shown_stroke(self) -> Paint {
-  if not @is_visible or @is_stroke_clear or @is_width_zero { :clear } else { @resolve(@stroke) }
+  is_unseen = not @is_visible.value or @is_stroke_clear.value or @is_width_zero.value
+  if is_unseen { :clear } else { @resolve(@stroke).value }
 }
 
 fn Element.shown_fill(self) -> Paint {
-  if not @is_visible or @is_fill_clear { :clear } else { @resolve(@fill) }
+  if not @is_visible.value or @is_fill_clear.value { :clear } else { @resolve(@fill).value }
 }
 
 fn Element.shows_stroke(self) -> Bool { @shown_stroke() is not :clear }
@@ -84,18 +87,20 @@ fn Element.shows_ink(self) -> Bool { @shows_stroke() or @shown_fill() is :ink }
 fn Element.paints(self, form: Form) -> Bool {
   if @transform.flattens() { return false }
   match form {
-    :dot => @shows_stroke() and @has_cap
+    :dot => @shows_stroke() and @has_cap.value
     :straight => @shows_stroke()
     :bent => true
   }
 }
 
+fn Element.may_draw(self, child: Role) -> Bool {
+  @is_drawn and not @is_shape and child is not :not_drawn
+}
+
 fn Element.child(self, name: Str, role: Role, tag: Tag, style: Style) -> Element {
-  is_drawn = @is_drawn
-    and not @is_shape
-    and role is not :not_drawn
-    and style.is_displayed() != false
-    and style.is_zero("opacity") != true
+  is_displayed = style.is_displayed() else known(true)
+  is_clear = style.is_zero("opacity") else known(false)
+  is_drawn = @may_draw(role) and is_displayed.value and not is_clear.value
   if not is_drawn { return Element { name, is_drawn } }
 
   transform = @transform.after(transforms.read(style.text("transform") else ""))
@@ -104,15 +109,17 @@ fn Element.child(self, name: Str, role: Role, tag: Tag, style: Style) -> Element
     page: if name == "svg" { page.of(tag, transform) } else { @page },
     transform,
     is_shape: role is :shape(_),
-    is_visible: style.is_visible() else @is_visible,
+    may_be_hidden: @may_be_hidden or is_displayed.is_guess or is_clear.is_guess,
+    is_visible: style.is_visible(@is_visible),
     stroke: style.paint("stroke") else @stroke,
+    is_stroke_assumed: @is_stroke_assumed and style.paint("stroke") is none,
     fill: style.paint("fill") else @fill,
     fill_rule: style.fill_rule() else @fill_rule,
     color: style.paint("color") else @color,
     is_stroke_clear: style.is_zero("stroke-opacity") else @is_stroke_clear,
     is_width_zero: style.is_zero("stroke-width") else @is_width_zero,
     is_fill_clear: style.is_zero("fill-opacity") else @is_fill_clear,
-    has_cap: style.has_cap() else @has_cap,
+    has_cap: style.has_cap(@has_cap),
   }
 }
 
@@ -134,6 +141,38 @@ fn Element.mark(self, outline: Outline) -> Mark {
     overlap: @page?.overlap(placed) else :on_page,
     is_painted: @paints(curves.form_of(outline)),
   }
+}
+
+// Returns whether a guess decides if some line of the shape belongs in the puzzle.
+fn Element.rests_on_guess(self, shape: Shape, tag: Tag) -> Bool {
+  // Every other guess is already that the ink shows.
+  at_most = Element {
+    ..self,
+    is_visible: known(@is_visible != known(false)),
+    has_cap: known(@has_cap != known(false)),
+  }
+
+  doubts_all = @may_be_hidden or @is_visible.is_guess
+  doubts_stroke = at_most.shows_stroke()
+    and (@resolve(@stroke).is_guess or @is_stroke_clear.is_guess or @is_width_zero.is_guess)
+  has_dark_fill = at_most.shown_fill() is :ink
+  doubts_fill = has_dark_fill and (@resolve(@fill).is_guess or @is_fill_clear.is_guess)
+  has_doubt = doubts_all or doubts_stroke or doubts_fill or @has_cap.is_guess
+  if not has_doubt or not at_most.shows_ink() { return false }
+
+  outlines = shapes.outlines(shape, tag) catch _ { return true }
+  outlines.any(outline => {
+    doubts_paint = match curves.form_of(outline) {
+      :dot => doubts_stroke or @has_cap.is_guess
+      :straight => doubts_stroke
+      :bent if doubts_fill =>
+        doubts_stroke or @is_stroke_assumed or at_most.shown_stroke() is not :ink
+      // A dark fill shows anyway, but the stroke decides whether an open path gets its last side.
+      :bent => doubts_stroke and not (has_dark_fill and curves.closed(outline) == outline)
+    }
+
+    (doubts_all or doubts_paint) and at_most.mark(outline).is_seen()
+  })
 }
 
 fn warning_that(difference: Str) -> Text { "{difference}, so check the answer page" }
@@ -206,6 +245,10 @@ fn Drawing.add_fill(edit self, element: Element, shape: Shape, tag: Tag) {
 }
 
 fn Drawing.add_shape(edit self, element: Element, shape: Shape, tag: Tag, style: Style) {
+  if element.rests_on_guess(shape, tag) {
+    @warn_that("values such as var() and url() are taken to show ink")
+  }
+
   @add_fill(element, shape, tag)
   if not element.shows_ink() {
     @warn_of_white(element)
@@ -284,7 +327,11 @@ pub fn read(text: Str) -> Drawing {
   if markup.contains("<!ATTLIST") { drawing.warn("XML defaults are") }
 
   // An ignored rule could give any shape a stroke, so none is dropped for seeming to lack one.
-  document = Element { stroke: if rules.has_ignored_rules { :ink } else { :clear } }
+  is_stroke_assumed = rules.has_ignored_rules
+  document = Element {
+    stroke: known(if is_stroke_assumed { :ink } else { :clear }),
+    is_stroke_assumed,
+  }
 
   loop {
     offset = tokens.position
@@ -302,8 +349,13 @@ pub fn read(text: Str) -> Drawing {
 
         role = if open.is_empty() { Role.group } else { role_of(name) }
         style = Style(name, tag, rules)
+        parent = open.last() else document
+
+        // That can also undo whatever hides the element.
+        if parent.may_draw(role) and style.declares_inline("all") { drawing.warn("all is") }
+
         {
-          element = (open.last() else document).child(name, role, tag, style)
+          element = parent.child(name, role, tag, style)
           drawing.add(element, role, tag, style)
           if not tag.is_self_closing { open.push(element) }
         } catch e {

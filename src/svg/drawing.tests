@@ -318,11 +318,12 @@ test "there's a warning just when ink is off the page, however that's sized" (x:
 }
 
 test "hatching, and whatever else a viewer adds, moves or hides, is warned of" {
+  expect warnings_of("<pattern id='a'><circle r='9'/></pattern><circle r='1' fill='url(#a)'/>") == [
+    "<pattern> is ignored, so check the answer page",
+    "values such as var() and url() are taken to show ink, so check the answer page",
+  ]
+
   (text, warning) = each(
-    (
-      "<svg><pattern id='a'><circle r='9'/></pattern><circle r='1' fill='url(#a)'/></svg>",
-      "<pattern> is",
-    ),
     (
       "<svg><circle r='9' display='none'><set attributeName='display' to='block'/></circle></svg>",
       "<set> is",

@@ -33,7 +33,7 @@ pub type Sheet {
   pub readonly has_ignored_rules: Bool = false,
 }
 
-// Returns the blocks that apply to an element, including that of its own `style`.
+// Returns the blocks that apply to an element, ending with that of its own `style`.
 pub fn Sheet.blocks_for(self, name: Str, tag: Tag) -> List<Frozen<Block>> {
   var selectors: List<Selector> = [(:name, name)]
   for class in (tag.get("class") else "").words() { selectors.push((:class, class)) }

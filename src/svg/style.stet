@@ -1,5 +1,5 @@
 // The properties that an element is given, by its attributes, its `style` and the style sheets.
-// Each method returns none if the property is left to the element's parent.
+// A method that returns none leaves the property to the element's parent.
 import colors
 import html { Tag }
 import html/css_syntax { cut_outside, split_outside }
@@ -16,6 +16,8 @@ pub fn Style.new(name: Str, tag: Tag, rules: Sheet) -> Style {
 
 // Returns whether CSS gives the property a value, as opposed to an attribute.
 pub fn Style.declares(self, name: Str) -> Bool { @blocks.any(block => block.value.has(name)) }
+
+pub fn Style.declares_inline(self, name: Str) -> Bool { @blocks.last()?.value.has(name) == true }
 
 fn is_inherited(value: Str) -> Bool { value.lower_ascii() is "inherit" | "unset" | "revert" }
 
@@ -38,6 +40,13 @@ pub fn Style.text(self, name: Str) -> Text? { @strongest<Text>(name, value => va
 
 pub fn Style.keyword(self, name: Str) -> Text? { @text(name).map(value => value.lower_ascii()) }
 
+// What a property is taken to be. That's a guess if only a viewer could work out its value.
+pub data Reading<T> { value: T, is_guess: Bool = false }
+
+pub fn known<T>(take value: T) -> Reading<T> { Reading { value } }
+
+fn guessed<T>(take value: T) -> Reading<T> { Reading { value, is_guess: true } }
+
 // What a function such as url() or var() gives can't be known here, so it's taken to show.
 fn is_function(value: Str) -> Bool { value.has('(') }
 
@@ -53,9 +62,10 @@ const lone_displays = """
   """
 
 // Apart from the lone ones, a display has at most one word of each kind (CSS Display 3, section 2).
-fn parse_is_displayed(value: Str) -> Bool? {
-  if value == "none" { return false }
-  if has_variable(value) or lone_displays.words().has(value) { return true }
+fn parse_is_displayed(value: Str) -> Reading<Bool>? {
+  if value == "none" { return known(false) }
+  if has_variable(value) { return guessed(true) }
+  if lone_displays.words().has(value) { return known(true) }
 
   words = value.words().list()
   has_outer = words.any(word => word is "block" | "inline")
@@ -65,10 +75,14 @@ fn parse_is_displayed(value: Str) -> Bool? {
       or (not has_marker and word is "table" | "flex" | "grid" | "ruby" | "math")
   })
 
-  if words.size == [has_outer, has_marker, has_inner].count(has => has) { true } else { none }
+  if words.size == [has_outer, has_marker, has_inner].count(has => has) {
+    known(true)
+  } else {
+    none
+  }
 }
 
-pub fn Style.is_displayed(self) -> Bool? {
+pub fn Style.is_displayed(self) -> Reading<Bool>? {
   @strongest("display", value => parse_is_displayed(value.lower_ascii()))
 }
 
@@ -77,21 +91,40 @@ const length_units = "px pt pc mm cm in q em ex ch rem vw vh vmin vmax"
 
 // A zero hides ink, so it only counts if a viewer would take it as valid. A negative opacity counts
 // as zero, but a negative width doesn't.
-fn parse_is_zero(name: Str, value: Str) -> Bool? {
-  if value == "initial" or is_function(value) { return false }
+fn parse_is_zero(name: Str, value: Str) -> Reading<Bool>? {
+  if value == "initial" { return known(false) }
+  if is_function(value) { return guessed(false) }
 
   digits = value.trim_chars(unit_letters)
   number = try digits.to_float()
   is_width = name == "stroke-width"
-  if number > 0.0 or (number < 0.0 and is_width) { return false }
+  if number > 0.0 or (number < 0.0 and is_width) { return known(false) }
 
   unit = try value.strip_prefix(digits)
   is_allowed = unit is "" | "%" or (is_width and length_units.words().has(unit))
-  if is_allowed and not digits.ends_with(".") { true } else { none }
+  if is_allowed and not digits.ends_with(".") { known(true) } else { none }
 }
 
-pub fn Style.is_zero(self, name: Str) -> Bool? {
+pub fn Style.is_zero(self, name: Str) -> Reading<Bool>? {
   @strongest(name, value => parse_is_zero(name, value.lower_ascii()))
+}
+
+// Reads a property that's on or off. The guess for a variable is that it changes nothing.
+fn Style.switch(
+  self,
+  name: Str,
+  inherited: Reading<Bool>,
+  parse: fn(Str) -> Bool?,
+) -> Reading<Bool> {
+  is_guess = @strongest(name, given => {
+    value = given.lower_ascii()
+    if has_variable(value) { some(true) } else { parse(value).map(_ => false) }
+  }) else return inherited
+
+  Reading {
+    value: @strongest(name, value => parse(value.lower_ascii())) else inherited.value,
+    is_guess,
+  }
 }
 
 table parse_visibility(value: Str) -> Bool? {
@@ -100,8 +133,8 @@ table parse_visibility(value: Str) -> Bool? {
   else                   => none
 }
 
-pub fn Style.is_visible(self) -> Bool? {
-  @strongest("visibility", value => parse_visibility(value.lower_ascii()))
+pub fn Style.is_visible(self, inherited: Reading<Bool>) -> Reading<Bool> {
+  @switch("visibility", inherited, parse_visibility)
 }
 
 table parse_has_cap(value: Str) -> Bool? {
@@ -110,8 +143,8 @@ table parse_has_cap(value: Str) -> Bool? {
   else                => none
 }
 
-pub fn Style.has_cap(self) -> Bool? {
-  @strongest("stroke-linecap", value => parse_has_cap(value.lower_ascii()))
+pub fn Style.has_cap(self, inherited: Reading<Bool>) -> Reading<Bool> {
+  @switch("stroke-linecap", inherited, parse_has_cap)
 }
 
 fn parse_fill_rule(value: Str) -> FillRule? {
@@ -135,6 +168,12 @@ const system_colors = """
   threedshadow visitedtext window windowframe windowtext
   """
 
+// Of those, Chromium shows these as white.
+const pale_system_colors = """
+  accentcolortext activecaption appworkspace background canvas field highlighttext inactivecaption
+  infobackground menu scrollbar selecteditemtext window
+  """
+
 fn may_be_color(value: Str) -> Bool {
   is_function(value)
     or colors.parse(value) is not none
@@ -149,23 +188,25 @@ fn first_of_light_dark(value: Str) -> Str? {
   if pair.size == 2 and pair.all(color => may_be_color(color)) { pair[0] } else { none }
 }
 
-fn parse_paint(name: Str, given: Str) -> Paint? {
+fn parse_paint(name: Str, given: Str) -> Reading<Paint>? {
   var value = given
   while first_of_light_dark(value) is some(light) { value = light }
 
   if colors.parse(value) is some(color) {
-    if color.alpha() == 0 { return :clear }
-    return if color.with_alpha(255) == colors.rgb(255, 255, 255) { :white } else { :ink }
+    if color.alpha() == 0 { return known(:clear) }
+    return known(if color.with_alpha(255) == colors.rgb(255, 255, 255) { :white } else { :ink })
   }
 
+  if is_function(value) { return guessed(:ink) }
   match value {
-    "none" if name != "color" => :clear
-    "initial" => if name == "stroke" { :clear } else { :ink }
-    "currentcolor" if name != "color" => :current
-    else => if is_function(value) or system_colors.words().has(value) { :ink } else { none }
+    "none" if name != "color" => known(:clear)
+    "initial" => known(if name == "stroke" { :clear } else { :ink })
+    "currentcolor" if name != "color" => known(:current)
+    _ if pale_system_colors.words().has(value) => guessed(:ink)
+    else => if system_colors.words().has(value) { known(:ink) } else { none }
   }
 }
 
-pub fn Style.paint(self, name: Str) -> Paint? {
+pub fn Style.paint(self, name: Str) -> Reading<Paint>? {
   @strongest(name, value => parse_paint(name, value.lower_ascii()))
 }

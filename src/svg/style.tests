@@ -154,7 +154,11 @@ test "there's a warning just when a variable could change what shows" (seed: Int
   page = "<svg viewBox='0 0 9 9'>{body}</svg>"
   found = drawing.read(page.replace("CSS", losers + css(settings)))
   expect found.warnings.has(guess_warning) == is_in_doubt
-  expect found.outlines == drawing.read(page.replace("CSS", css(possible[0]))).outlines
+
+  // Each variable is taken to be on, apart from a cap's, which leaves the line without one.
+  var taken = copy possible[0]
+  if settings.get(:cap) == :variable { taken[:cap] = :off }
+  expect found.outlines == drawing.read(page.replace("CSS", css(taken))).outlines
 }
 
 test "any other value that isn't worked out gets that warning, once" {
