@@ -478,6 +478,24 @@ test "a circle that may be unseen is drawn, with a warning" with scenarios {
   })
 }
 
+const white_shape_warning = "white shapes on top of others are ignored"
+const moon = "<circle cx='25' cy='25' r='15' fill='white' stroke='none'/>"
+
+test "a moon on a navy page is left out, with a warning" with scenarios {
+  with_tool(() => {
+    expect owl_over(moon, "background:navy") == with_warning(white_shape_warning, owl_with(""))
+  })
+}
+
+test "so is a moon on a sky that reaches past every edge" with scenarios {
+  with_tool(() => {
+    sky = "<rect x='-5' y='-5' width='110' height='110' fill='navy'/>"
+    plain = answer_for([stroked(triangle)])
+    expect answer_for([sky, moon, stroked(triangle)])
+      == with_warning(scrap_warning, with_warning(white_shape_warning, plain))
+  })
+}
+
 test "neither the file's name nor its title reaches the puzzle" with scenarios {
   with_tool(() => {
     titled = kite.replace("<svg>", "<svg id='kite'><title>kite</title>")
