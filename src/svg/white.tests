@@ -1,0 +1,89 @@
+// Tests that white never makes the puzzle differ from the drawing without a warning.
+import ./drawing { Drawing }
+
+const shape_warning = "white shapes on top of others are ignored, so check the answer page"
+const moon = "<circle r='2' fill='white'/>"
+
+fn drawing_of(body: Str, root: Str = "") -> Drawing {
+  drawing.read("<svg viewBox='-5 -5 10 10' {root}>{body}</svg>")
+}
+
+// What a declaration does to the page's color, or to the picture that lies over it.
+type Effect = keeps | darkens | clears
+
+table Background | css: Str                                       | color: Effect | picture: Effect {
+  navy           | "background: Navy"                             | :darkens      | :clears
+  white          | "background: rgb(255, 255, 255)"               | :clears       | :clears
+  bare           | "background: none"                             | :clears       | :clears
+  unset          | "background: unset"                            | :clears       | :clears
+  spelled_out    | "background: none repeat 0% 0%/auto #fff"      | :clears       | :clears
+  photo          | "background: white url(a/b.png)"               | :clears       | :darkens
+  variable       | "background: var(--a)"                         | :darkens      | :darkens
+  nonsense       | "background: white null"                       | :keeps        | :keeps
+  gray_color     | "background-color: #eee"                       | :darkens      | :keeps
+  pen_color      | "background-color: currentColor"               | :darkens      | :keeps
+  light_color    | "background-color: light-dark(#fff, var(--a))" | :clears       | :keeps
+  clear_color    | "background-color: transparent"                | :clears       | :keeps
+  first_color    | "background-color: initial"                    | :clears       | :keeps
+  no_color       | "background-color: none"                       | :keeps        | :keeps
+  gradient       | "background-image: linear-gradient(red, tan)"  | :keeps        | :darkens
+  no_picture     | "background-image: none"                       | :keeps        | :clears
+}
+
+fn ends_dark(effects: [Effect]) -> Bool {
+  effects.last_where(effect => effect is not :keeps) == :darkens
+}
+
+test "a white shape is warned of just when CSS leaves the page darker than white" {
+  (weaker, stronger) = (each(Background.all), each(Background.all))
+  found = each(
+    drawing_of(moon, "style='{weaker.css}; {stronger.css}'"),
+    drawing_of("{moon}<style>svg\{{weaker.css}} svg\{{stronger.css}}</style>"),
+    drawing_of("{moon}<style>svg\{{stronger.css} !important}</style>", "style='{weaker.css}'"),
+  )
+
+  is_dark =
+    ends_dark([weaker.color, stronger.color]) or ends_dark([weaker.picture, stronger.picture])
+  expect found.outlines.is_empty()
+  expect found.warnings.join("\n") == if is_dark { shape_warning } else { "" }
+}
+
+test "a background needs no warning if it isn't painted, or has no white shape on it" {
+  expect drawing_of("<g style='background: navy'>{moon}</g>", "background='navy'").warnings
+    .is_empty()
+  expect drawing_of("<g opacity='0'>{moon}</g>", "style='background: navy'").warnings.is_empty()
+}
+
+// No line of any of these is on the page, but a fill's edge also joins a path's ends.
+table Ring  | path: Str                           | turns: Int {
+  square    | "M-6-6H6V6H-6z"                     | 1
+  backward  | "M-7-7V7H7V-7z"                     | -1
+  circle    | "M-9 0A9 9 0 0 1 9 0A9 9 0 0 1-9 0" | 1
+  open      | "M-8-8H8V8H-8"                      | 1
+  beside    | "M20-9h9v18h-9z"                    | 0
+  horseshoe | "M-9-9H9V-8H-8V8H9V9H-9z"           | 0
+}
+
+type Rings = List<Ring> where it.size <= 4
+
+test "a white shape is warned of just when an earlier, darker fill covers the page" (rings: Rings) {
+  turns = rings.sum(ring => ring.turns)
+  (paint, covers) = each(
+    ("fill='navy'", turns != 0),
+    ("fill='navy' fill-rule='evenodd'", turns % 2 != 0),
+    ("fill='url(#a)' stroke='red' transform='scale(-1e6 1)'", turns != 0),
+    ("fill='navy' transform='translate(0 99)'", false),
+    ("fill='navy' transform='scale(1 0)'", false),
+    ("fill='navy' visibility='hidden'", false),
+    ("fill='white' stroke='navy'", false),
+  )
+
+  sky = "<path d='{rings.map(ring => ring.path).join("")}' {paint}/>"
+  root = each("", "transform='translate(500) rotate(30)'")
+  expect drawing_of(sky + moon, root).warnings.has(shape_warning) == covers
+  expect not drawing_of(moon + sky, root).warnings.has(shape_warning)
+}
+
+test "a fill that covers half of the page counts too, though its stroke is off it" {
+  expect drawing_of("<path d='M-9 0V-9H9V-1' stroke='red'/>{moon}").warnings.has(shape_warning)
+}
