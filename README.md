@@ -27,7 +27,7 @@ A `<style>`'s rules are applied if they select by one element name, one `.class`
 - A shape or a subpath that's wholly off the page is left out. One that's partly on it is kept whole.
 - Marks that a viewer doesn't paint are left out: dots with no round or square cap, straight lines with no stroke, and shapes that a transform flattens.
 - Lines that a later filled shape covers are kept.
-- White shapes with no stroke are left out even on top of ink, and white lines are drawn in black.
+- White shapes with no stroke are left out even on top of ink or on a dark page, and white lines are drawn in black.
 - Values such as `var()` and `url()` are taken to show ink, and the property `all` is ignored.
 
 The command tries 625 grid positions and reshuffles neighbors apart. It names any tiny fragments, overloaded squares and side-by-side neighbors that remain on standard error, and still exits with 0. It exits with 1 for a drawing that it can't use, 2 for a wrong option, too many sheets or a file that it can't read, and 3 if it can't write the puzzle or the answer.

@@ -8,6 +8,10 @@ import ./fitting { Bounds }
 // Says which points are inside a fill, by how many times its edge winds around them.
 pub type FillRule = nonzero | evenodd
 
+pub fn FillRule.is_inside(self, turns: Int) -> Bool {
+  if self is :evenodd { turns % 2 != 0 } else { turns != 0 }
+}
+
 pub data Fill {
   outlines: List<Outline>,
   rule: FillRule,
@@ -90,7 +94,7 @@ fn spans_inside(edges: [Edge], rule: FillRule, row: Size) -> List<Span> {
 
   var spans = List<Span>(), start: Size = 0, turns = 0
   for (end, winding) in crossings {
-    is_inside = if rule is :evenodd { turns % 2 != 0 } else { turns != 0 }
+    is_inside = rule.is_inside(turns)
     if is_inside and spans.last()?.end == start {
       spans[spans.size - 1].end = end
     } else if is_inside {

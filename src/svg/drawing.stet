@@ -12,7 +12,8 @@ import ./transforms { Transform }
 
 pub data Drawing {
   outlines: List<Outline> = [],
-  fills: List<Fill> = [],  // those that could cover some of the outlines
+  fills: List<Fill> = [],      // those that could cover some of the outlines
+  is_page_dark: Bool = false,  // a white shape could show on it, even before the first outline
   warnings: List<Text> = [],
 }
 
@@ -190,7 +191,8 @@ fn Drawing.warn(edit self, what_is: Str) { @warn_that("{what_is} ignored") }
 fn Drawing.warn_of_white(edit self, element: Element) {
   match (element.shown_stroke(), element.shown_fill()) {
     (:white, :white | :clear) => @warn_that("white lines are drawn in black")
-    (:clear, :white) if not @outlines.is_empty() => @warn("white shapes on top of others are")
+    (:clear, :white) if @is_page_dark or not @outlines.is_empty() =>
+      @warn("white shapes on top of others are")
     else => {}
   }
 }
@@ -223,6 +225,9 @@ fn Drawing.add(edit self, element: Element, role: Role, tag: Tag, style: Style) 
   if ignored_elements.has(element.name) { @warn("<{element.name}> is") }
   if not element.is_drawn { return }
   @warn_of_ignored(tag, style)
+  if element.name == "svg" {
+    @is_page_dark = style.has_dark_background(element.color.value)
+  }
 
   if role is :unsupported {
     fail scan.new("").error("it isn't made of lines and arcs. Convert it to a path, or remove it")
@@ -231,17 +236,26 @@ fn Drawing.add(edit self, element: Element, role: Role, tag: Tag, style: Style) 
   if role is :shape(shape) { @add_shape(element, shape, tag, style) }
 }
 
+// Returns the subpaths that a fill shows in, where they lie in the drawing.
+fn Element.areas(self, outlines: [Outline]) -> List<Outline> {
+  if @transform.flattens() { return [] }
+  outlines.filter(outline => curves.form_of(outline) is :bent).map(outline => @place(outline))
+}
+
+fn Element.darkens_page(self, outlines: [Outline]) -> Bool {
+  @shown_fill() is :ink and @page?.is_under(@areas(outlines), @fill_rule) == true
+}
+
 // A fill can cover ink even if its own outline is left out.
 fn Drawing.add_fill(edit self, element: Element, shape: Shape, tag: Tag) {
   if @outlines.is_empty() or element.shown_fill() is :clear { return }
 
   // A white shape isn't refused for a size such as 100%, so it may lie anywhere.
   outlines = shapes.outlines(shape, tag) catch _ { return @warn_of_covered() }
-  bent = outlines.filter(outline => curves.form_of(outline) is :bent)
-  if bent.is_empty() or element.transform.flattens() { return }
+  areas = element.areas(outlines)
+  if areas.is_empty() { return }
 
-  placed = bent.map(outline => element.place(outline))
-  @fills.push(Fill { outlines: placed, rule: element.fill_rule, ink_before: @outlines.size })
+  @fills.push(Fill { outlines: areas, rule: element.fill_rule, ink_before: @outlines.size })
 }
 
 fn Drawing.add_shape(edit self, element: Element, shape: Shape, tag: Tag, style: Style) {
@@ -255,7 +269,10 @@ fn Drawing.add_shape(edit self, element: Element, shape: Shape, tag: Tag, style:
     return
   }
 
-  marks = shapes.outlines(shape, tag).map(outline => element.mark(outline))
+  outlines = shapes.outlines(shape, tag)
+  if @outlines.is_empty() and element.darkens_page(outlines) { @is_page_dark = true }
+
+  marks = outlines.map(outline => element.mark(outline))
   if marks.is_empty() or marks.any(mark => mark.is_seen()) { @warn_of_white(element) }
 
   for name in geometry_properties {

@@ -2,6 +2,7 @@
 import html { Tag }
 import scan
 import vectors { vec2 }
+import ../covering { FillRule }
 import ../curves { Outline, Vector, Window, rounding }
 import ./numbers { read_pair }
 import ./shapes
@@ -47,16 +48,26 @@ fn Page.holds(self, outline: Outline) -> Bool {
   true
 }
 
-// This follows the whole line, since one that's left out mustn't cross even a corner.
-fn Page.is_missed_by(self, outline: Outline) -> Bool {
+const window = Window {
+  center: vec2(0.0, 0.0),
+  half_side: 0.5 + leeway + rounding,
+  tolerance: 1e-6,
+}
+
+// Returns points along the outline, measured from the page's center, with its sides as 1.
+fn Page.trace(self, outline: Outline) -> List<Vector> {
   to_unit_square = Transform {
     x_axis: vec2(1.0 / @extent.x, 0.0),
     y_axis: vec2(0.0, 1.0 / @extent.y),
     origin: -@center.over(@extent),
   }.after(@to_page)
 
-  window = Window { center: vec2(0.0, 0.0), half_side: 0.5 + leeway + rounding, tolerance: 1e-6 }
-  points = window.trace(outline.map(curve => to_unit_square.apply(curve)))
+  window.trace(outline.map(curve => to_unit_square.apply(curve)))
+}
+
+// This follows the whole line, since one that's left out mustn't cross even a corner.
+fn Page.is_missed_by(self, outline: Outline) -> Bool {
+  points = @trace(outline)
   every i in 1..points.size { window.is_missed_by(points[i - 1], points[i]) }
 }
 
@@ -70,4 +81,23 @@ pub fn Page.overlap(self, outline: Outline) -> Overlap {
   } else {
     :partly_off
   }
+}
+
+// Returns whether a fill with these outlines paints any of the page.
+pub fn Page.is_under(self, outlines: [Outline], rule: FillRule) -> Bool {
+  edges = outlines.map(outline => curves.closed(outline))
+  if not edges.all(edge => @is_missed_by(edge)) { return true }
+
+  // No edge crosses the page, so all of it is inside the fill if its center is.
+  var turns = 0
+  for edge in edges {
+    points = @trace(edge)
+    for i in 1..points.size {
+      (from, to) = (points[i - 1], points[i])
+      if from.y <= 0.0 < to.y and from.cross(to) > 0.0 { turns += 1 }
+      if to.y <= 0.0 < from.y and from.cross(to) < 0.0 { turns -= 1 }
+    }
+  }
+
+  rule.is_inside(turns)
 }

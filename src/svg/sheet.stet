@@ -6,15 +6,23 @@ import html/css_syntax { cut_outside, is_ident_byte, split_outside, strip_commen
 type Reach = name | class | id | own_style
 type Selector = (Reach, Text)
 
-pub type Declaration { pub value: Text, is_important: Bool, reach: Reach, rule_number: Int }
+pub type Declaration {
+  pub value: Text,
+  is_important: Bool,
+  reach: Reach,
+  rule_number: Int,
+  position: Int,  // within its rule
+}
 
-pub fn Declaration.strength(self) -> (Bool, Int, Int) { (@is_important, Int(@reach), @rule_number) }
+pub fn Declaration.strength(self) -> (Bool, Int, Int, Int) {
+  (@is_important, Int(@reach), @rule_number, @position)
+}
 
 // All that one selector or one `style` attribute declares, by property, with the strongest last.
 pub type Block = Map<Text, List<Declaration>>
 
 fn declare(edit block: Block, declarations: Str, reach: Reach, rule_number: Int) {
-  for declaration in split_outside(declarations, ";") {
+  for position, declaration in split_outside(declarations, ";") {
     (key, some(given)) = declaration.cut(':') else continue
     (before_mark, mark) = given.cut_last('!')
     is_important = mark?.trim().equals_no_case_ascii("important") == true
@@ -22,7 +30,13 @@ fn declare(edit block: Block, declarations: Str, reach: Reach, rule_number: Int)
 
     edit rivals = block.get_or_insert(key.trim().lower_ascii(), [])
     place = rivals.partition_point(rival => is_important or not rival.is_important)
-    rivals.insert(place, Declaration { value: value.trim(), is_important, reach, rule_number })
+    rivals.insert(place, Declaration {
+      value: value.trim(),
+      is_important,
+      reach,
+      rule_number,
+      position,
+    })
   }
 }
 

@@ -4,7 +4,7 @@ import colors
 import html { Tag }
 import html/css_syntax { cut_outside, split_outside }
 import ../covering { FillRule }
-import ./sheet { Block, Sheet }
+import ./sheet { Block, Declaration, Sheet }
 
 pub type Style { tag: read Tag, blocks: List<Frozen<Block>> }
 
@@ -26,12 +26,16 @@ fn is_valid<T: Owned>(value: Str, parse: fn(Str) -> T?) -> Bool {
 }
 
 // As in a viewer, a value that isn't valid is passed over for the next strongest.
-fn Style.strongest<T: Owned>(self, name: Str, parse: fn(Str) -> T?) -> T? {
+fn Style.winner<T: Owned>(self, name: Str, parse: fn(Str) -> T?) -> Declaration? {
   declared = @blocks.filter_map(block => {
     block.value.get(name)?.last_where(declaration => is_valid(declaration.value, parse))
   })
 
-  winner = declared.max_by(declaration => declaration.strength())
+  declared.max_by(declaration => declaration.strength())
+}
+
+fn Style.strongest<T: Owned>(self, name: Str, parse: fn(Str) -> T?) -> T? {
+  winner = @winner(name, parse)
   value: Str = winner?.value[..] else (try @tag.get(name)).trim()
   if value.is_empty() or is_inherited(value) { none } else { parse(value) }
 }
@@ -209,4 +213,61 @@ fn parse_paint(name: Str, given: Str) -> Reading<Paint>? {
 
 pub fn Style.paint(self, name: Str) -> Reading<Paint>? {
   @strongest(name, value => parse_paint(name, value.lower_ascii()))
+}
+
+const layer_separators = ascii_set(" \t\r\n,/")
+
+const layout_words = """
+  left center right top bottom auto cover contain repeat repeat-x repeat-y no-repeat space round
+  scroll fixed local border-box padding-box content-box
+  """
+
+// What one word of a background gives. A variable may stand for a color or a picture.
+type BackgroundWord = color(Paint) | picture | variable | no_picture | layout
+
+fn parse_background_word(word: Str) -> BackgroundWord? {
+  if word == "none" { return :no_picture }
+
+  paint = parse_paint("background", word) else {
+    is_length = word.get(0) is some('0'..='9' | '.' | '+' | '-')
+    return if is_length or layout_words.words().has(word) { :layout } else { none }
+  }
+
+  if word.starts_with("url(") or word.contains("gradient(") { return :picture }
+  if paint.is_guess and has_variable(word) { :variable } else { :color(paint.value) }
+}
+
+fn parse_background(name: Str, value: Str) -> List<BackgroundWord>? {
+  if value == "initial" or is_inherited(value) { return [] }
+
+  var words = List<BackgroundWord>()
+  for word in split_outside(value, layer_separators) {
+    if not word.is_empty() { words.push(try parse_background_word(word)) }
+  }
+
+  is_allowed = match name {
+    "background-color" => words is [:color(_) | :variable]
+    "background-image" => words.all(word => word is :picture | :variable | :no_picture)
+    else => true
+  }
+
+  if is_allowed { words } else { none }
+}
+
+// `background` sets each of its parts, and no attribute sets any.
+fn Style.background(self, part: Str) -> List<BackgroundWord> {
+  declared = ["background", part].filter_map(name => {
+    winner = try @winner(name, value => parse_background(name, value.lower_ascii()))
+    (winner.strength(), try parse_background(name, winner.value.lower_ascii()))
+  })
+
+  declared.max_by(((strength, _)) => strength)?.1 else []
+}
+
+// A picture or a variable is taken to be dark. `color` is what `currentColor` stands for.
+pub fn Style.has_dark_background(self, color: Paint) -> Bool {
+  @background("background-image").any(word => word is :picture | :variable)
+    or @background("background-color").any(word => {
+      word is :color(:ink) | :variable or (word is :color(:current) and color is :ink)
+    })
 }
