@@ -496,6 +496,15 @@ test "so is a moon on a sky that reaches past every edge" with scenarios {
   })
 }
 
+test "a white line with the default fill is drawn in black, with a warning" with scenarios {
+  with_tool(() => {
+    line = "line x1='10' y1='8' x2='90' y2='12'"
+    black = answer_for([stroked(triangle), "<{line} stroke='black'/>"])
+    expect answer_for([stroked(triangle), "<{line} stroke='white'/>"])
+      == with_warning("white lines are drawn in black", black)
+  })
+}
+
 test "neither the file's name nor its title reaches the puzzle" with scenarios {
   with_tool(() => {
     titled = kite.replace("<svg>", "<svg id='kite'><title>kite</title>")
