@@ -87,3 +87,25 @@ test "a white shape is warned of just when an earlier, darker fill covers the pa
 test "a fill that covers half of the page counts too, though its stroke is off it" {
   expect drawing_of("<path d='M-9 0V-9H9V-1' stroke='red'/>{moon}").warnings.has(shape_warning)
 }
+
+const line_warning = "white lines are drawn in black, so check the answer page"
+
+table Subpath | path: Str {
+  dot         | "M1 1z"
+  dash        | "M0 0 1 2"
+  flat_curve  | "M0 0Q1 1 3 3z"
+  corner      | "M0 0h3v3"
+  far_dash    | "M90 0h3"
+  far_corner  | "M90 0h3v3"
+}
+
+type Subpaths = List<Subpath> where 1 <= it.size <= 3
+
+test "a white stroke is warned of just when it adds a line to the puzzle" (subpaths: Subpaths) {
+  fill = each("", "fill='navy'", "fill='url(#a)'", "fill='white'", "fill='none'")
+  cap = each("butt", "round")
+  path = "path d='{subpaths.map(subpath => subpath.path).join("")}' {fill} stroke-linecap='{cap}'"
+  found = drawing_of("<{path} stroke='white'/>")
+  adds_line = found.outlines.size > drawing_of("<{path}/>").outlines.size
+  expect found.warnings.has(line_warning) == adds_line
+}
