@@ -43,7 +43,7 @@ None.
 - Lines that a filled shape covers are kept. There's a warning if ink passes through the inside of a later shape's fill, white or not, that isn't hidden or wholly transparent. A hole isn't inside, and `fill-rule` says what's a hole. For ink within a thousandth of the drawing's longer side from the fill's edge, either answer will do. A white shape whose size can't be read, such as 100%, is taken to cover any ink before it.
 - A shape or a subpath with no point of its line on the page is left out, with a warning. One that's partly on the page is kept whole, with another. The page reaches 0.5% past each edge, and moves with any transform on the `<svg>` itself. If the file gives no page size, or only one that's zero or negative, nothing is off the page.
 - Marks that a viewer doesn't paint are left out, with a warning: a dot, unless it has a stroke and a round or square cap; a wholly straight shape or subpath with no stroke; and a shape that its transform flattens to a point or a line. One that's also wholly off the page gets both warnings. A shape that's hidden, or has no size or no ink, gets neither.
-- A white shape with no stroke is left out, even if it's a detail on a dark one. It gets a warning if any ink that's kept comes before it in the file, if an earlier, darker fill covers any of the page, or if CSS gives the `<svg>` a background that isn't white, transparent or none. A picture or a variable counts as such a background, and one that isn't valid is passed over. A white stroke is drawn in black, with a warning unless its shape has a darker fill.
+- A white shape with no stroke is left out, even if it's a detail on a dark one. It gets a warning if any ink that's kept comes before it in the file, if an earlier, darker fill covers any of the page, or if CSS gives the `<svg>` a background that isn't white, transparent or none. A picture or a variable counts as such a background, and one that isn't valid is passed over. A white stroke is drawn in black, with a warning unless its shape has a darker fill. A dot, or a wholly straight shape or subpath, shows no fill, so it gets the warning whatever its fill is.
 - The simple rules of every `<style>` are applied, wherever it stands. A rule is simple if its selector is one element name, one `.class`, one `#id`, or a comma list of those. A selector's case matters. Comments and CDATA are allowed, and a declaration means what it would in a `style` attribute, with the same warnings and refusals.
 - `!important` is strongest, and then the `style` attribute, an id, a class, an element name and a plain attribute. Between equals, the later rule wins.
 - Other rules, at-rules, linked sheets and sheets with a `media` attribute are ignored, with a warning. So are a sheet whose `type` isn't CSS, one whose `title` differs from an earlier one's, an XHTML sheet with a prefix, the property `all`, and a declaration with a backslash that isn't in a string, an address or a font's name. A `/*` in an unquoted `url()` gets that warning too. A rule is ignored whole if any selector in its list isn't simple or has a backslash, or if another rule is nested in it. Only in a file with one of these does a shape count as stroked unless it says otherwise.

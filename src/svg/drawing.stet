@@ -125,7 +125,7 @@ fn Element.child(self, name: Str, role: Role, tag: Tag, style: Style) -> Element
 }
 
 // A shape, or one subpath of it, where it lies in the drawing.
-data Mark { outline: Outline, overlap: Overlap, is_painted: Bool }
+data Mark { outline: Outline, form: Form, overlap: Overlap, is_painted: Bool }
 
 fn Mark.is_seen(self) -> Bool { @is_painted and @overlap is not :wholly_off }
 
@@ -137,10 +137,12 @@ fn Element.mark(self, outline: Outline) -> Mark {
   // With no stroke, what shows is the edge of the fill, which goes all the way around.
   shown = if @shows_stroke() { outline } else { curves.closed(outline) }
   placed = @place(shown)
+  form = curves.form_of(outline)
   Mark {
     outline: placed,
+    form,
     overlap: @page?.overlap(placed) else :on_page,
-    is_painted: @paints(curves.form_of(outline)),
+    is_painted: @paints(form),
   }
 }
 
@@ -188,9 +190,11 @@ fn Drawing.warn_that(edit self, difference: Str) {
 fn Drawing.warn(edit self, what_is: Str) { @warn_that("{what_is} ignored") }
 
 // White may be a detail on a dark shape or an eraser, and only the teacher can tell which.
-fn Drawing.warn_of_white(edit self, element: Element) {
+fn Drawing.warn_of_white(edit self, element: Element, marks: [Mark]) {
+  has_bare_line = marks.any(mark => mark.is_seen() and mark.form is :dot | :straight)
   match (element.shown_stroke(), element.shown_fill()) {
-    (:white, :white | :clear) => @warn_that("white lines are drawn in black")
+    (:white, fill) if fill is not :ink or has_bare_line =>
+      @warn_that("white lines are drawn in black")
     (:clear, :white) if @is_page_dark or not @outlines.is_empty() =>
       @warn("white shapes on top of others are")
     else => {}
@@ -265,7 +269,7 @@ fn Drawing.add_shape(edit self, element: Element, shape: Shape, tag: Tag, style:
 
   @add_fill(element, shape, tag)
   if not element.shows_ink() {
-    @warn_of_white(element)
+    @warn_of_white(element, [])
     return
   }
 
@@ -273,7 +277,7 @@ fn Drawing.add_shape(edit self, element: Element, shape: Shape, tag: Tag, style:
   if @outlines.is_empty() and element.darkens_page(outlines) { @is_page_dark = true }
 
   marks = outlines.map(outline => element.mark(outline))
-  if marks.is_empty() or marks.any(mark => mark.is_seen()) { @warn_of_white(element) }
+  if marks.is_empty() or marks.any(mark => mark.is_seen()) { @warn_of_white(element, marks) }
 
   for name in geometry_properties {
     if style.declares(name) { @warn("{name} in a style is") }
