@@ -505,6 +505,41 @@ test "a white line with the default fill is drawn in black, with a warning" with
   })
 }
 
+test "a CSS transform moves a line just as it does in a browser" with scenarios {
+  with_tool(() => {
+    expect answer_for([
+      `<style>.t{transform:rotate(30deg)}</style>`,
+      stroked("{triangle}<path d='M5 70L25 85' style='transform:translate(60px,0)'/>"),
+      stroked("<path d='M50 15L72 12' class='t' style='transform:rotate(10)'/>"),
+      stroked("<path d='M70 6L88 12' transform='scale(0.5)' style='transform:translateY(0.5in)'/>"),
+    ])
+      == answer_for([
+        stroked(
+          "{triangle}<path d='M65 70L85 85'/><path d='M50 15L72 12' transform='rotate(30)'/>"
+        ),
+        stroked("<path d='M70 54L88 60'/>"),
+      ])
+  })
+}
+
+test "a CSS transform with no unit moves nothing" with scenarios {
+  with_tool(() => {
+    line = "path d='M5 5L20 15' transform='translate(0 60)'"
+    expect owl_with("<{line} style='transform:translate(50,0)'/>") == owl_with("<{line}/>")
+  })
+}
+
+test "a CSS transform that can't be followed is refused by name" with scenarios {
+  with_tool(() => {
+    expect answer_for([triangle, "<path d='M5 70L25 85' style='transform:translate(50%,0)'/>"])
+      == refusal(
+        1,
+        "line 2: <path>: a transform in CSS has to be 2D, with lengths in px, pt, pc, mm, cm or in, "
+          + "and angles in deg, grad, rad or turn",
+      )
+  })
+}
+
 test "neither the file's name nor its title reaches the puzzle" with scenarios {
   with_tool(() => {
     titled = kite.replace("<svg>", "<svg id='kite'><title>kite</title>")
