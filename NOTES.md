@@ -10,7 +10,7 @@ None.
 4. The grid lies where it makes the least trouble, of all the positions that were tried.
 5. The pupils' pages don't give the subject away.
 6. The teacher's drawing is never overwritten, and a run that fails leaves no half-written puzzle or answer.
-7. A drawing gives the same puzzle whether its properties come from simple rules or from attributes. A shape's size and position are the exception: a rule's are ignored with a warning, as a `style`'s are.
+7. A drawing gives the same puzzle whether its properties come from simple rules or from attributes. A shape's size and position are the exception: a rule's are ignored with a warning, as a `style`'s are. A transform has to be spelled in CSS's way in a rule, and in SVG's in an attribute.
 8. A mark that's left out changes nothing: the puzzle is byte for byte that of the drawing without it.
 9. No line that a viewer shows on the page is left out without a warning. A white background's edge isn't a line.
 10. With `--size`, every tile and blank square is just that size, and whole on one sheet. The grid sheets, joined as they say, have every square exactly once, in its place.
@@ -46,6 +46,8 @@ None.
 - A white shape with no stroke is left out, even if it's a detail on a dark one. It gets a warning if any ink that's kept comes before it in the file, if an earlier, darker fill covers any of the page, or if CSS gives the `<svg>` a background that isn't white, transparent or none. A picture or a variable counts as such a background, and one that isn't valid is passed over. A white stroke is drawn in black, with a warning unless its shape has a darker fill. A dot, or a wholly straight shape or subpath, shows no fill, so it gets the warning whatever its fill is.
 - The simple rules of every `<style>` are applied, wherever it stands. A rule is simple if its selector is one element name, one `.class`, one `#id`, or a comma list of those. A selector's case matters. Comments and CDATA are allowed, and a declaration means what it would in a `style` attribute, with the same warnings and refusals.
 - `!important` is strongest, and then the `style` attribute, an id, a class, an element name and a plain attribute. Between equals, the later rule wins.
+- A `transform` in a `style` or a simple rule may have `matrix`, `rotate`, and `translate`, `scale` and `skew` with their X and Y forms. Lengths are in px, pt, pc, mm, cm or in, and angles in deg, grad, rad or turn. A zero needs no unit. `none`, `inherit`, `unset` and `revert` mean no transform.
+- If one of those functions has a missing unit or comma, or a wrong count of numbers, the whole value is passed over for the next strongest, down to the attribute, unless it has a variable. Any other value that wins is refused, with the element's line number. That includes percent, `var()`, `initial` and 3D, such as `rotateX` and `rotateY`.
 - Other rules, at-rules, linked sheets and sheets with a `media` attribute are ignored, with a warning. So are a sheet whose `type` isn't CSS, one whose `title` differs from an earlier one's, an XHTML sheet with a prefix, the property `all`, and a declaration with a backslash that isn't in a string, an address or a font's name. A `/*` in an unquoted `url()` gets that warning too. A rule is ignored whole if any selector in its list isn't simple or has a backslash, or if another rule is nested in it. Only in a file with one of these does a shape count as stroked unless it says otherwise.
 - Clip paths, masks, markers, dashes, patterns, filters, animations, scripts, XML entities and defaults, `systemLanguage`, `requiredExtensions`, `preserveAspectRatio="none"`, a shape's size or position in its `style`, SVG elements with a prefix other than `svg:`, and the CSS properties `transform-origin`, `transform-box`, `translate`, `rotate` and `scale` are ignored, with a warning.
 - The file has to be UTF-8 or close to it, and is split into tags by HTML's rules. So a name's case doesn't matter, and a change of the default namespace isn't noticed.

@@ -49,6 +49,7 @@ Pupils trim the grid sheets, and tape them together as the foot of each one says
 - **Writing through the shell.** Nothing protects a drawing that the shell writes to, as in `scramble d.svg > d.svg` or `>> d.svg`. Use `--out`. With `--answer a.svg > a.svg`, the file gets the puzzle and the command exits with 3. With `--answer /dev/stdout`, the answer is printed after any puzzle that is.
 - **Two files aren't saved in one step.** If a folder is missing or read-only, neither is written. But a crash or a full disk between the two can leave the new puzzle with the old answer, so run it again after any failure. A run that's stopped, as by a closed pipe, may leave a hidden file beside the answer's, which the next save removes.
 - **Values that aren't worked out.** `light-dark()` means its first color, but `var()`, `calc()`, `url()` and the like aren't followed. So a background that one makes white gets a frame, and a shape that one hides is drawn. A shape that `visibility` hides stays out, even if a variable would show it again. There's a warning wherever such a value decides whether a shape shows.
+- **Transforms in CSS.** In a `style` or a rule, 2D transforms are followed, with lengths in px, pt, pc, mm, cm or in, and angles in deg, grad, rad or turn. One with a missing unit or comma, or a wrong count of numbers, is passed over, as in a browser. Anything else is refused, such as percent, `var()` and 3D, which includes `rotateX` and `rotateY`.
 - **Partly overlapping curves.** A curve or a slanting line that lies along just a part of another may count as ink twice. That can move the grid, or get a square called overloaded.
 - **Reading tags by HTML's rules.** A tag's case doesn't matter, and a change of the default namespace isn't noticed. So `<Circle>` is drawn with no warning, though a viewer doesn't show it. UTF-16 and some valid but unusual XML are refused.
 

@@ -104,7 +104,7 @@ fn Element.child(self, name: Str, role: Role, tag: Tag, style: Style) -> Element
   is_drawn = @may_draw(role) and is_displayed.value and not is_clear.value
   if not is_drawn { return Element { name, is_drawn } }
 
-  transform = @transform.after(transforms.read(style.text("transform") else ""))
+  transform = @transform.after(style.transform())
   Element {
     name,
     page: if name == "svg" { page.of(tag, transform) } else { @page },

@@ -3,7 +3,8 @@ import scan { Scanner }
 import vectors { vec2 }
 import ../curves { Vector }
 
-const separators = ascii_set(" \t\r\n,")
+pub const separators = ascii_set(" \t\r\n,")
+pub const unit_letters = ascii_set_where(c => c is 'a'..='z' | '%')
 const digits = ascii_set("0123456789")
 
 // Skips spaces and commas, and returns whether anything is left.
@@ -39,3 +40,5 @@ pub fn read_flag(edit scanner: Scanner) -> Bool {
   if scanner.eat("0") { return false }
   fail scanner.error("expected 0 or 1 for an arc's flag")
 }
+
+pub fn starts_with_number(text: Str) -> Bool { text.get(0) is some('0'..='9' | '.' | '+' | '-') }

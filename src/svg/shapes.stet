@@ -10,7 +10,7 @@ import ./path_data
 // Each is named as its element is.
 pub type Shape = path | line | polyline | polygon | rect | circle | ellipse
 
-table pixels_in(unit: Str) -> F64? {
+pub table pixels_in(unit: Str) -> F64? {
   "" or "px" => 1.0
   "pt"       => 96.0 / 72.0
   "pc"       => 16.0

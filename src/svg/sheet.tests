@@ -23,8 +23,7 @@ table Property | key: Str           | value: Str {
   thin         | "stroke-width"     | "0"
   dashed       | "stroke-dasharray" | "1 2"
   clipped      | "clip-path"        | "url(#a)"
-  moved        | "transform"        | "translate(1, 2)"
-  unreadable   | "transform"        | "rotate(9deg)"
+  moved        | "transform"        | "matrix(1, 0, 0, 1, 1, 2)"
 }
 
 type Properties = List<Property> where it.size <= 3
@@ -41,8 +40,9 @@ test "simple rules give the lines, warnings and refusals that attributes do" (
     attributed.push("{name} {values.map((key, value) => "{key}='{value}'").join(" ")}")
   }
 
+  radius = each("9", "9%")
   bodies = [selected, attributed].map(tags => {
-    "<{tags[0]}><{tags[1]} r='5'/><{tags[3]}><{tags[2]} rx='9' ry='2'/></a></g>"
+    "<{tags[0]}><{tags[1]} r='5'/><{tags[3]}><{tags[2]} rx='{radius}' ry='2'/></a></g>"
   })
 
   expect outcome_of("<style>{css}</style>{bodies[0]}") == outcome_of(bodies[1])

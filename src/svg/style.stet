@@ -2,9 +2,13 @@
 // A method that returns none leaves the property to the element's parent.
 import colors
 import html { Tag }
+import scan
 import html/css_syntax { cut_outside, split_outside }
 import ../covering { FillRule }
+import ./css_transforms { Outcome }
+import ./numbers { starts_with_number, unit_letters }
 import ./sheet { Block, Declaration, Sheet }
+import ./transforms { Transform }
 
 pub type Style { tag: read Tag, blocks: List<Frozen<Block>> }
 
@@ -40,9 +44,9 @@ fn Style.strongest<T: Owned>(self, name: Str, parse: fn(Str) -> T?) -> T? {
   if value.is_empty() or is_inherited(value) { none } else { parse(value) }
 }
 
-pub fn Style.text(self, name: Str) -> Text? { @strongest<Text>(name, value => value) }
-
-pub fn Style.keyword(self, name: Str) -> Text? { @text(name).map(value => value.lower_ascii()) }
+pub fn Style.keyword(self, name: Str) -> Text? {
+  @strongest<Text>(name, value => value.lower_ascii())
+}
 
 // What a property is taken to be. That's a guess if only a viewer could work out its value.
 pub data Reading<T> { value: T, is_guess: Bool = false }
@@ -90,7 +94,6 @@ pub fn Style.is_displayed(self) -> Reading<Bool>? {
   @strongest("display", value => parse_is_displayed(value.lower_ascii()))
 }
 
-const unit_letters = ascii_set_where(c => c is 'a'..='z' | '%')
 const length_units = "px pt pc mm cm in q em ex ch rem vw vh vmin vmax"
 
 // A zero hides ink, so it only counts if a viewer would take it as valid. A negative opacity counts
@@ -157,6 +160,28 @@ fn parse_fill_rule(value: Str) -> FillRule? {
 
 pub fn Style.fill_rule(self) -> FillRule? {
   @strongest("fill-rule", value => parse_fill_rule(value.lower_ascii()))
+}
+
+fn parse_transform(value: Str) -> Outcome<Transform>? {
+  if is_inherited(value) { return :followed(Transform {}) }
+  if has_variable(value) { return :unsupported }
+
+  outcome = css_transforms.parse(value)
+  if outcome is :slip { none } else { outcome }
+}
+
+// Returns the element's own transform, which CSS and the attribute each spell in their own way.
+pub fn Style.transform(self) -> Transform {
+  winner = @winner("transform", value => parse_transform(value.lower_ascii())) else {
+    attribute = (@tag.get("transform") else "").trim()
+    return if is_inherited(attribute) { Transform {} } else { transforms.read(attribute) }
+  }
+
+  if parse_transform(winner.value.lower_ascii()) is some(:followed(transform)) { return transform }
+  fail scan.new("").error(
+    "a transform in CSS has to be 2D, with lengths in px, pt, pc, mm, cm or in, "
+      + "and angles in deg, grad, rad or turn"
+  )
 }
 
 // `current` stands for the `color` property.
@@ -229,8 +254,7 @@ fn parse_background_word(word: Str) -> BackgroundWord? {
   if word == "none" { return :no_picture }
 
   paint = parse_paint("background", word) else {
-    is_length = word.get(0) is some('0'..='9' | '.' | '+' | '-')
-    return if is_length or layout_words.words().has(word) { :layout } else { none }
+    return if starts_with_number(word) or layout_words.words().has(word) { :layout } else { none }
   }
 
   if word.starts_with("url(") or word.contains("gradient(") { return :picture }

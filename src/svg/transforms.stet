@@ -62,7 +62,14 @@ fn rotation(degrees: F64, center: Vector) -> Transform {
   Transform { x_axis, y_axis: x_axis.perpendicular(), origin: center - center.rotate(x_axis) }
 }
 
-fn named(name: Str, arguments: [F64]) -> Transform? {
+pub fn skew(x_degrees: F64, y_degrees: F64) -> Transform {
+  Transform {
+    x_axis: vec2(1.0, y_degrees.to_radians().tan()),
+    y_axis: vec2(x_degrees.to_radians().tan(), 1.0),
+  }
+}
+
+pub fn named(name: Str, arguments: [F64]) -> Transform? {
   match (name, arguments) {
     ("matrix", [a, b, c, d, e, f]) => Transform {
       x_axis: vec2(a, b),
@@ -75,8 +82,8 @@ fn named(name: Str, arguments: [F64]) -> Transform? {
     ("scale", [x, y]) => Transform { x_axis: vec2(x, 0.0), y_axis: vec2(0.0, y) }
     ("rotate", [degrees]) => rotation(degrees, vec2(0.0, 0.0))
     ("rotate", [degrees, x, y]) => rotation(degrees, vec2(x, y))
-    ("skewX", [degrees]) => Transform { y_axis: vec2(degrees.to_radians().tan(), 1.0) }
-    ("skewY", [degrees]) => Transform { x_axis: vec2(1.0, degrees.to_radians().tan()) }
+    ("skewX", [degrees]) => skew(degrees, 0.0)
+    ("skewY", [degrees]) => skew(0.0, degrees)
     else => none
   }
 }
