@@ -540,6 +540,18 @@ test "a CSS transform that can't be followed is refused by name" with scenarios 
   })
 }
 
+test "a photo, text or copy that visibility hides leaves the puzzle as it was" with scenarios {
+  with_tool(() => {
+    expect answer_for([
+      "<defs><circle id='c' cx='10' cy='85' r='6'/></defs>",
+      "<image href='photo.jpg' width='100' height='100' visibility='hidden'/>",
+      "<g style='visibility:hidden'><text x='9' y='19'>A <tspan>kite</tspan></text>",
+      "<use href='#c'/></g>",
+      stroked(triangle),
+    ]) == answer_for([stroked(triangle)])
+  })
+}
+
 test "neither the file's name nor its title reaches the puzzle" with scenarios {
   with_tool(() => {
     titled = kite.replace("<svg>", "<svg id='kite'><title>kite</title>")
