@@ -51,6 +51,8 @@ None.
 - Other rules, at-rules, linked sheets and sheets with a `media` attribute are ignored, with a warning. So are a sheet whose `type` isn't CSS, one whose `title` differs from an earlier one's, an XHTML sheet with a prefix, the property `all`, and a declaration with a backslash that isn't in a string, an address or a font's name. A `/*` in an unquoted `url()` gets that warning too. A rule is ignored whole if any selector in its list isn't simple or has a backslash, or if another rule is nested in it. Only in a file with one of these does a shape count as stroked unless it says otherwise.
 - Clip paths, masks, markers, dashes, patterns, filters, animations, scripts, XML entities and defaults, `systemLanguage`, `requiredExtensions`, `preserveAspectRatio="none"`, a shape's size or position in its `style`, SVG elements with a prefix other than `svg:`, and the CSS properties `transform-origin`, `transform-box`, `translate`, `rotate` and `scale` are ignored, with a warning.
 - The file has to be UTF-8 or close to it, and is split into tags by HTML's rules. So a name's case doesn't matter, and a change of the default namespace isn't noticed.
+- A photo, text or `<use>` that `visibility` hides, its own or inherited, is left out in silence, whatever its transform, clip path or the like. It's still refused if its `visibility` is a variable. Text with a part that's made visible again is refused at the text's own line.
+- A hidden `<use>` is refused if any attribute, `style`, rule or animation in the file sets `visibility` to `visible`, `initial` or a variable, or has `all:initial`. That holds even for one that's ignored, loses or reaches nothing.
 - Lengths in percent or em, nested `<svg>`, `<switch>`, `<foreignObject>` and any element after the closing `</svg>` are refused, with their line number.
 - `--out` or `--answer` is refused if it's the drawing's file, or holds the same bytes as the drawing, and so are the two together if they name one file. Nothing is written then, and the exit code is 2. Any other file is replaced.
 - `--answer` with `--page answer` is refused before the drawing is read.

@@ -20,7 +20,7 @@ The puzzle is one SVG with three pages: the tiles, the blank grid and the answer
 | `--paper NAME` | `a4` or `letter` | `a4` |
 | `--seed N` | Another number gives another shuffle, and the same one repeats it | 1 |
 
-The drawing is an SVG file, or `-` for standard input. It may have paths, lines, polylines, polygons, rectangles, circles and ellipses, in groups and with transforms. Each is drawn whole as a black outline. Text, photos and `<use>` copies are refused unless they're hidden, so convert them to paths first.
+The drawing is an SVG file, or `-` for standard input. It may have paths, lines, polylines, polygons, rectangles, circles and ellipses, in groups and with transforms. Each is drawn whole as a black outline. Text, photos and `<use>` copies are refused unless they're hidden, so convert them to paths first. Text isn't hidden if a part of it is made visible again.
 
 A `<style>`'s rules are applied if they select by one element name, one `.class`, one `#id` or a comma list of those. Hidden layers and white backgrounds are left out. Each of these gets a warning, so look at the answer page before you print:
 - Other rules, at-rules, linked sheets and sheets with a `media` attribute are ignored. Shapes then count as stroked unless they say otherwise.
@@ -50,6 +50,7 @@ Pupils trim the grid sheets, and tape them together as the foot of each one says
 - **Two files aren't saved in one step.** If a folder is missing or read-only, neither is written. But a crash or a full disk between the two can leave the new puzzle with the old answer, so run it again after any failure. A run that's stopped, as by a closed pipe, may leave a hidden file beside the answer's, which the next save removes.
 - **Values that aren't worked out.** `light-dark()` means its first color, but `var()`, `calc()`, `url()` and the like aren't followed. So a background that one makes white gets a frame, and a shape that one hides is drawn. A shape that `visibility` hides stays out, even if a variable would show it again. There's a warning wherever such a value decides whether a shape shows.
 - **Transforms in CSS.** In a `style` or a rule, 2D transforms are followed, with lengths in px, pt, pc, mm, cm or in, and angles in deg, grad, rad or turn. One with a missing unit or comma, or a wrong count of numbers, is passed over, as in a browser. Anything else is refused, such as percent, `var()` and 3D, which includes `rotateX` and `rotateY`.
+- **Hidden copies.** What a `<use>` copies isn't looked up. So one that `visibility` hides is still refused if anything in the file sets `visibility` to visible. Hide it with `display="none"`, or remove it.
 - **Partly overlapping curves.** A curve or a slanting line that lies along just a part of another may count as ink twice. That can move the grid, or get a square called overloaded.
 - **Reading tags by HTML's rules.** A tag's case doesn't matter, and a change of the default namespace isn't noticed. So `<Circle>` is drawn with no warning, though a viewer doesn't show it. UTF-16 and some valid but unusual XML are refused.
 

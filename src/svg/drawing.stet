@@ -7,7 +7,7 @@ import ../curves { Form, Outline }
 import ./page { Overlap, Page }
 import ./shapes { Shape }
 import ./sheet
-import ./style { Paint, Reading, Style, known }
+import ./style { Paint, Reading, Style, known, may_unhide }
 import ./transforms { Transform }
 
 pub data Drawing {
@@ -19,13 +19,24 @@ pub data Drawing {
 
 pub data ReadError { line: Int, message: Text }
 
-type Role = group | shape(Shape) | unsupported | not_drawn
+type Role = group | shape(Shape) | text | text_part | embedded | unsupported | not_drawn
 
-fn role_of(name: Str) -> Role {
+const text_parts = "tspan textpath a tref altglyph flowdiv flowpara flowspan flowline"
+
+fn role_of(name: Str, parent: Role) -> Role {
+  if parent is :text | :text_part {
+    return if text_parts.words().has(name) { :text_part } else { :not_drawn }
+  }
+
+  // A viewer draws nothing that's inside a shape, a photo or a copy.
+  if parent is not :group { return :not_drawn }
+
   if Shape.from_name(name) is some(shape) { return :shape(shape) }
   match name {
     "g" | "a" => :group
-    "text" | "flowroot" | "image" | "use" | "svg" | "switch" | "foreignobject" => :unsupported
+    "text" | "flowroot" => :text
+    "image" | "use" => :embedded
+    "svg" | "switch" | "foreignobject" => :unsupported
     else => :not_drawn  // This covers <defs>, <title>, and what editors add for their own use.
   }
 }
@@ -51,8 +62,7 @@ data Element {
   name: Text = "",
   page: Page? = none,
   transform: Transform = Transform {},
-  is_drawn: Bool = true,
-  is_shape: Bool = false,       // a viewer draws nothing that's inside one
+  role: Role = :group,          // not_drawn if its display or opacity hides it
   may_be_hidden: Bool = false,  // its display or opacity is a guess, or an ancestor's is
   is_visible: Reading<Bool> = known(true),
   stroke: Reading<Paint> = known(:clear),
@@ -94,24 +104,31 @@ fn Element.paints(self, form: Form) -> Bool {
   }
 }
 
-fn Element.may_draw(self, child: Role) -> Bool {
-  @is_drawn and not @is_shape and child is not :not_drawn
+// Returns whether it's a photo, text or a copy that's left out for being hidden.
+fn is_passed_over(role: Role, is_visible: Reading<Bool>) -> Bool {
+  role is :text | :text_part | :embedded and is_visible == known(false)
 }
 
 fn Element.child(self, name: Str, role: Role, tag: Tag, style: Style) -> Element {
   is_displayed = style.is_displayed() else known(true)
   is_clear = style.is_zero("opacity") else known(false)
-  is_drawn = @may_draw(role) and is_displayed.value and not is_clear.value
-  if not is_drawn { return Element { name, is_drawn } }
+  is_drawn = role is not :not_drawn and is_displayed.value and not is_clear.value
+  if not is_drawn { return Element { name, role: :not_drawn } }
+
+  // Nothing else about these matters, so none is refused for its transform.
+  is_visible = style.is_visible(@is_visible)
+  if role is :text_part or is_passed_over(role, is_visible) {
+    return Element { name, role, is_visible }
+  }
 
   transform = @transform.after(style.transform())
   Element {
     name,
     page: if name == "svg" { page.of(tag, transform) } else { @page },
     transform,
-    is_shape: role is :shape(_),
+    role,
     may_be_hidden: @may_be_hidden or is_displayed.is_guess or is_clear.is_guess,
-    is_visible: style.is_visible(@is_visible),
+    is_visible,
     stroke: style.paint("stroke") else @stroke,
     is_stroke_assumed: @is_stroke_assumed and style.paint("stroke") is none,
     fill: style.paint("fill") else @fill,
@@ -224,20 +241,24 @@ fn Drawing.warn_of_ignored(edit self, tag: Tag, style: Style) {
   }
 }
 
+fn not_made_of_lines() -> scan.ParseError {
+  scan.new("").error("it isn't made of lines and arcs. Convert it to a path, or remove it")
+}
+
 // Adds what the element itself draws.
-fn Drawing.add(edit self, element: Element, role: Role, tag: Tag, style: Style) {
+fn Drawing.add(edit self, element: Element, tag: Tag, style: Style) {
   if ignored_elements.has(element.name) { @warn("<{element.name}> is") }
-  if not element.is_drawn { return }
+  if element.role is :not_drawn or is_passed_over(element.role, element.is_visible) { return }
   @warn_of_ignored(tag, style)
   if element.name == "svg" {
     @is_page_dark = style.has_dark_background(element.color.value)
   }
 
-  if role is :unsupported {
-    fail scan.new("").error("it isn't made of lines and arcs. Convert it to a path, or remove it")
+  match element.role {
+    :shape(shape) => @add_shape(element, shape, tag, style)
+    :text | :text_part | :embedded | :unsupported => fail not_made_of_lines()
+    :group | :not_drawn => {}
   }
-
-  if role is :shape(shape) { @add_shape(element, shape, tag, style) }
 }
 
 // Returns the subpaths that a fill shows in, where they lie in the drawing.
@@ -354,6 +375,10 @@ pub fn read(text: Str) -> Drawing {
     is_stroke_assumed,
   }
 
+  // This is the element that a refusal names, which for a part of a text is the whole text.
+  var blamed: (Size, Text) = (0, "")
+  var do_copies_stay_hidden = false
+
   loop {
     offset = tokens.position
     token = tokens.next() else {
@@ -368,19 +393,27 @@ pub fn read(text: Str) -> Drawing {
           fail error_at(text, offset, "this isn't an SVG file")
         }
 
-        role = if open.is_empty() { Role.group } else { role_of(name) }
-        style = Style(name, tag, rules)
         parent = open.last() else document
+        role = if open.is_empty() { Role.group } else { role_of(name, parent.role) }
+        style = Style(name, tag, rules)
+        if role is not :text_part | :not_drawn { blamed = (offset, name) }
 
-        // That can also undo whatever hides the element.
-        if parent.may_draw(role) and style.declares_inline("all") { drawing.warn("all is") }
+        // `all` can undo whatever hides the element itself.
+        if role is not :not_drawn and style.declares_inline("all") { drawing.warn("all is") }
 
         {
           element = parent.child(name, role, tag, style)
-          drawing.add(element, role, tag, style)
+          drawing.add(element, tag, style)
+
+          // A copy that's got this far is hidden, but what it copies could make itself visible.
+          if name == "use" and element.role is :embedded and not do_copies_stay_hidden {
+            if may_unhide(text) { fail not_made_of_lines() }
+            do_copies_stay_hidden = true
+          }
+
           if not tag.is_self_closing { open.push(element) }
         } catch e {
-          fail error_at(text, offset, "<{name}>: {e.message}")
+          fail error_at(text, blamed.0, "<{blamed.1}>: {e.message}")
         }
       }
       :end(name) => if open.pop()?.name != name.trim_prefix("svg:") {

@@ -194,3 +194,38 @@ pub fn read(text: Str) -> Sheet {
     }
   }
 }
+
+const declaration_ends = ascii_set(";\{}")
+
+fn values_in(css: Str, property: Str) -> List<Text> {
+  var values = List<Text>()
+  for declaration in split_outside(strip_comments(css).lower_ascii(), declaration_ends) {
+    (key, some(given)) = declaration.cut(':') else continue
+    if key.trim() == property or key.trim() == "all" { values.push(given.cut('!').0) }
+  }
+
+  values
+}
+
+// Returns every value that an SVG file gives a property, in lower case. That includes those of
+// animations, and of rules that are ignored, lose or select nothing.
+pub fn values_anywhere(text: Str, property: Str) -> List<Text> {
+  var values = List<Text>(), tokens = html.tokenizer(text)
+  while tokens.next() is some(token) {
+    :start(tag) = token else continue
+    is_animation = tag.get("attributename") == property
+    for (name, value) in tag.attributes {
+      if name == "style" {
+        values.append(values_in(value, property))
+      } else if name == property or (is_animation and name is "from" | "to" | "values") {
+        for part in value.split(';') { values.push(part) }
+      }
+    }
+
+    if tag.name.split(':').last() == "style" and not tag.is_self_closing {
+      values.append(values_in(read_content(text, tag.name, edit tokens), property))
+    }
+  }
+
+  values.map(value => value.trim().lower_ascii())
+}

@@ -144,6 +144,12 @@ pub fn Style.is_visible(self, inherited: Reading<Bool>) -> Reading<Bool> {
   @switch("visibility", inherited, parse_visibility)
 }
 
+// Returns whether anything in an SVG file may set `visibility` to visible.
+pub fn may_unhide(text: Str) -> Bool {
+  values = sheet.values_anywhere(text, "visibility")
+  values.any(value => has_variable(value) or parse_visibility(value) == true)
+}
+
 table parse_has_cap(value: Str) -> Bool? {
   "round" or "square" => true
   "butt" or "initial" => false
