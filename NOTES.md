@@ -38,7 +38,7 @@ None.
 - A filled shape with no stroke is outlined all the way around, even if its path isn't closed. A shape with a stroke is drawn just where the stroke goes.
 - Hidden and wholly transparent shapes are left out, and so are shapes with no stroke and a white fill or none. A stroke of width 0 counts as none, and a paint that isn't valid, such as `null`, counts as not set.
 - `light-dark()` means its first color, and any opacity below zero counts as zero. A `display` that isn't valid, going by Chromium, is passed over for the next strongest.
-- Other functions, such as `var()`, `calc()` and `url()`, aren't worked out, and nor are system colors that are usually white, such as `Canvas`. They're taken to show ink, except in `visibility` and `stroke-linecap`, where a variable is taken to change nothing. There's a warning where one could decide whether a line on the page shows. So there's none for a value that loses to a stronger one, for the fill of a shape with a plainly dark stroke, or for the stroke of a closed shape with a plainly dark fill.
+- Other functions, such as `var()`, `calc()` and `url()`, aren't worked out, and nor are a `display` with a backslash and the system colors that are usually white, such as `Canvas`. They're taken to show ink, except in `visibility` and `stroke-linecap`, where a variable is taken to change nothing. There's a warning where one could decide whether a line on the page shows. So there's none for a value that loses to a stronger one, for the fill of a shape with a plainly dark stroke, or for the stroke of a closed shape with a plainly dark fill.
 - `all` in a `style` is ignored. It gets a warning even if the element hides itself, but not inside `<defs>` or a group that `display` or `opacity` hides.
 - Lines that a filled shape covers are kept. There's a warning if ink passes through the inside of a later shape's fill, white or not, that isn't hidden or wholly transparent. A hole isn't inside, and `fill-rule` says what's a hole. For ink within a thousandth of the drawing's longer side from the fill's edge, either answer will do. A white shape whose size can't be read, such as 100%, is taken to cover any ink before it.
 - A shape or a subpath with no point of its line on the page is left out, with a warning. One that's partly on the page is kept whole, with another. The page reaches 0.5% past each edge, and moves with any transform on the `<svg>` itself. If the file gives no page size, or only one that's zero or negative, nothing is off the page.

@@ -72,7 +72,9 @@ const lone_displays = """
 // Apart from the lone ones, a display has at most one word of each kind (CSS Display 3, section 2).
 fn parse_is_displayed(value: Str) -> Reading<Bool>? {
   if value == "none" { return known(false) }
-  if has_variable(value) { return guessed(true) }
+
+  // Escapes aren't decoded, so a value that has one may well be valid.
+  if has_variable(value) or value.has('\\') { return guessed(true) }
   if lone_displays.words().has(value) { return known(true) }
 
   words = value.words().list()

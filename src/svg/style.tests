@@ -171,6 +171,7 @@ test "any other value that isn't worked out gets that warning, once" {
     "fill='Canvas'",
     "opacity='calc(1 - 1)'",
     "display='none' style='display: ENV(a)'",
+    `display='none' style='display: bl\6f ck'`,
   )
 
   expect drawing_of("<circle r='9' {doubt}/>".repeat(2))
