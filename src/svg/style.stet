@@ -218,17 +218,28 @@ fn may_be_color(value: Str) -> Bool {
     or system_colors.words().has(value)
 }
 
-// Returns none unless the value is a light-dark() with two colors.
+// Returns none unless the value is a light-dark() with two colors. The first may be another, and
+// however deep that goes, the text is read only once.
 fn first_of_light_dark(value: Str) -> Str? {
-  (inside, some("")) = cut_outside(try value.strip_prefix("light-dark("), ")") else return none
-  pair = split_outside(inside, ",")
-  if pair.size == 2 and pair.all(color => may_be_color(color)) { pair[0] } else { none }
+  var rest = value, depth = 0
+  while rest.trim().strip_prefix("light-dark(") is some(inside) {
+    rest = inside
+    depth += 1
+  }
+
+  light = cut_outside(rest, ",").0
+  rest = rest[light.size..]
+  for _ in 0..depth {
+    (dark, after) = cut_outside(try rest.trim().strip_prefix(","), ")")
+    if cut_outside(dark, ",").1 is not none or not may_be_color(dark.trim()) { return none }
+    rest = try after
+  }
+
+  if depth > 0 and rest.is_empty() and may_be_color(light.trim()) { light.trim() } else { none }
 }
 
 fn parse_paint(name: Str, given: Str) -> Reading<Paint>? {
-  var value = given
-  while first_of_light_dark(value) is some(light) { value = light }
-
+  value = first_of_light_dark(given) else given
   if colors.parse(value) is some(color) {
     if color.alpha() == 0 { return known(:clear) }
     return known(if color.with_alpha(255) == colors.rgb(255, 255, 255) { :white } else { :ink })
