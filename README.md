@@ -89,6 +89,8 @@ The proofs cover the middle of the job, in runs that finish: cutting the drawing
 - **Rebuilding the drawing.** A simulated pupil, who sees only those sheets, follows the labels and arrowheads on generated drawings. For straight lines, the copy has to match the drawing and the answer page to 0.05 mm. For arcs, curves and transforms, which go through the whole command as SVG, the answer page has to match both the copy and the drawing that closely. The pupil also looks for repeated labels, and for empty or overlapping tiles.
 - **The warnings.** A simulated teacher measures the printed tiles, and the warnings have to name just the flawed ones and the neighbors that are side by side. A tile that print leaves in doubt, such as one that's right at a limit, may go either way.
 - **Reading the SVG:** which shapes show, what's refused, and what's ignored with a warning. Generated style rules have to give what attributes do, in CSS's order of strength. Generated figures have to be left out just when they're off the page or unpainted. On the owl, a mark that's left out has to leave the puzzle the same, byte for byte.
+- **Ink that may not be seen.** On generated styles, the warning about `var()` has to come just when filling in the variables could change what shows. A white line has to get its warning just when it adds a line, and a white shape on a bare page just when that page is dark. A photo or text has to be refused just where a shape would show.
+- **Transforms in CSS.** Generated ones, in every form and unit, have to move a shape as the matching attribute does. Those that are passed over or refused are tried on examples.
 - **Covered lines.** The warning has to agree with a slow model on random layers, and be right to a thousandth of the drawing at a circle's edge. A script runs 40,000 filled shapes through the built program.
 - **Scoring a position.** Ink that's drawn twice is kept once, and none is lost. A tile's score doesn't depend on the order of its lines, and counts just the part of a line that runs along an edge.
 - **Keeping the subject secret:** how well the shuffle keeps neighbors apart, and that the drawing's name and title stay out of the puzzle.
