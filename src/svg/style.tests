@@ -60,20 +60,21 @@ const guess_warning =
   "values such as var() and url() are taken to show ink, so check the answer page"
 
 // These are all the properties that decide whether a shape shows.
-table Property   | key: Str         | on: Str        | off: Str      | pale: Str {
-  display        | "display"        | "inline"       | "none"        | "inline"
-  opacity        | "opacity"        | "1"            | "0"           | "1"
-  visibility     | "visibility"     | "visible"      | "hidden"      | "visible"
-  stroke         | "stroke"         | "red"          | "none"        | "white"
-  stroke_opacity | "stroke-opacity" | "1"            | "0"           | "1"
-  stroke_width   | "stroke-width"   | "1"            | "0"           | "1"
-  cap            | "stroke-linecap" | "round"        | "butt"        | "round"
-  fill           | "fill"           | "currentColor" | "none"        | "white"
-  color          | "color"          | "red"          | "transparent" | "white"
-  fill_opacity   | "fill-opacity"   | "1"            | "0"           | "1"
+table Property   | key: Str         | on: Str   | off: Str      | pale: Str {
+  display        | "display"        | "inline"  | "none"        | "inline"
+  opacity        | "opacity"        | "1"       | "0"           | "1"
+  visibility     | "visibility"     | "visible" | "hidden"      | "visible"
+  stroke         | "stroke"         | "red"     | "none"        | "white"
+  stroke_opacity | "stroke-opacity" | "1"       | "0"           | "1"
+  stroke_width   | "stroke-width"   | "1"       | "0"           | "1"
+  cap            | "stroke-linecap" | "round"   | "butt"        | "round"
+  fill           | "fill"           | "red"     | "none"        | "white"
+  color          | "color"          | "red"     | "transparent" | "white"
+  fill_opacity   | "fill-opacity"   | "1"       | "0"           | "1"
 }
 
-type Setting = on | off | pale | variable
+// `current` is currentColor for a fill, and on for any other property.
+type Setting = on | off | pale | variable | current
 type Settings = Map<Property, Setting>
 
 table Figure | path: Str {
@@ -96,7 +97,7 @@ fn sight(figure: Figure, settings: Settings) -> (Int, Bool) {
     and not (figure is :dot and off.has(:cap))
   has_dark_fill = figure is :corner | :triangle
     and not off.has(:fill_opacity)
-    and not (off + pale).any(property => property is :fill | :color)
+    and not (off + pale).has(if settings.get(:fill) == :current { :color } else { :fill })
   if not is_stroked {
     return if has_dark_fill { (3, true) } else { (0, false) }
   }
@@ -120,7 +121,8 @@ fn css(settings: Settings) -> Text {
   settings
     .map((property, setting) => {
       value = match setting {
-        :on => property.on
+        :current if property is :fill => "currentColor"
+        :on | :current => property.on
         :off => property.off
         :pale => property.pale
         :variable => "var(--a)"
@@ -135,7 +137,7 @@ test "there's a warning just when a variable could change what shows" (seed: Int
   // Most settings are on, or else hardly any figure would show.
   var rng = random.new(seed)
   settings: Settings = Map.of(Property.all, property => {
-    choices = if property is :stroke | :fill { 4 } else { 12 }
+    choices = if property is :stroke | :fill { 5 } else { 12 }
     (property, Setting.all.get(rng.below(choices)) else :on)
   })
 
