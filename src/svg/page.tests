@@ -56,6 +56,11 @@ test "a huge curve that only just reaches the page is kept" {
   expect drawing_of(square_page, shape).warnings == [if reaches { kept } else { left_out }]
 }
 
+test "a curve that doubles back onto the page isn't said to be off it" {
+  flat = "<circle cy='1' r='1' transform='matrix(0 0 .25 .5 0 1)'/>"
+  expect not drawing_of("viewBox='-5 2 10 10'", flat).warnings.has(left_out)
+}
+
 test "the side that closes a fill counts as part of its line" {
   expect drawing_of(square_page, "<path d='M-9 -9H109V109' fill='red' stroke='none'/>").warnings
     == [kept]
