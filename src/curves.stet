@@ -115,7 +115,9 @@ pub fn Window.is_missed_by(self, from: Vector, to: Vector, margin: F64 = 0.0) ->
   (a, b, reach) = (from - @center, to - @center, @half_side + margin)
   (low, high) = (a.min(b), a.max(b))
   is_to_one_side = max(low.x, low.y) > reach or min(high.x, high.y) < -reach
-  is_past_corner = a.cross(b).abs() > reach * (high.x - low.x + (high.y - low.y))
+
+  // The product equals a.cross(b), whose rounding would decide the answer if the ends nearly met.
+  is_past_corner = a.cross(b - a).abs() > reach * (high.x - low.x + (high.y - low.y))
   is_to_one_side or is_past_corner
 }
 
