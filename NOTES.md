@@ -1,7 +1,8 @@
 # Notes
 
 ## Open questions about the spec
-None.
+- Should CSS's `rotateX` and `rotateY` be followed, as X and Y forms of `rotate`? They're refused, as 3D.
+- Should a hidden shape be drawn if a variable in its `visibility` might show it again? It stays out, though its warning says that such values are taken to show ink.
 
 ## Rules that must always hold
 1. Every square with ink in it is on the tile sheets exactly once, counting them all, and no empty square is.
