@@ -232,6 +232,17 @@ test "neighbors that can't be kept apart are reported" with scenarios {
   })
 }
 
+const dash_puzzle: Str = embed "golden/dash.svg"
+
+test "the smallest puzzle is just as it's recorded, byte for byte" with scenarios {
+  with_tool(() => {
+    expect run_command("- -n 2", input: dash) == CommandResult {
+      stdout: dash_puzzle,
+      stderr: "scramble: neighbors B1 and A1 are side by side on the tile sheet\n",
+    }
+  })
+}
+
 test "trouble that no grid position avoids is reported" with scenarios {
   with_tool(() => {
     // Every grid line cuts a scrap from one of these staggered dashes.
@@ -428,6 +439,14 @@ test "so is a line that only passes under a shape" with scenarios {
   })
 }
 
+test "a white sheet of 100% over the drawing changes nothing but the warnings" with scenarios {
+  with_tool(() => {
+    plain = answer_for([stroked(triangle)])
+    expect answer_for([stroked(triangle), "<rect width='100%' height='100%' fill='white'/>"])
+      == with_warning(covered_warning, with_warning(white_shape_warning, plain))
+  })
+}
+
 fn owl_over(marks: Str, root_style: Str = "") -> CommandResult {
   run_command("-", input: owl.replace(`"black">`, "'black' style='{root_style}'>{marks}"))
 }
@@ -475,6 +494,14 @@ test "a circle that may be unseen is drawn, with a warning" with scenarios {
 
     circle = "circle cx='20' cy='20' r='9'"
     expect owl_with("<{circle} {doubt}/>") == with_warning(warning, owl_with("<{circle}/>"))
+  })
+}
+
+test "a hidden circle that `all` would show stays out, with a warning" with scenarios {
+  with_tool(() => {
+    circle = "<circle cx='10' cy='85' r='6' display='none' style='ALL:unset'/>"
+    expect answer_for([stroked(triangle + circle)])
+      == with_warning("all is ignored", answer_for([stroked(triangle)]))
   })
 }
 
@@ -549,6 +576,22 @@ test "a photo, text or copy that visibility hides leaves the puzzle as it was" w
       "<use href='#c'/></g>",
       stroked(triangle),
     ]) == answer_for([stroked(triangle)])
+  })
+}
+
+test "hidden text or a hidden copy that may show again is refused at its own line" with scenarios {
+  (name, hidden, shown) = each(
+    ("text", "<text visibility='hidden'>A", "<tspan visibility='visible'>kite</tspan></text>"),
+    (
+      "use",
+      "<use href='#c' visibility='hidden'/>",
+      "<defs><circle id='c' r='6' style='visibility:Visible'/></defs>",
+    ),
+  )
+
+  message = "line 2: <{name}>: it isn't made of lines and arcs. Convert it to a path, or remove it"
+  with_tool(() => {
+    expect answer_for([stroked(triangle), hidden, shown]) == refusal(1, message)
   })
 }
 

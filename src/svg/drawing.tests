@@ -228,6 +228,23 @@ test "what's ignored is warned of, once" {
   ]
 }
 
+test "one shape's warnings come in a fixed order" {
+  style = "all: unset; r: 5px; opacity: var(--a); mask: url(#a); stroke: white; fill: white"
+  shapes = "<path d='M2 2h1' stroke='red'/><path d='M0 0H20V5H0z M90 0z' style='{style}'/>"
+  warnings = read("<svg viewBox='0 0 9 9'>{shapes}</svg>").warnings
+  expect warnings.map(warning => "{warning.trim_suffix(", so check the answer page")}") == [
+    "all is ignored",
+    "mask is ignored",
+    "values such as var() and url() are taken to show ink",
+    "white lines are drawn in black",
+    "r in a style is ignored",
+    "ink that lies off the page is kept",
+    "ink that lies wholly off the page is left out",
+    "marks that a viewer doesn't paint are left out",
+    "lines that a filled shape covers are kept",
+  ]
+}
+
 test "a style sheet in another file could stroke a shape too" {
   drawing = read("<?xml-stylesheet href='a.css'?><svg fill='none'><line x2='9' class='a'/></svg>")
   expect drawing.outlines.size == 1
