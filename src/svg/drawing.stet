@@ -9,12 +9,16 @@ import ./shapes { Shape }
 import ./sheet
 import ./style { Paint, Reading, Style, known, may_unhide }
 import ./transforms { Transform }
+import ./warnings { Warning }
 
-pub data Drawing {
+pub data Drawing { outlines: List<Outline> = [], warnings: List<Text> = [] }
+
+// The drawing as far as it has been read.
+type Draft {
   outlines: List<Outline> = [],
   fills: List<Fill> = [],      // those that could cover some of the outlines
   is_page_dark: Bool = false,  // a white shape could show on it, even before the first outline
-  warnings: List<Text> = [],
+  warnings: List<Warning> = [],
 }
 
 pub data ReadError { line: Int, message: Text }
@@ -195,49 +199,41 @@ fn Element.rests_on_guess(self, shape: Shape, tag: Tag) -> Bool {
   })
 }
 
-fn warning_that(difference: Str) -> Text { "{difference}, so check the answer page" }
-
-fn Drawing.warn_that(edit self, difference: Str) {
-  claim @warnings.has(warning_that(difference))
+fn Draft.warn(edit self, take warning: Warning) {
+  claim @warnings.has(warning)
   claim every earlier in old @warnings { @warnings.has(earlier) }
 
-  @warnings.push_unique(warning_that(difference))
+  @warnings.push_unique(warning)
 }
 
-fn Drawing.warn(edit self, what_is: Str) { @warn_that("{what_is} ignored") }
-
 // White may be a detail on a dark shape or an eraser, and only the teacher can tell which.
-fn Drawing.warn_of_white(edit self, element: Element, marks: [Mark]) {
+fn Draft.warn_of_white(edit self, element: Element, marks: [Mark]) {
   has_bare_line = marks.any(mark => mark.is_seen() and mark.form is :dot | :straight)
   match (element.shown_stroke(), element.shown_fill()) {
-    (:white, fill) if fill is not :ink or has_bare_line =>
-      @warn_that("white lines are drawn in black")
-    (:clear, :white) if @is_page_dark or not @outlines.is_empty() =>
-      @warn("white shapes on top of others are")
+    (:white, fill) if fill is not :ink or has_bare_line => @warn(:white_lines)
+    (:clear, :white) if @is_page_dark or not @outlines.is_empty() => @warn(:white_shapes)
     else => {}
   }
 }
 
-fn Drawing.warn_of_covered(edit self) { @warn_that("lines that a filled shape covers are kept") }
-
-fn Drawing.warn_of_ignored(edit self, tag: Tag, style: Style) {
+fn Draft.warn_of_ignored(edit self, tag: Tag, style: Style) {
   for name in ignored_properties {
-    if style.keyword(name) is some(value) and value != "none" { @warn("{name} is") }
+    if style.keyword(name) is some(value) and value != "none" { @warn(:ignored_property(name)) }
   }
 
   // That lets a viewer stretch the drawing to fit its page.
-  if tag.get("preserveaspectratio")?.contains("none") == true { @warn("preserveAspectRatio is") }
+  if tag.get("preserveaspectratio")?.contains("none") == true {
+    @warn(:ignored_property("preserveAspectRatio"))
+  }
 
   // Whether the shape shows then depends on the viewer.
   for name in ["systemLanguage", "requiredExtensions"] {
-    if tag.get(name.lower_ascii()) is not none { @warn("{name} is") }
+    if tag.get(name.lower_ascii()) is not none { @warn(:ignored_property(name)) }
   }
 
   for (name, value) in tag.attributes {
     prefix = name.strip_prefix("xmlns:") else continue
-    if prefix != "svg" and value == "http://www.w3.org/2000/svg" {
-      @warn("whatever has the prefix {prefix}: is")
-    }
+    if prefix != "svg" and value == "http://www.w3.org/2000/svg" { @warn(:ignored_prefix(prefix)) }
   }
 }
 
@@ -246,8 +242,8 @@ fn not_made_of_lines() -> scan.ParseError {
 }
 
 // Adds what the element itself draws.
-fn Drawing.add(edit self, element: Element, tag: Tag, style: Style) {
-  if ignored_elements.has(element.name) { @warn("<{element.name}> is") }
+fn Draft.add(edit self, element: Element, tag: Tag, style: Style) {
+  if ignored_elements.has(element.name) { @warn(:ignored_element(element.name)) }
   if element.role is :not_drawn or is_passed_over(element.role, element.is_visible) { return }
   @warn_of_ignored(tag, style)
   if element.name == "svg" {
@@ -272,21 +268,19 @@ fn Element.darkens_page(self, outlines: [Outline]) -> Bool {
 }
 
 // A fill can cover ink even if its own outline is left out.
-fn Drawing.add_fill(edit self, element: Element, shape: Shape, tag: Tag) {
+fn Draft.add_fill(edit self, element: Element, shape: Shape, tag: Tag) {
   if @outlines.is_empty() or element.shown_fill() is :clear { return }
 
   // A white shape isn't refused for a size such as 100%, so it may lie anywhere.
-  outlines = shapes.outlines(shape, tag) catch _ { return @warn_of_covered() }
+  outlines = shapes.outlines(shape, tag) catch _ { return @warn(:covered_lines) }
   areas = element.areas(outlines)
   if areas.is_empty() { return }
 
   @fills.push(Fill { outlines: areas, rule: element.fill_rule, ink_before: @outlines.size })
 }
 
-fn Drawing.add_shape(edit self, element: Element, shape: Shape, tag: Tag, style: Style) {
-  if element.rests_on_guess(shape, tag) {
-    @warn_that("values such as var() and url() are taken to show ink")
-  }
+fn Draft.add_shape(edit self, element: Element, shape: Shape, tag: Tag, style: Style) {
+  if element.rests_on_guess(shape, tag) { @warn(:guessed_values) }
 
   @add_fill(element, shape, tag)
   if not element.shows_ink() {
@@ -301,16 +295,13 @@ fn Drawing.add_shape(edit self, element: Element, shape: Shape, tag: Tag, style:
   if marks.is_empty() or marks.any(mark => mark.is_seen()) { @warn_of_white(element, marks) }
 
   for name in geometry_properties {
-    if style.declares(name) { @warn("{name} in a style is") }
+    if style.declares(name) { @warn(:geometry_in_style(name)) }
   }
 
   for mark in take marks { @add_mark(mark) }
 }
 
-const scraps_are_left_out = "ink that lies wholly off the page is left out"
-const unpainted_marks_are_left_out = "marks that a viewer doesn't paint are left out"
-
-fn Drawing.add_mark(edit self, take mark: Mark) {
+fn Draft.add_mark(edit self, take mark: Mark) {
   // A mark is kept whole if it's painted and touches the page. Any other leaves the ink as it was.
   claim if mark.is_painted and mark.overlap is :on_page | :partly_off {
     identical(@outlines, old @outlines + [mark.outline])
@@ -320,17 +311,26 @@ fn Drawing.add_mark(edit self, take mark: Mark) {
 
   // No mark is lost in silence.
   claim @outlines.size > old @outlines.size
-    or @warnings.has(warning_that(scraps_are_left_out))
-    or @warnings.has(warning_that(unpainted_marks_are_left_out))
+    or @warnings.has(:wholly_off_page)
+    or @warnings.has(:unpainted_marks)
 
   match mark.overlap {
     :on_page => {}
-    :partly_off => if mark.is_painted { @warn_that("ink that lies off the page is kept") }
-    :wholly_off => @warn_that(scraps_are_left_out)
+    :partly_off => if mark.is_painted { @warn(:partly_off_page) }
+    :wholly_off => @warn(:wholly_off_page)
   }
 
-  if not mark.is_painted { @warn_that(unpainted_marks_are_left_out) }
+  if not mark.is_painted { @warn(:unpainted_marks) }
   if mark.is_seen() { @outlines.push(mark.outline) }
+}
+
+fn Draft.finish(take self) -> Drawing {
+  // The drawing has all the ink that was kept, and every warning.
+  claim identical(result.outlines, old @outlines)
+  claim every warning in old @warnings { result.warnings.has(warning.message()) }
+
+  if covering.is_any_covered(@outlines, @fills) { @warn(:covered_lines) }
+  Drawing { outlines: @outlines, warnings: @warnings.map(warning => warning.message()) }
 }
 
 fn error_at(text: Str, offset: Size, message: Str) -> ReadError {
@@ -361,12 +361,12 @@ fn refuse_more_tags(text: Str, edit tokens: html.Tokenizer) {
 }
 
 pub fn read(text: Str) -> Drawing {
-  var drawing = Drawing {}, open = List<Element>(), tokens = html.tokenizer(text)
+  var draft = Draft {}, open = List<Element>(), tokens = html.tokenizer(text)
   markup = markup_in(text)
   rules = sheet.read(text)
-  if rules.has_ignored_rules { drawing.warn("style sheets are") }
-  if markup.contains("<!ENTITY") { drawing.warn("XML entities are") }
-  if markup.contains("<!ATTLIST") { drawing.warn("XML defaults are") }
+  if rules.has_ignored_rules { draft.warn(:style_sheets) }
+  if markup.contains("<!ENTITY") { draft.warn(:xml_entities) }
+  if markup.contains("<!ATTLIST") { draft.warn(:xml_defaults) }
 
   // An ignored rule could give any shape a stroke, so none is dropped for seeming to lack one.
   is_stroke_assumed = rules.has_ignored_rules
@@ -399,11 +399,13 @@ pub fn read(text: Str) -> Drawing {
         if role is not :text_part | :not_drawn { blamed = (offset, name) }
 
         // `all` can undo whatever hides the element itself.
-        if role is not :not_drawn and style.declares_inline("all") { drawing.warn("all is") }
+        if role is not :not_drawn and style.declares_inline("all") {
+          draft.warn(:ignored_property("all"))
+        }
 
         {
           element = parent.child(name, role, tag, style)
-          drawing.add(element, tag, style)
+          draft.add(element, tag, style)
 
           // A copy that's got this far is hidden, but what it copies could make itself visible.
           if name == "use" and element.role is :embedded and not do_copies_stay_hidden {
@@ -426,6 +428,5 @@ pub fn read(text: Str) -> Drawing {
   }
 
   refuse_more_tags(text, edit tokens)
-  if covering.is_any_covered(drawing.outlines, drawing.fills) { drawing.warn_of_covered() }
-  drawing
+  draft.finish()
 }

@@ -43,6 +43,9 @@ test "a figure is kept whole if it touches the page, and else is left out with a
   expect if is_left_out { nearest > 5.04 } else { nearest < 5.06 }
 }
 
+// This would get a warning if the page had been taken for dark.
+const white_spot = "<circle cx='9' cy='9' r='2' fill='white' stroke='none'/>"
+
 const square_page = "viewBox='0 0 100 100'"
 
 test "a huge curve that only just reaches the page is kept" {
@@ -81,7 +84,7 @@ test "nothing is off a page that has no size" {
 
 test "what wouldn't show on the page gets no warning for being off it" {
   unseen = each("display='none'", "stroke='none'", "stroke='none' fill='white'")
-  expect drawing_of(square_page, "<circle cx='900' r='5' {unseen}/>") == Drawing {}
+  expect drawing_of(square_page, "<circle cx='900' r='5' {unseen}/>{white_spot}") == Drawing {}
 }
 
 test "a white scrap isn't said to be drawn in black" {

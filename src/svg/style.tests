@@ -178,6 +178,8 @@ test "any other value that isn't worked out gets that warning, once" {
 
   expect drawing_of("<circle r='9' {doubt}/>".repeat(2))
     == Drawing { ..drawing_of("<circle r='9'/>".repeat(2)), warnings: [guess_warning] }
+  expect drawing_of("<circle r='1'/><circle r='9' {doubt}/>").warnings
+    == [guess_warning, "lines that a filled shape covers are kept, so check the answer page"]
 }
 
 test "a group's variable gets none if the shape has a value of its own" {
