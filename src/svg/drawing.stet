@@ -4,6 +4,7 @@ import html { Tag }
 import scan
 import ../covering { Fill, FillRule }
 import ../curves { Form, Outline }
+import ./errors { refusal }
 import ./page { Overlap, Page }
 import ./shapes { Shape }
 import ./sheet
@@ -238,7 +239,7 @@ fn Draft.warn_of_ignored(edit self, tag: Tag, style: Style) {
 }
 
 fn not_made_of_lines() -> scan.ParseError {
-  scan.new("").error("it isn't made of lines and arcs. Convert it to a path, or remove it")
+  refusal("it isn't made of lines and arcs. Convert it to a path, or remove it")
 }
 
 // Adds what the element itself draws.

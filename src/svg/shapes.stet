@@ -4,6 +4,7 @@ import math
 import scan
 import vectors { vec2 }
 import ../curves { Curve, Outline, Vector }
+import ./errors { refusal }
 import ./numbers { has_more, read_number, read_pair }
 import ./path_data
 
@@ -31,7 +32,7 @@ fn length(tag: Tag, name: Str) -> F64? {
 
 pub fn size(tag: Tag, name: Str) -> F64? {
   value = try length(tag, name)
-  if value < 0.0 { fail scan.new("").error("{name} can't be negative") }
+  if value < 0.0 { fail refusal("{name} can't be negative") }
   value
 }
 

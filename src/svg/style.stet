@@ -2,10 +2,10 @@
 // A method that returns none leaves the property to the element's parent.
 import colors
 import html { Tag }
-import scan
 import html/css_syntax { cut_outside, split_outside }
 import ../covering { FillRule }
 import ./css_transforms { Outcome }
+import ./errors { refusal }
 import ./numbers { starts_with_number, unit_letters }
 import ./sheet { Block, Declaration, Sheet }
 import ./transforms { Transform }
@@ -186,7 +186,7 @@ pub fn Style.transform(self) -> Transform {
   }
 
   if parse_transform(winner.value.lower_ascii()) is some(:followed(transform)) { return transform }
-  fail scan.new("").error(
+  fail refusal(
     "a transform in CSS has to be 2D, with lengths in px, pt, pc, mm, cm or in, "
       + "and angles in deg, grad, rad or turn"
   )
