@@ -4,11 +4,11 @@ import html { Tag }
 import scan
 import ../covering { Fill, FillRule }
 import ../curves { Form, Outline }
-import ./errors { refusal }
+import ./hidden { HiddenCheck, Undrawable }
 import ./page { Overlap, Page }
 import ./shapes { Shape }
-import ./sheet
-import ./style { Paint, Reading, Style, known, may_unhide }
+import ./sheet { Sheet }
+import ./style { Paint, Reading, Style, known }
 import ./transforms { Transform }
 import ./warnings { Warning }
 
@@ -24,25 +24,16 @@ type Draft {
 
 pub data ReadError { line: Int, message: Text }
 
-type Role = group | shape(Shape) | text | text_part | embedded | unsupported | not_drawn
-
-const text_parts = "tspan textpath a tref altglyph flowdiv flowpara flowspan flowline"
+type Role = group | shape(Shape) | undrawable(Undrawable) | not_shown
 
 fn role_of(name: Str, parent: Role) -> Role {
-  if parent is :text | :text_part {
-    return if text_parts.words().has(name) { :text_part } else { :not_drawn }
-  }
-
-  // A viewer draws nothing that's inside a shape, a photo or a copy.
-  if parent is not :group { return :not_drawn }
-
-  if Shape.from_name(name) is some(shape) { return :shape(shape) }
-  match name {
-    "g" | "a" => :group
-    "text" | "flowroot" => :text
-    "image" | "use" => :embedded
-    "svg" | "switch" | "foreignobject" => :unsupported
-    else => :not_drawn  // This covers <defs>, <title>, and what editors add for their own use.
+  match parent {
+    :group if name is "g" | "a" => :group
+    :group if Shape.from_name(name) is some(shape) => :shape(shape)
+    :group if hidden.kind_of(name) is some(kind) => :undrawable(kind)
+    :undrawable(outer) if outer.kind_of_child(name) is some(kind) => :undrawable(kind)
+    // This covers <defs>, <title>, what editors add for their own use, and what's inside a shape.
+    else => :not_shown
   }
 }
 
@@ -62,12 +53,10 @@ const ignored_elements: List<Text> = [
   "pattern", "script", "set", "animate", "animatemotion", "animatetransform", "discard",
 ]
 
-// An element that hasn't been closed yet, with what its children inherit.
-data Element {
-  name: Text = "",
+// How an element is placed and painted, which is also what its children inherit.
+data Look {
   page: Page? = none,
   transform: Transform = Transform {},
-  role: Role = :group,          // not_drawn if its display or opacity hides it
   may_be_hidden: Bool = false,  // its display or opacity is a guess, or an ancestor's is
   is_visible: Reading<Bool> = known(true),
   stroke: Reading<Paint> = known(:clear),
@@ -81,26 +70,26 @@ data Element {
   has_cap: Reading<Bool> = known(false),  // the stroke goes on past a line's ends
 }
 
-fn Element.resolve(self, paint: Reading<Paint>) -> Reading<Paint> {
+fn Look.resolve(self, paint: Reading<Paint>) -> Reading<Paint> {
   if paint.value is :current { @color } else { paint }
 }
 
-fn Element.shown_stroke(self) -> Paint {
+fn Look.shown_stroke(self) -> Paint {
   is_unseen = not @is_visible.value or @is_stroke_clear.value or @is_width_zero.value
   if is_unseen { :clear } else { @resolve(@stroke).value }
 }
 
-fn Element.shown_fill(self) -> Paint {
+fn Look.shown_fill(self) -> Paint {
   if not @is_visible.value or @is_fill_clear.value { :clear } else { @resolve(@fill).value }
 }
 
-fn Element.shows_stroke(self) -> Bool { @shown_stroke() is not :clear }
+fn Look.shows_stroke(self) -> Bool { @shown_stroke() is not :clear }
 
 // A white fill with no stroke is usually a background, which has no outline to see.
-fn Element.shows_ink(self) -> Bool { @shows_stroke() or @shown_fill() is :ink }
+fn Look.shows_ink(self) -> Bool { @shows_stroke() or @shown_fill() is :ink }
 
 // Returns whether an element that shows ink leaves any on a subpath of this form.
-fn Element.paints(self, form: Form) -> Bool {
+fn Look.paints(self, form: Form) -> Bool {
   if @transform.flattens() { return false }
   match form {
     :dot => @shows_stroke() and @has_cap.value
@@ -109,33 +98,25 @@ fn Element.paints(self, form: Form) -> Bool {
   }
 }
 
-// Returns whether it's a photo, text or a copy that's left out for being hidden.
-fn is_passed_over(role: Role, is_visible: Reading<Bool>) -> Bool {
-  role is :text | :text_part | :embedded and is_visible == known(false)
-}
-
-fn Element.child(self, name: Str, role: Role, tag: Tag, style: Style) -> Element {
+// `display` and `opacity` hide all that's inside an element, whatever that says for itself.
+fn is_rendered(style: Style) -> Reading<Bool> {
   is_displayed = style.is_displayed() else known(true)
   is_clear = style.is_zero("opacity") else known(false)
-  is_drawn = role is not :not_drawn and is_displayed.value and not is_clear.value
-  if not is_drawn { return Element { name, role: :not_drawn } }
-
-  // Nothing else about these matters, so none is refused for its transform.
-  is_visible = style.is_visible(@is_visible)
-  if role is :text_part or is_passed_over(role, is_visible) {
-    return Element { name, role, is_visible }
+  Reading {
+    value: is_displayed.value and not is_clear.value,
+    is_guess: is_displayed.is_guess or is_clear.is_guess,
   }
+}
 
-  transform = @transform.after(style.transform())
-  Element {
-    name,
-    page: if name == "svg" { page.of(tag, transform) } else { @page },
-    transform,
-    role,
-    may_be_hidden: @may_be_hidden or is_displayed.is_guess or is_clear.is_guess,
-    is_visible,
-    stroke: style.paint("stroke") else @stroke,
-    is_stroke_assumed: @is_stroke_assumed and style.paint("stroke") is none,
+fn Look.child(self, style: Style, may_be_hidden: Bool) -> Look {
+  own_stroke = style.paint("stroke")
+  Look {
+    page: @page,
+    transform: @transform.after(style.transform()),
+    may_be_hidden: @may_be_hidden or may_be_hidden,
+    is_visible: style.is_visible(@is_visible),
+    stroke: own_stroke else @stroke,
+    is_stroke_assumed: @is_stroke_assumed and own_stroke is none,
     fill: style.paint("fill") else @fill,
     fill_rule: style.fill_rule() else @fill_rule,
     color: style.paint("color") else @color,
@@ -146,16 +127,20 @@ fn Element.child(self, name: Str, role: Role, tag: Tag, style: Style) -> Element
   }
 }
 
+// Returns what the <svg> inherits. An ignored rule could give any shape a stroke, so none is then
+// dropped for seeming to lack one.
+fn Look.of_document(has_ignored_rules: Bool) -> Look {
+  if has_ignored_rules { Look { stroke: known(:ink), is_stroke_assumed: true } } else { Look {} }
+}
+
 // A shape, or one subpath of it, where it lies in the drawing.
 data Mark { outline: Outline, form: Form, overlap: Overlap, is_painted: Bool }
 
 fn Mark.is_seen(self) -> Bool { @is_painted and @overlap is not :wholly_off }
 
-fn Element.place(self, outline: Outline) -> Outline {
-  outline.map(curve => @transform.apply(curve))
-}
+fn Look.place(self, outline: Outline) -> Outline { outline.map(curve => @transform.apply(curve)) }
 
-fn Element.mark(self, outline: Outline) -> Mark {
+fn Look.mark(self, outline: Outline) -> Mark {
   // With no stroke, what shows is the edge of the fill, which goes all the way around.
   shown = if @shows_stroke() { outline } else { curves.closed(outline) }
   placed = @place(shown)
@@ -169,9 +154,9 @@ fn Element.mark(self, outline: Outline) -> Mark {
 }
 
 // Returns whether a guess decides if some line of the shape belongs in the puzzle.
-fn Element.rests_on_guess(self, shape: Shape, tag: Tag) -> Bool {
+fn Look.rests_on_guess(self, shape: Shape, tag: Tag) -> Bool {
   // Every other guess is already that the ink shows.
-  at_most = Element {
+  at_most = Look {
     ..self,
     is_visible: known(@is_visible != known(false)),
     has_cap: known(@has_cap != known(false)),
@@ -208,9 +193,9 @@ fn Draft.warn(edit self, take warning: Warning) {
 }
 
 // White may be a detail on a dark shape or an eraser, and only the teacher can tell which.
-fn Draft.warn_of_white(edit self, element: Element, marks: [Mark]) {
+fn Draft.warn_of_white(edit self, look: Look, marks: [Mark]) {
   has_bare_line = marks.any(mark => mark.is_seen() and mark.form is :dot | :straight)
-  match (element.shown_stroke(), element.shown_fill()) {
+  match (look.shown_stroke(), look.shown_fill()) {
     (:white, fill) if fill is not :ink or has_bare_line => @warn(:white_lines)
     (:clear, :white) if @is_page_dark or not @outlines.is_empty() => @warn(:white_shapes)
     else => {}
@@ -238,62 +223,42 @@ fn Draft.warn_of_ignored(edit self, tag: Tag, style: Style) {
   }
 }
 
-fn not_made_of_lines() -> scan.ParseError {
-  refusal("it isn't made of lines and arcs. Convert it to a path, or remove it")
-}
-
-// Adds what the element itself draws.
-fn Draft.add(edit self, element: Element, tag: Tag, style: Style) {
-  if ignored_elements.has(element.name) { @warn(:ignored_element(element.name)) }
-  if element.role is :not_drawn or is_passed_over(element.role, element.is_visible) { return }
-  @warn_of_ignored(tag, style)
-  if element.name == "svg" {
-    @is_page_dark = style.has_dark_background(element.color.value)
-  }
-
-  match element.role {
-    :shape(shape) => @add_shape(element, shape, tag, style)
-    :text | :text_part | :embedded | :unsupported => fail not_made_of_lines()
-    :group | :not_drawn => {}
-  }
-}
-
 // Returns the subpaths that a fill shows in, where they lie in the drawing.
-fn Element.areas(self, outlines: [Outline]) -> List<Outline> {
+fn Look.areas(self, outlines: [Outline]) -> List<Outline> {
   if @transform.flattens() { return [] }
   outlines.filter(outline => curves.form_of(outline) is :bent).map(outline => @place(outline))
 }
 
-fn Element.darkens_page(self, outlines: [Outline]) -> Bool {
+fn Look.darkens_page(self, outlines: [Outline]) -> Bool {
   @shown_fill() is :ink and @page?.is_under(@areas(outlines), @fill_rule) == true
 }
 
 // A fill can cover ink even if its own outline is left out.
-fn Draft.add_fill(edit self, element: Element, shape: Shape, tag: Tag) {
-  if @outlines.is_empty() or element.shown_fill() is :clear { return }
+fn Draft.add_fill(edit self, look: Look, shape: Shape, tag: Tag) {
+  if @outlines.is_empty() or look.shown_fill() is :clear { return }
 
   // A white shape isn't refused for a size such as 100%, so it may lie anywhere.
   outlines = shapes.outlines(shape, tag) catch _ { return @warn(:covered_lines) }
-  areas = element.areas(outlines)
+  areas = look.areas(outlines)
   if areas.is_empty() { return }
 
-  @fills.push(Fill { outlines: areas, rule: element.fill_rule, ink_before: @outlines.size })
+  @fills.push(Fill { outlines: areas, rule: look.fill_rule, ink_before: @outlines.size })
 }
 
-fn Draft.add_shape(edit self, element: Element, shape: Shape, tag: Tag, style: Style) {
-  if element.rests_on_guess(shape, tag) { @warn(:guessed_values) }
+fn Draft.add_shape(edit self, look: Look, shape: Shape, tag: Tag, style: Style) {
+  if look.rests_on_guess(shape, tag) { @warn(:guessed_values) }
 
-  @add_fill(element, shape, tag)
-  if not element.shows_ink() {
-    @warn_of_white(element, [])
+  @add_fill(look, shape, tag)
+  if not look.shows_ink() {
+    @warn_of_white(look, [])
     return
   }
 
   outlines = shapes.outlines(shape, tag)
-  if @outlines.is_empty() and element.darkens_page(outlines) { @is_page_dark = true }
+  if @outlines.is_empty() and look.darkens_page(outlines) { @is_page_dark = true }
 
-  marks = outlines.map(outline => element.mark(outline))
-  if marks.is_empty() or marks.any(mark => mark.is_seen()) { @warn_of_white(element, marks) }
+  marks = outlines.map(outline => look.mark(outline))
+  if marks.is_empty() or marks.any(mark => mark.is_seen()) { @warn_of_white(look, marks) }
 
   for name in geometry_properties {
     if style.declares(name) { @warn(:geometry_in_style(name)) }
@@ -334,6 +299,8 @@ fn Draft.finish(take self) -> Drawing {
   Drawing { outlines: @outlines, warnings: @warnings.map(warning => warning.message()) }
 }
 
+const not_svg = "this isn't an SVG file"
+
 fn error_at(text: Str, offset: Size, message: Str) -> ReadError {
   ReadError { line: scan.position(text, offset).line, message }
 }
@@ -361,73 +328,98 @@ fn refuse_more_tags(text: Str, edit tokens: html.Tokenizer) {
   }
 }
 
-pub fn read(text: Str) -> Drawing {
-  var draft = Draft {}, open = List<Element>(), tokens = html.tokenizer(text)
-  markup = markup_in(text)
-  rules = sheet.read(text)
-  if rules.has_ignored_rules { draft.warn(:style_sheets) }
-  if markup.contains("<!ENTITY") { draft.warn(:xml_entities) }
-  if markup.contains("<!ATTLIST") { draft.warn(:xml_defaults) }
+// An element that hasn't been closed yet. `offset` is where it starts in the file.
+data Element { name: Text, offset: Size, role: Role = :not_shown, look: Look = Look {} }
 
-  // An ignored rule could give any shape a stroke, so none is dropped for seeming to lack one.
-  is_stroke_assumed = rules.has_ignored_rules
-  document = Element {
-    stroke: known(if is_stroke_assumed { :ink } else { :clear }),
-    is_stroke_assumed,
+type Reader {
+  text: Str,
+  rules: Sheet,
+  hidden_check: HiddenCheck,
+  draft: Draft = Draft {},
+  open: List<Element> = [],
+}
+
+// Adds to the draft what the element itself draws, and settles what its children inherit.
+fn Reader.read_element(edit self, edit element: Element, tag: Tag) {
+  (role, inherited) = match @open.last() {
+    some(parent) => (role_of(element.name, parent.role), parent.look)
+    none => (Role.group, Look.of_document(@rules.has_ignored_rules))
   }
 
-  // This is the element that a refusal names, which for a part of a text is the whole text.
-  var blamed: (Size, Text) = (0, "")
-  var do_copies_stay_hidden = false
+  if ignored_elements.has(element.name) { @draft.warn(:ignored_element(element.name)) }
+  if role is :not_shown { return }
 
+  // `all` can undo whatever hides the element itself.
+  style = Style(element.name, tag, @rules)
+  if style.declares_inline("all") { @draft.warn(:ignored_property("all")) }
+
+  rendered = is_rendered(style)
+  if not rendered.value { return }
+
+  element.role = role
+  if role is :undrawable(kind) {
+    @hidden_check.refuse_unless_hidden(kind, style, inherited.is_visible)
+    element.look.is_visible = known(false)
+    return
+  }
+
+  element.look = inherited.child(style, may_be_hidden: rendered.is_guess)
+  if @open.is_empty() {
+    element.look.page = page.of(tag, element.look.transform)
+    @draft.is_page_dark = style.has_dark_background(element.look.color.value)
+  }
+
+  @draft.warn_of_ignored(tag, style)
+  if role is :shape(shape) { @draft.add_shape(element.look, shape, tag, style) }
+}
+
+fn Reader.open_element(edit self, tag: Tag, offset: Size) {
+  var element = Element { name: tag.name.trim_prefix("svg:"), offset }
+  if @open.is_empty() and element.name != "svg" { fail error_at(@text, offset, not_svg) }
+
+  @read_element(edit element, tag) catch e {
+    // A part of a text is refused as the whole text.
+    refused = @open.last_where(outer => outer.role is :undrawable(:text)) else element
+    fail error_at(@text, refused.offset, "<{refused.name}>: {e.message}")
+  }
+
+  if not tag.is_self_closing { @open.push(element) }
+}
+
+fn Reader.close_element(edit self, name: Str, offset: Size) {
+  if @open.pop()?.name != name.trim_prefix("svg:") {
+    fail error_at(@text, offset, "</{name}> doesn't close the last tag that was opened")
+  }
+}
+
+// Reads up to the end of the <svg>.
+fn Reader.read_root(edit self, edit tokens: html.Tokenizer) {
   loop {
     offset = tokens.position
     token = tokens.next() else {
-      last = open.last() else fail error_at(text, 0, "this isn't an SVG file")
-      fail error_at(text, text.size, "the file ends before <{last.name}> is closed")
+      last = @open.last() else fail error_at(@text, 0, not_svg)
+      fail error_at(@text, @text.size, "the file ends before <{last.name}> is closed")
     }
 
     match token {
-      :start(tag) => {
-        name = tag.name.trim_prefix("svg:")
-        if open.is_empty() and name != "svg" {
-          fail error_at(text, offset, "this isn't an SVG file")
-        }
-
-        parent = open.last() else document
-        role = if open.is_empty() { Role.group } else { role_of(name, parent.role) }
-        style = Style(name, tag, rules)
-        if role is not :text_part | :not_drawn { blamed = (offset, name) }
-
-        // `all` can undo whatever hides the element itself.
-        if role is not :not_drawn and style.declares_inline("all") {
-          draft.warn(:ignored_property("all"))
-        }
-
-        {
-          element = parent.child(name, role, tag, style)
-          draft.add(element, tag, style)
-
-          // A copy that's got this far is hidden, but what it copies could make itself visible.
-          if name == "use" and element.role is :embedded and not do_copies_stay_hidden {
-            if may_unhide(text) { fail not_made_of_lines() }
-            do_copies_stay_hidden = true
-          }
-
-          if not tag.is_self_closing { open.push(element) }
-        } catch e {
-          fail error_at(text, blamed.0, "<{blamed.1}>: {e.message}")
-        }
-      }
-      :end(name) => if open.pop()?.name != name.trim_prefix("svg:") {
-        fail error_at(text, offset, "</{name}> doesn't close the last tag that was opened")
-      }
+      :start(tag) => @open_element(tag, offset)
+      :end(name) => @close_element(name, offset)
       :text(_) | :comment(_) => continue
     }
 
-    if open.is_empty() { break }
+    if @open.is_empty() { return }
   }
+}
 
+pub fn read(text: Str) -> Drawing {
+  var reader = Reader { text, rules: sheet.read(text), hidden_check: HiddenCheck(text) }
+  markup = markup_in(text)
+  if reader.rules.has_ignored_rules { reader.draft.warn(:style_sheets) }
+  if markup.contains("<!ENTITY") { reader.draft.warn(:xml_entities) }
+  if markup.contains("<!ATTLIST") { reader.draft.warn(:xml_defaults) }
+
+  var tokens = html.tokenizer(text)
+  reader.read_root(edit tokens)
   refuse_more_tags(text, edit tokens)
-  draft.finish()
+  reader.draft.finish()
 }

@@ -59,7 +59,7 @@ fn guessed<T>(take value: T) -> Reading<T> { Reading { value, is_guess: true } }
 fn is_function(value: Str) -> Bool { value.has('(') }
 
 // A viewer takes such a value as valid for any property, since it's only filled in later.
-fn has_variable(value: Str) -> Bool {
+pub fn has_variable(value: Str) -> Bool {
   ["var(", "env(", "attr(", "if("].any(function => value.contains(function))
 }
 
@@ -136,7 +136,7 @@ fn Style.switch(
   }
 }
 
-table parse_visibility(value: Str) -> Bool? {
+pub table parse_visibility(value: Str) -> Bool? {
   "visible" or "initial" => true
   "hidden" or "collapse" => false
   else                   => none
@@ -144,12 +144,6 @@ table parse_visibility(value: Str) -> Bool? {
 
 pub fn Style.is_visible(self, inherited: Reading<Bool>) -> Reading<Bool> {
   @switch("visibility", inherited, parse_visibility)
-}
-
-// Returns whether anything in an SVG file may set `visibility` to visible.
-pub fn may_unhide(text: Str) -> Bool {
-  values = sheet.values_anywhere(text, "visibility")
-  values.any(value => has_variable(value) or parse_visibility(value) == true)
 }
 
 table parse_has_cap(value: Str) -> Bool? {
