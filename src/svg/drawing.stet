@@ -2,14 +2,14 @@
 // refused, so that the puzzle doesn't silently lack a part of the drawing.
 import html { Tag }
 import scan
-import ../covering { Fill, FillRule }
-import ../curves { Form, Outline }
+import ../covering { Fill }
+import ../curves { Outline }
 import ./hidden { HiddenCheck, Undrawable }
-import ./page { Overlap, Page }
+import ./looks { Look, Mark, is_rendered }
+import ./page
 import ./shapes { Shape }
 import ./sheet { Sheet }
-import ./style { Paint, Reading, Style, known }
-import ./transforms { Transform }
+import ./style { Style, known }
 import ./warnings { Warning }
 
 pub data Drawing { outlines: List<Outline> = [], warnings: List<Text> = [] }
@@ -53,138 +53,6 @@ const ignored_elements: List<Text> = [
   "pattern", "script", "set", "animate", "animatemotion", "animatetransform", "discard",
 ]
 
-// How an element is placed and painted, which is also what its children inherit.
-data Look {
-  page: Page? = none,
-  transform: Transform = Transform {},
-  may_be_hidden: Bool = false,  // its display or opacity is a guess, or an ancestor's is
-  is_visible: Reading<Bool> = known(true),
-  stroke: Reading<Paint> = known(:clear),
-  is_stroke_assumed: Bool = false,  // only an ignored rule could give it one
-  fill: Reading<Paint> = known(:ink),
-  fill_rule: FillRule = :nonzero,
-  color: Reading<Paint> = known(:ink),
-  is_stroke_clear: Reading<Bool> = known(false),
-  is_width_zero: Reading<Bool> = known(false),
-  is_fill_clear: Reading<Bool> = known(false),
-  has_cap: Reading<Bool> = known(false),  // the stroke goes on past a line's ends
-}
-
-fn Look.resolve(self, paint: Reading<Paint>) -> Reading<Paint> {
-  if paint.value is :current { @color } else { paint }
-}
-
-fn Look.shown_stroke(self) -> Paint {
-  is_unseen = not @is_visible.value or @is_stroke_clear.value or @is_width_zero.value
-  if is_unseen { :clear } else { @resolve(@stroke).value }
-}
-
-fn Look.shown_fill(self) -> Paint {
-  if not @is_visible.value or @is_fill_clear.value { :clear } else { @resolve(@fill).value }
-}
-
-fn Look.shows_stroke(self) -> Bool { @shown_stroke() is not :clear }
-
-// A white fill with no stroke is usually a background, which has no outline to see.
-fn Look.shows_ink(self) -> Bool { @shows_stroke() or @shown_fill() is :ink }
-
-// Returns whether an element that shows ink leaves any on a subpath of this form.
-fn Look.paints(self, form: Form) -> Bool {
-  if @transform.flattens() { return false }
-  match form {
-    :dot => @shows_stroke() and @has_cap.value
-    :straight => @shows_stroke()
-    :bent => true
-  }
-}
-
-// `display` and `opacity` hide all that's inside an element, whatever that says for itself.
-fn is_rendered(style: Style) -> Reading<Bool> {
-  is_displayed = style.is_displayed() else known(true)
-  is_clear = style.is_zero("opacity") else known(false)
-  Reading {
-    value: is_displayed.value and not is_clear.value,
-    is_guess: is_displayed.is_guess or is_clear.is_guess,
-  }
-}
-
-fn Look.child(self, style: Style, may_be_hidden: Bool) -> Look {
-  own_stroke = style.paint("stroke")
-  Look {
-    page: @page,
-    transform: @transform.after(style.transform()),
-    may_be_hidden: @may_be_hidden or may_be_hidden,
-    is_visible: style.is_visible(@is_visible),
-    stroke: own_stroke else @stroke,
-    is_stroke_assumed: @is_stroke_assumed and own_stroke is none,
-    fill: style.paint("fill") else @fill,
-    fill_rule: style.fill_rule() else @fill_rule,
-    color: style.paint("color") else @color,
-    is_stroke_clear: style.is_zero("stroke-opacity") else @is_stroke_clear,
-    is_width_zero: style.is_zero("stroke-width") else @is_width_zero,
-    is_fill_clear: style.is_zero("fill-opacity") else @is_fill_clear,
-    has_cap: style.has_cap(@has_cap),
-  }
-}
-
-// Returns what the <svg> inherits. An ignored rule could give any shape a stroke, so none is then
-// dropped for seeming to lack one.
-fn Look.of_document(has_ignored_rules: Bool) -> Look {
-  if has_ignored_rules { Look { stroke: known(:ink), is_stroke_assumed: true } } else { Look {} }
-}
-
-// A shape, or one subpath of it, where it lies in the drawing.
-data Mark { outline: Outline, form: Form, overlap: Overlap, is_painted: Bool }
-
-fn Mark.is_seen(self) -> Bool { @is_painted and @overlap is not :wholly_off }
-
-fn Look.place(self, outline: Outline) -> Outline { outline.map(curve => @transform.apply(curve)) }
-
-fn Look.mark(self, outline: Outline) -> Mark {
-  // With no stroke, what shows is the edge of the fill, which goes all the way around.
-  shown = if @shows_stroke() { outline } else { curves.closed(outline) }
-  placed = @place(shown)
-  form = curves.form_of(outline)
-  Mark {
-    outline: placed,
-    form,
-    overlap: @page?.overlap(placed) else :on_page,
-    is_painted: @paints(form),
-  }
-}
-
-// Returns whether a guess decides if some line of the shape belongs in the puzzle.
-fn Look.rests_on_guess(self, shape: Shape, tag: Tag) -> Bool {
-  // Every other guess is already that the ink shows.
-  at_most = Look {
-    ..self,
-    is_visible: known(@is_visible != known(false)),
-    has_cap: known(@has_cap != known(false)),
-  }
-
-  doubts_all = @may_be_hidden or @is_visible.is_guess
-  doubts_stroke = at_most.shows_stroke()
-    and (@resolve(@stroke).is_guess or @is_stroke_clear.is_guess or @is_width_zero.is_guess)
-  has_dark_fill = at_most.shown_fill() is :ink
-  doubts_fill = has_dark_fill and (@resolve(@fill).is_guess or @is_fill_clear.is_guess)
-  has_doubt = doubts_all or doubts_stroke or doubts_fill or @has_cap.is_guess
-  if not has_doubt or not at_most.shows_ink() { return false }
-
-  outlines = shapes.outlines(shape, tag) catch _ { return true }
-  outlines.any(outline => {
-    doubts_paint = match curves.form_of(outline) {
-      :dot => doubts_stroke or @has_cap.is_guess
-      :straight => doubts_stroke
-      :bent if doubts_fill =>
-        doubts_stroke or @is_stroke_assumed or at_most.shown_stroke() is not :ink
-      // A dark fill shows anyway, but the stroke decides whether an open path gets its last side.
-      :bent => doubts_stroke and not (has_dark_fill and curves.closed(outline) == outline)
-    }
-
-    (doubts_all or doubts_paint) and at_most.mark(outline).is_seen()
-  })
-}
-
 fn Draft.warn(edit self, take warning: Warning) {
   claim @warnings.has(warning)
   claim every earlier in old @warnings { @warnings.has(earlier) }
@@ -221,16 +89,6 @@ fn Draft.warn_of_ignored(edit self, tag: Tag, style: Style) {
     prefix = name.strip_prefix("xmlns:") else continue
     if prefix != "svg" and value == "http://www.w3.org/2000/svg" { @warn(:ignored_prefix(prefix)) }
   }
-}
-
-// Returns the subpaths that a fill shows in, where they lie in the drawing.
-fn Look.areas(self, outlines: [Outline]) -> List<Outline> {
-  if @transform.flattens() { return [] }
-  outlines.filter(outline => curves.form_of(outline) is :bent).map(outline => @place(outline))
-}
-
-fn Look.darkens_page(self, outlines: [Outline]) -> Bool {
-  @shown_fill() is :ink and @page?.is_under(@areas(outlines), @fill_rule) == true
 }
 
 // A fill can cover ink even if its own outline is left out.
