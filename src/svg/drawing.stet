@@ -5,6 +5,7 @@ import scan
 import ../covering { Fill }
 import ../curves { Outline }
 import ./hidden { HiddenCheck, Undrawable }
+import ./ignored
 import ./looks { Look, Mark, is_rendered }
 import ./page
 import ./shapes { Shape }
@@ -37,27 +38,15 @@ fn role_of(name: Str, parent: Role) -> Role {
   }
 }
 
-// These change how a shape looks, but it can still be drawn without them.
-const ignored_properties: List<Text> = [
-  "clip-path", "mask", "marker", "marker-start", "marker-mid", "marker-end", "transform-origin",
-  "stroke-dasharray", "transform-box", "translate", "rotate", "scale", "filter",
-]
-
-// A viewer also takes these from a shape's `style`, but only its attributes are read.
-const geometry_properties: List<Text> = [
-  "cx", "cy", "r", "rx", "ry", "x", "y", "width", "height", "d",
-]
-
-// These can add, move or hide lines, wherever in the file they are.
-const ignored_elements: List<Text> = [
-  "pattern", "script", "set", "animate", "animatemotion", "animatetransform", "discard",
-]
-
 fn Draft.warn(edit self, take warning: Warning) {
   claim @warnings.has(warning)
   claim every earlier in old @warnings { @warnings.has(earlier) }
 
   @warnings.push_unique(warning)
+}
+
+fn Draft.warn_all(edit self, found: [Warning]) {
+  for warning in found { @warn(warning) }
 }
 
 // White may be a detail on a dark shape or an eraser, and only the teacher can tell which.
@@ -67,27 +56,6 @@ fn Draft.warn_of_white(edit self, look: Look, marks: [Mark]) {
     (:white, fill) if fill is not :ink or has_bare_line => @warn(:white_lines)
     (:clear, :white) if @is_page_dark or not @outlines.is_empty() => @warn(:white_shapes)
     else => {}
-  }
-}
-
-fn Draft.warn_of_ignored(edit self, tag: Tag, style: Style) {
-  for name in ignored_properties {
-    if style.keyword(name) is some(value) and value != "none" { @warn(:ignored_property(name)) }
-  }
-
-  // That lets a viewer stretch the drawing to fit its page.
-  if tag.get("preserveaspectratio")?.contains("none") == true {
-    @warn(:ignored_property("preserveAspectRatio"))
-  }
-
-  // Whether the shape shows then depends on the viewer.
-  for name in ["systemLanguage", "requiredExtensions"] {
-    if tag.get(name.lower_ascii()) is not none { @warn(:ignored_property(name)) }
-  }
-
-  for (name, value) in tag.attributes {
-    prefix = name.strip_prefix("xmlns:") else continue
-    if prefix != "svg" and value == "http://www.w3.org/2000/svg" { @warn(:ignored_prefix(prefix)) }
   }
 }
 
@@ -118,10 +86,7 @@ fn Draft.add_shape(edit self, look: Look, shape: Shape, tag: Tag, style: Style) 
   marks = outlines.map(outline => look.mark(outline))
   if marks.is_empty() or marks.any(mark => mark.is_seen()) { @warn_of_white(look, marks) }
 
-  for name in geometry_properties {
-    if style.declares(name) { @warn(:geometry_in_style(name)) }
-  }
-
+  @warn_all(ignored.in_geometry(style))
   for mark in take marks { @add_mark(mark) }
 }
 
@@ -163,18 +128,6 @@ fn error_at(text: Str, offset: Size, message: Str) -> ReadError {
   ReadError { line: scan.position(text, offset).line, message }
 }
 
-// Returns the file's tags and declarations as they're written, without its comments and text.
-fn markup_in(text: Str) -> Text {
-  var markup = "", tokens = html.tokenizer(text), start = tokens.position
-  while tokens.next() is some(token) {
-    source = text[start..tokens.position]
-    if token is not :text(_) and not source.starts_with("<!--") { markup.add(source) }
-    start = tokens.position
-  }
-
-  markup
-}
-
 // A viewer rejects such a file, and what follows the end may well be part of the picture.
 fn refuse_more_tags(text: Str, edit tokens: html.Tokenizer) {
   loop {
@@ -204,12 +157,11 @@ fn Reader.read_element(edit self, edit element: Element, tag: Tag) {
     none => (Role.group, Look.of_document(@rules.has_ignored_rules))
   }
 
-  if ignored_elements.has(element.name) { @draft.warn(:ignored_element(element.name)) }
+  @draft.warn_all(ignored.by_name(element.name))
   if role is :not_shown { return }
 
-  // `all` can undo whatever hides the element itself.
   style = Style(element.name, tag, @rules)
-  if style.declares_inline("all") { @draft.warn(:ignored_property("all")) }
+  @draft.warn_all(ignored.even_if_hidden(style))
 
   rendered = is_rendered(style)
   if not rendered.value { return }
@@ -227,7 +179,7 @@ fn Reader.read_element(edit self, edit element: Element, tag: Tag) {
     @draft.is_page_dark = style.has_dark_background(element.look.color.value)
   }
 
-  @draft.warn_of_ignored(tag, style)
+  @draft.warn_all(ignored.in_group_or_shape(tag, style))
   if role is :shape(shape) { @draft.add_shape(element.look, shape, tag, style) }
 }
 
@@ -271,10 +223,7 @@ fn Reader.read_root(edit self, edit tokens: html.Tokenizer) {
 
 pub fn read(text: Str) -> Drawing {
   var reader = Reader { text, rules: sheet.read(text), hidden_check: HiddenCheck(text) }
-  markup = markup_in(text)
-  if reader.rules.has_ignored_rules { reader.draft.warn(:style_sheets) }
-  if markup.contains("<!ENTITY") { reader.draft.warn(:xml_entities) }
-  if markup.contains("<!ATTLIST") { reader.draft.warn(:xml_defaults) }
+  reader.draft.warn_all(ignored.in_file(text, reader.rules))
 
   var tokens = html.tokenizer(text)
   reader.read_root(edit tokens)
