@@ -1,27 +1,18 @@
-// Finds the lines in an SVG file. An element that would show in a viewer and can't be read is
-// refused, so that the puzzle doesn't silently lack a part of the drawing.
+// Finds the lines in an SVG file, by walking its tags. An element that would show in a viewer and
+// can't be read is refused, so that the puzzle doesn't silently lack a part of the drawing.
 import html { Tag }
 import scan
-import ../covering { Fill }
 import ../curves { Outline }
+import ./draft { Draft }
 import ./hidden { HiddenCheck, Undrawable }
 import ./ignored
-import ./looks { Look, Mark, is_rendered }
+import ./looks { Look, is_rendered }
 import ./page
 import ./shapes { Shape }
 import ./sheet { Sheet }
 import ./style { Style, known }
-import ./warnings { Warning }
 
 pub data Drawing { outlines: List<Outline> = [], warnings: List<Text> = [] }
-
-// The drawing as far as it has been read.
-type Draft {
-  outlines: List<Outline> = [],
-  fills: List<Fill> = [],      // those that could cover some of the outlines
-  is_page_dark: Bool = false,  // a white shape could show on it, even before the first outline
-  warnings: List<Warning> = [],
-}
 
 pub data ReadError { line: Int, message: Text }
 
@@ -36,90 +27,6 @@ fn role_of(name: Str, parent: Role) -> Role {
     // This covers <defs>, <title>, what editors add for their own use, and what's inside a shape.
     else => :not_shown
   }
-}
-
-fn Draft.warn(edit self, take warning: Warning) {
-  claim @warnings.has(warning)
-  claim every earlier in old @warnings { @warnings.has(earlier) }
-
-  @warnings.push_unique(warning)
-}
-
-fn Draft.warn_all(edit self, found: [Warning]) {
-  for warning in found { @warn(warning) }
-}
-
-// White may be a detail on a dark shape or an eraser, and only the teacher can tell which.
-fn Draft.warn_of_white(edit self, look: Look, marks: [Mark]) {
-  has_bare_line = marks.any(mark => mark.is_seen() and mark.form is :dot | :straight)
-  match (look.shown_stroke(), look.shown_fill()) {
-    (:white, fill) if fill is not :ink or has_bare_line => @warn(:white_lines)
-    (:clear, :white) if @is_page_dark or not @outlines.is_empty() => @warn(:white_shapes)
-    else => {}
-  }
-}
-
-// A fill can cover ink even if its own outline is left out.
-fn Draft.add_fill(edit self, look: Look, shape: Shape, tag: Tag) {
-  if @outlines.is_empty() or look.shown_fill() is :clear { return }
-
-  // A white shape isn't refused for a size such as 100%, so it may lie anywhere.
-  outlines = shapes.outlines(shape, tag) catch _ { return @warn(:covered_lines) }
-  areas = look.areas(outlines)
-  if areas.is_empty() { return }
-
-  @fills.push(Fill { outlines: areas, rule: look.fill_rule, ink_before: @outlines.size })
-}
-
-fn Draft.add_shape(edit self, look: Look, shape: Shape, tag: Tag, style: Style) {
-  if look.rests_on_guess(shape, tag) { @warn(:guessed_values) }
-
-  @add_fill(look, shape, tag)
-  if not look.shows_ink() {
-    @warn_of_white(look, [])
-    return
-  }
-
-  outlines = shapes.outlines(shape, tag)
-  if @outlines.is_empty() and look.darkens_page(outlines) { @is_page_dark = true }
-
-  marks = outlines.map(outline => look.mark(outline))
-  if marks.is_empty() or marks.any(mark => mark.is_seen()) { @warn_of_white(look, marks) }
-
-  @warn_all(ignored.in_geometry(style))
-  for mark in take marks { @add_mark(mark) }
-}
-
-fn Draft.add_mark(edit self, take mark: Mark) {
-  // A mark is kept whole if it's painted and touches the page. Any other leaves the ink as it was.
-  claim if mark.is_painted and mark.overlap is :on_page | :partly_off {
-    identical(@outlines, old @outlines + [mark.outline])
-  } else {
-    identical(@outlines, old @outlines)
-  }
-
-  // No mark is lost in silence.
-  claim @outlines.size > old @outlines.size
-    or @warnings.has(:wholly_off_page)
-    or @warnings.has(:unpainted_marks)
-
-  match mark.overlap {
-    :on_page => {}
-    :partly_off => if mark.is_painted { @warn(:partly_off_page) }
-    :wholly_off => @warn(:wholly_off_page)
-  }
-
-  if not mark.is_painted { @warn(:unpainted_marks) }
-  if mark.is_seen() { @outlines.push(mark.outline) }
-}
-
-fn Draft.finish(take self) -> Drawing {
-  // The drawing has all the ink that was kept, and every warning.
-  claim identical(result.outlines, old @outlines)
-  claim every warning in old @warnings { result.warnings.has(warning.message()) }
-
-  if covering.is_any_covered(@outlines, @fills) { @warn(:covered_lines) }
-  Drawing { outlines: @outlines, warnings: @warnings.map(warning => warning.message()) }
 }
 
 const not_svg = "this isn't an SVG file"
@@ -146,7 +53,7 @@ type Reader {
   text: Str,
   rules: Sheet,
   hidden_check: HiddenCheck,
-  draft: Draft = Draft {},
+  draft: Draft = Draft(),
   open: List<Element> = [],
 }
 
@@ -176,7 +83,7 @@ fn Reader.read_element(edit self, edit element: Element, tag: Tag) {
   element.look = inherited.child(style, may_be_hidden: rendered.is_guess)
   if @open.is_empty() {
     element.look.page = page.of(tag, element.look.transform)
-    @draft.is_page_dark = style.has_dark_background(element.look.color.value)
+    if style.has_dark_background(element.look.color.value) { @draft.darken_page() }
   }
 
   @draft.warn_all(ignored.in_group_or_shape(tag, style))
