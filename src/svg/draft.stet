@@ -3,6 +3,7 @@ import html { Tag }
 import ../covering { Fill }
 import ../curves { Outline }
 import ./drawing { Drawing }
+import ./guesses { Guesses }
 import ./ignored
 import ./looks { Look, Mark }
 import ./shapes { Shape }
@@ -32,43 +33,60 @@ pub fn Draft.warn_all(edit self, found: [Warning]) {
   for warning in found { @warn(warning) }
 }
 
-// White may be a detail on a dark shape or an eraser, and only the teacher can tell which.
-fn Draft.warn_of_white(edit self, look: Look, marks: [Mark]) {
-  has_bare_line = marks.any(mark => mark.is_seen() and mark.form is :dot | :straight)
-  match (look.shown_stroke(), look.shown_fill()) {
-    (:white, fill) if fill is not :ink or has_bare_line => @warn(:white_lines)
-    (:clear, :white) if @is_page_dark or not @outlines.is_empty() => @warn(:white_shapes)
-    else => {}
+pub fn Draft.add_shape(edit self, look: Look, shape: Shape, tag: Tag, style: Style) {
+  guesses = Guesses.about(look)
+
+  // A fill can cover ink even if its own outline is left out.
+  may_cover = look.shown_fill().value is not :clear and not @outlines.is_empty()
+
+  // A long path is slow to read, so that's only done if something depends on it.
+  var outlines = List<Outline>()
+  if look.shows_ink() or guesses is not none or may_cover {
+    outlines = shapes.outlines(shape, tag) catch e {
+      if look.shows_ink() { fail e }
+
+      // A shape with no ink isn't refused for a size such as 100%, so it may lie anywhere.
+      if guesses is not none { @warn(:guessed_values) }
+      if may_cover { @warn(:covered_lines) }
+      []
+    }
   }
+
+  if guesses?.decide_any(outlines) == true { @warn(:guessed_values) }
+  if may_cover { @add_fill(look, outlines) }
+  if look.shows_ink() { @add_ink(look, outlines, style) }
+  if @is_white_on_dark(look) { @warn(:white_shapes) }
 }
 
-// A fill can cover ink even if its own outline is left out.
-fn Draft.add_fill(edit self, look: Look, shape: Shape, tag: Tag) {
-  if @outlines.is_empty() or look.shown_fill() is :clear { return }
+// White may be a detail on a dark shape or an eraser, and only the teacher can tell which.
+fn Draft.is_white_on_dark(self, look: Look) -> Bool {
+  is_white_shape = look.shown_fill().value is :white and not look.shows_ink()
+  is_white_shape and (@is_page_dark or not @outlines.is_empty())
+}
 
-  // A white shape isn't refused for a size such as 100%, so it may lie anywhere.
-  outlines = shapes.outlines(shape, tag) catch _ { return @warn(:covered_lines) }
+fn Draft.add_fill(edit self, look: Look, outlines: [Outline]) {
   areas = look.areas(outlines)
   if areas.is_empty() { return }
 
   @fills.push(Fill { outlines: areas, rule: look.fill_rule, ink_before: @outlines.size })
 }
 
-pub fn Draft.add_shape(edit self, look: Look, shape: Shape, tag: Tag, style: Style) {
-  if look.rests_on_guess(shape, tag) { @warn(:guessed_values) }
-
-  @add_fill(look, shape, tag)
-  if not look.shows_ink() {
-    @warn_of_white(look, [])
-    return
+// Returns whether a white stroke puts a black line where no dark fill has its edge.
+fn has_white_line(look: Look, marks: [Mark]) -> Bool {
+  if look.shown_stroke().value is not :white { return false }
+  if look.shown_fill().value is :ink {
+    return marks.any(mark => mark.is_seen() and mark.form is :dot | :straight)
   }
 
-  outlines = shapes.outlines(shape, tag)
-  if @outlines.is_empty() and look.darkens_page(outlines) { @is_page_dark = true }
+  // A shape with no size counts too.
+  marks.is_empty() or marks.any(mark => mark.is_seen())
+}
+
+fn Draft.add_ink(edit self, look: Look, outlines: [Outline], style: Style) {
+  if @outlines.is_empty() and look.darkens_page(outlines) { @darken_page() }
 
   marks = outlines.map(outline => look.mark(outline))
-  if marks.is_empty() or marks.any(mark => mark.is_seen()) { @warn_of_white(look, marks) }
-
+  if has_white_line(look, marks) { @warn(:white_lines) }
   @warn_all(ignored.in_geometry(style))
   for mark in take marks { @add_mark(mark) }
 }

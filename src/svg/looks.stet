@@ -1,9 +1,7 @@
 // Works out what an element inherits, and so which parts of a shape a viewer paints.
-import html { Tag }
 import ../covering { FillRule }
 import ../curves { Form, Outline }
 import ./page { Overlap, Page }
-import ./shapes { Shape }
 import ./style { Paint, Reading, Style, known }
 import ./transforms { Transform }
 
@@ -63,19 +61,27 @@ fn Look.resolve(self, paint: Reading<Paint>) -> Reading<Paint> {
   if paint.value is :current { @color } else { paint }
 }
 
-pub fn Look.shown_stroke(self) -> Paint {
+pub fn Look.shown_stroke(self) -> Reading<Paint> {
+  paint = @resolve(@stroke)
   is_unseen = not @is_visible.value or @is_stroke_clear.value or @is_width_zero.value
-  if is_unseen { :clear } else { @resolve(@stroke).value }
+  if is_unseen or paint.value is :clear { return known(:clear) }
+  Reading {
+    ..paint,
+    is_guess: paint.is_guess or @is_stroke_clear.is_guess or @is_width_zero.is_guess,
+  }
 }
 
-pub fn Look.shown_fill(self) -> Paint {
-  if not @is_visible.value or @is_fill_clear.value { :clear } else { @resolve(@fill).value }
+pub fn Look.shown_fill(self) -> Reading<Paint> {
+  paint = @resolve(@fill)
+  is_unseen = not @is_visible.value or @is_fill_clear.value
+  if is_unseen or paint.value is :clear { return known(:clear) }
+  Reading { ..paint, is_guess: paint.is_guess or @is_fill_clear.is_guess }
 }
 
-fn Look.shows_stroke(self) -> Bool { @shown_stroke() is not :clear }
+fn Look.shows_stroke(self) -> Bool { @shown_stroke().value is not :clear }
 
 // A white fill with no stroke is usually a background, which has no outline to see.
-pub fn Look.shows_ink(self) -> Bool { @shows_stroke() or @shown_fill() is :ink }
+pub fn Look.shows_ink(self) -> Bool { @shows_stroke() or @shown_fill().value is :ink }
 
 // Returns whether an element that shows ink leaves any on a subpath of this form.
 fn Look.paints(self, form: Form) -> Bool {
@@ -114,37 +120,5 @@ pub fn Look.areas(self, outlines: [Outline]) -> List<Outline> {
 }
 
 pub fn Look.darkens_page(self, outlines: [Outline]) -> Bool {
-  @shown_fill() is :ink and @page?.is_under(@areas(outlines), @fill_rule) == true
-}
-
-// Returns whether a guess decides if some line of the shape belongs in the puzzle.
-pub fn Look.rests_on_guess(self, shape: Shape, tag: Tag) -> Bool {
-  // Every other guess is already that the ink shows.
-  at_most = Look {
-    ..self,
-    is_visible: known(@is_visible != known(false)),
-    has_cap: known(@has_cap != known(false)),
-  }
-
-  doubts_all = @may_be_hidden or @is_visible.is_guess
-  doubts_stroke = at_most.shows_stroke()
-    and (@resolve(@stroke).is_guess or @is_stroke_clear.is_guess or @is_width_zero.is_guess)
-  has_dark_fill = at_most.shown_fill() is :ink
-  doubts_fill = has_dark_fill and (@resolve(@fill).is_guess or @is_fill_clear.is_guess)
-  has_doubt = doubts_all or doubts_stroke or doubts_fill or @has_cap.is_guess
-  if not has_doubt or not at_most.shows_ink() { return false }
-
-  outlines = shapes.outlines(shape, tag) catch _ { return true }
-  outlines.any(outline => {
-    doubts_paint = match curves.form_of(outline) {
-      :dot => doubts_stroke or @has_cap.is_guess
-      :straight => doubts_stroke
-      :bent if doubts_fill =>
-        doubts_stroke or @is_stroke_assumed or at_most.shown_stroke() is not :ink
-      // A dark fill shows anyway, but the stroke decides whether an open path gets its last side.
-      :bent => doubts_stroke and not (has_dark_fill and curves.closed(outline) == outline)
-    }
-
-    (doubts_all or doubts_paint) and at_most.mark(outline).is_seen()
-  })
+  @shown_fill().value is :ink and @page?.is_under(@areas(outlines), @fill_rule) == true
 }

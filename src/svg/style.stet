@@ -53,7 +53,7 @@ pub data Reading<T> { value: T, is_guess: Bool = false }
 
 pub fn known<T>(take value: T) -> Reading<T> { Reading { value } }
 
-fn guessed<T>(take value: T) -> Reading<T> { Reading { value, is_guess: true } }
+pub fn guessed<T>(take value: T) -> Reading<T> { Reading { value, is_guess: true } }
 
 // What a function such as url() or var() gives can't be known here, so it's taken to show.
 fn is_function(value: Str) -> Bool { value.has('(') }
