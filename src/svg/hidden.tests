@@ -79,6 +79,11 @@ test "a hidden copy is refused just if anything in the file could make a part of
     == if is_visible { refusal_if(true, "use") } else { complaint(setter) }
 }
 
+test "a hidden copy is refused even for a declaration whose mark isn't valid" {
+  expect complaint("<g style='visibility: visible !a'/><use visibility='hidden'/>")
+    == refusal_if(true, "use")
+}
+
 test "words that only look like that don't count" {
   words = each(
     "<!-- <g visibility='visible'/> -->",

@@ -7,7 +7,7 @@ type Reach = name | class | id | own_style
 type Selector = (Reach, Text)
 
 pub type Declaration {
-  pub value: Text,
+  pub value: Text,  // in lower case
   is_important: Bool,
   reach: Reach,
   rule_number: Int,
@@ -21,22 +21,36 @@ pub fn Declaration.strength(self) -> (Bool, Int, Int, Int) {
 // All that one selector or one `style` attribute declares, by property, with the strongest last.
 pub type Block = Map<Text, List<Declaration>>
 
-fn declare(edit block: Block, declarations: Str, reach: Reach, rule_number: Int) {
-  for position, declaration in split_outside(declarations, ";") {
-    (key, some(given)) = declaration.cut(':') else continue
-    (before_mark, mark) = given.cut_last('!')
-    is_important = mark?.trim().equals_no_case_ascii("important") == true
-    value = if is_important { before_mark } else { given }
+// One declaration as it's written, and its parts in lower case. With no colon, it has no value.
+data Parsed { written: Str, property: Text, value: Text?, is_important: Bool }
 
-    edit rivals = block.get_or_insert(key.trim().lower_ascii(), [])
+fn parse_declaration(written: Str) -> Parsed {
+  (key, given) = written.cut(':')
+  (before_mark, mark) = (given else "").cut_last('!')
+  is_important = mark?.trim().equals_no_case_ascii("important") == true
+  value = if is_important { some(before_mark) } else { given }
+  Parsed {
+    written,
+    property: key.trim().lower_ascii(),
+    value: value?.trim().lower_ascii(),
+    is_important,
+  }
+}
+
+fn parse_declarations(css: Str, ends: AsciiSet = ";") -> List<Parsed> {
+  from css
+
+  var parsed = List<Parsed>()
+  for written in split_outside(css, ends) { parsed.push(parse_declaration(written)) }
+  parsed
+}
+
+fn declare(edit block: Block, take declarations: List<Parsed>, reach: Reach, rule_number: Int) {
+  for position, parsed in take declarations {
+    Parsed { property, value: some(value), is_important, .. } = take parsed else continue
+    edit rivals = block.get_or_insert(property, [])
     place = rivals.partition_point(rival => is_important or not rival.is_important)
-    rivals.insert(place, Declaration {
-      value: value.trim(),
-      is_important,
-      reach,
-      rule_number,
-      position,
-    })
+    rivals.insert(place, Declaration { value, is_important, reach, rule_number, position })
   }
 }
 
@@ -54,7 +68,8 @@ pub fn Sheet.blocks_for(self, name: Str, tag: Tag) -> List<Frozen<Block>> {
   if tag.get("id") is some(id) { selectors.push((:id, id)) }
 
   var own: Block = Map()
-  declare(edit own, strip_comments(tag.get("style") else ""), :own_style, 0)
+  css = strip_comments(tag.get("style") else "")
+  declare(edit own, parse_declarations(css), :own_style, 0)
   selectors.filter_map(selector => @blocks.get(selector)) + [Frozen.of(own)]
 }
 
@@ -80,10 +95,9 @@ const quotes_and_bracket = ascii_set(`"'(`)
 
 // Escapes aren't decoded, and `all` isn't obeyed, though either could make a shape show. An escape
 // in a string, an address or a font's name can't.
-fn is_obscure(declaration: Str) -> Bool {
-  key = declaration.cut(':').0.trim().lower_ascii()
-  bare = declaration[..(declaration.find_in(quotes_and_bracket) else declaration.size)]
-  key == "all" or (bare.has('\\') and not key.contains("font"))
+fn Parsed.is_obscure(self) -> Bool {
+  bare = @written[..(@written.find_in(quotes_and_bracket) else @written.size)]
+  @property == "all" or (bare.has('\\') and not @property.contains("font"))
 }
 
 // In a url() with no quotes, /* doesn't start a comment, but `strip_comments` takes it for one.
@@ -93,16 +107,17 @@ fn has_false_comment(css: Str) -> Bool {
   })
 }
 
-fn Sheet.add_rule(edit self, selector_list: Str, declarations: Str) {
+fn Sheet.add_rule(edit self, selector_list: Str, body: Str) {
   parts = selector_list.split(',').list()
   selectors = parts.filter_map(part => parse_selector(part.trim()))
-  has_nested_rule = cut_outside(declarations, "\{").1 is not none
+  has_nested_rule = cut_outside(body, "\{").1 is not none
   if selectors.size < parts.size or has_nested_rule {
     @has_ignored_rules = true
     return
   }
 
-  if split_outside(declarations, ";").any(part => is_obscure(part)) { @has_ignored_rules = true }
+  declarations = parse_declarations(body)
+  if declarations.any(parsed => parsed.is_obscure()) { @has_ignored_rules = true }
 
   @rule_count += 1
   rule_number = @rule_count
@@ -136,8 +151,8 @@ fn Sheet.add_rules(edit self, css: Str) {
       continue
     }
 
-    (declarations, after_rule) = cut_outside(after_head, "}")
-    @add_rule(head, declarations)
+    (body, after_rule) = cut_outside(after_head, "}")
+    @add_rule(head, body)
     rest = (after_rule else "").trim()
   }
 }
@@ -197,14 +212,12 @@ pub fn read(text: Str) -> Sheet {
 
 const declaration_ends = ascii_set(";\{}")
 
+// A value counts here whatever mark follows it, even one that isn't `!important`.
 fn values_in(css: Str, property: Str) -> List<Text> {
-  var values = List<Text>()
-  for declaration in split_outside(strip_comments(css).lower_ascii(), declaration_ends) {
-    (key, some(given)) = declaration.cut(':') else continue
-    if key.trim() == property or key.trim() == "all" { values.push(given.cut('!').0) }
-  }
-
-  values
+  parse_declarations(strip_comments(css), declaration_ends).filter_map(parsed => {
+    if parsed.property != property and parsed.property != "all" { return none }
+    copy (try parsed.value).cut('!').0.trim()
+  })
 }
 
 // Returns every value that an SVG file gives a property, in lower case. That includes those of
@@ -218,7 +231,7 @@ pub fn values_anywhere(text: Str, property: Str) -> List<Text> {
       if name == "style" {
         values.append(values_in(value, property))
       } else if name == property or (is_animation and name is "from" | "to" | "values") {
-        for part in value.split(';') { values.push(part) }
+        for part in value.split(';') { values.push(part.trim().lower_ascii()) }
       }
     }
 
@@ -227,5 +240,5 @@ pub fn values_anywhere(text: Str, property: Str) -> List<Text> {
     }
   }
 
-  values.map(value => value.trim().lower_ascii())
+  values
 }

@@ -189,6 +189,10 @@ test "no odd sheet loses a line in silence" {
   expect found.outlines.size == 1
 }
 
+test "`all` or an escape in a rule gets the warning, even with no colon" {
+  expect_ignored("<style>.a \{{each("ALL", `a\b`)}} .b \{display: none}</style>")
+}
+
 test "a title or a harmless escape gets no warning" {
   sheet = `<style title="a">.a{fill:none;font-family:\5fae;content:"\22";cursor:url(a\ b)}</style>`
   expect drawing_of("{sheet}{sheet}<circle class='a' r='1'/>") == Drawing {}
