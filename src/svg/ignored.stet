@@ -48,7 +48,7 @@ const ignored_properties: List<Text> = [
 pub fn in_group_or_shape(tag: Tag, style: Style) -> List<Warning> {
   var found = List<Warning>()
   for name in ignored_properties {
-    if style.keyword(name) is some(value) and value != "none" {
+    if style.strongest(name, value => value != "none") == true {
       found.push(:ignored_property(name))
     }
   }

@@ -2,8 +2,8 @@
 import html { Tag }
 import html/css_syntax { cut_outside, is_ident_byte, split_outside, strip_comments }
 
-// How a declaration reaches an element, from the weakest way to the strongest.
-type Reach = name | class | id | own_style
+// How a value reaches an element, from the weakest way to the strongest.
+type Reach = inheritance | attribute | name | class | id | own_style
 type Selector = (Reach, Text)
 
 pub type Declaration {
@@ -14,7 +14,13 @@ pub type Declaration {
   position: Int,  // within its rule
 }
 
-pub fn Declaration.strength(self) -> (Bool, Int, Int, Int) {
+// Of two values for a property, the one with the greater strength wins.
+pub type Strength = (Bool, Int, Int, Int)
+
+pub const inherited_strength: Strength = (false, Int(Reach.inheritance), 0, 0)
+pub const attribute_strength: Strength = (false, Int(Reach.attribute), 0, 0)
+
+pub fn Declaration.strength(self) -> Strength {
   (@is_important, Int(@reach), @rule_number, @position)
 }
 

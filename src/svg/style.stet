@@ -7,7 +7,7 @@ import ../covering { FillRule }
 import ./css_transforms { Outcome }
 import ./errors { refusal }
 import ./numbers { starts_with_number, unit_letters }
-import ./sheet { Block, Declaration, Sheet }
+import ./sheet { Block, Sheet, Strength, attribute_strength, inherited_strength }
 import ./transforms { Transform }
 
 pub type Style { tag: read Tag, blocks: List<Frozen<Block>> }
@@ -23,29 +23,62 @@ pub fn Style.declares(self, name: Str) -> Bool { @blocks.any(block => block.valu
 
 pub fn Style.declares_inline(self, name: Str) -> Bool { @blocks.last()?.value.has(name) == true }
 
-fn is_inherited(value: Str) -> Bool { value.lower_ascii() is "inherit" | "unset" | "revert" }
+fn is_inherited(value: Str) -> Bool { value is "inherit" | "unset" | "revert" }
 
-fn is_valid<T: Owned>(value: Str, parse: fn(Str) -> T?) -> Bool {
-  is_inherited(value) or (not value.is_empty() and parse(value) is not none)
+// A viewer takes such a value as valid for any property, since it's only filled in later.
+pub fn has_variable(value: Str) -> Bool {
+  ["var(", "env(", "attr(", "if("].any(function => value.contains(function))
 }
 
-// As in a viewer, a value that isn't valid is passed over for the next strongest.
-fn Style.winner<T: Owned>(self, name: Str, parse: fn(Str) -> T?) -> Declaration? {
-  declared = @blocks.filter_map(block => {
-    block.value.get(name)?.last_where(declaration => is_valid(declaration.value, parse))
-  })
-
-  declared.max_by(declaration => declaration.strength())
+// The strongest of the values that a property has been given.
+pub data Winner<T: Owned> {
+  value: T? = none,  // none leaves the property to the element's parent
+  strength: Strength = inherited_strength,
+  variable_strength: Strength = inherited_strength,  // of the strongest one that was passed over
 }
 
-fn Style.strongest<T: Owned>(self, name: Str, parse: fn(Str) -> T?) -> T? {
-  winner = @winner(name, parse)
-  value: Str = winner?.value[..] else (try @tag.get(name)).trim()
-  if value.is_empty() or is_inherited(value) { none } else { parse(value) }
+// Returns whether the value is valid. As in a viewer, one that isn't is passed over.
+fn Winner.offer(edit self, given: Str, strength: Strength, parse: fn(Str) -> T?) -> Bool {
+  value = if given.is_empty() or is_inherited(given) { none } else { parse(given) }
+  if value is none and not is_inherited(given) {
+    if strength > @variable_strength and has_variable(given) { @variable_strength = strength }
+    return false
+  }
+
+  if strength > @strength {
+    @value = value
+    @strength = strength
+  }
+
+  true
 }
 
-pub fn Style.keyword(self, name: Str) -> Text? {
-  @strongest<Text>(name, value => value.lower_ascii())
+// Leaves out the attribute. Here and below, `parse` gets each value in lower case, and returns none
+// if it isn't valid.
+pub fn Style.winner_in_css<T: Owned>(self, name: Str, parse: fn(Str) -> T?) -> Winner<T> {
+  var winner = Winner<T> {}
+  for block in @blocks {
+    rivals = block.value.get(name) else continue
+    for rival in reverse rivals {
+      if winner.offer(rival.value, rival.strength(), parse) { break }
+    }
+  }
+
+  winner
+}
+
+fn Style.winner<T: Owned>(self, name: Str, parse: fn(Str) -> T?) -> Winner<T> {
+  var winner = @winner_in_css(name, parse)
+  if winner.strength < attribute_strength and @tag.get(name) is some(given) {
+    _ = winner.offer(given.trim().lower_ascii(), attribute_strength, parse)
+  }
+
+  winner
+}
+
+// Returns none if the property is left to the element's parent.
+pub fn Style.strongest<T: Owned>(self, name: Str, parse: fn(Str) -> T?) -> T? {
+  @winner(name, parse).value
 }
 
 // What a property is taken to be. That's a guess if only a viewer could work out its value.
@@ -55,13 +88,20 @@ pub fn known<T>(take value: T) -> Reading<T> { Reading { value } }
 
 pub fn guessed<T>(take value: T) -> Reading<T> { Reading { value, is_guess: true } }
 
+// Reads a property that's on or off. The guess for a variable is that it changes nothing.
+fn Style.switch(
+  self,
+  name: Str,
+  inherited: Reading<Bool>,
+  parse: fn(Str) -> Bool?,
+) -> Reading<Bool> {
+  winner = @winner(name, parse)
+  reading = winner.value.map(value => known(value)) else inherited
+  if winner.variable_strength > winner.strength { guessed(reading.value) } else { reading }
+}
+
 // What a function such as url() or var() gives can't be known here, so it's taken to show.
 fn is_function(value: Str) -> Bool { value.has('(') }
-
-// A viewer takes such a value as valid for any property, since it's only filled in later.
-pub fn has_variable(value: Str) -> Bool {
-  ["var(", "env(", "attr(", "if("].any(function => value.contains(function))
-}
 
 const lone_displays = """
   initial revert-layer contents inline-block inline-table inline-flex inline-grid table-row-group
@@ -92,9 +132,7 @@ fn parse_is_displayed(value: Str) -> Reading<Bool>? {
   }
 }
 
-pub fn Style.is_displayed(self) -> Reading<Bool>? {
-  @strongest("display", value => parse_is_displayed(value.lower_ascii()))
-}
+pub fn Style.is_displayed(self) -> Reading<Bool>? { @strongest("display", parse_is_displayed) }
 
 const length_units = "px pt pc mm cm in q em ex ch rem vw vh vmin vmax"
 
@@ -115,25 +153,7 @@ fn parse_is_zero(name: Str, value: Str) -> Reading<Bool>? {
 }
 
 pub fn Style.is_zero(self, name: Str) -> Reading<Bool>? {
-  @strongest(name, value => parse_is_zero(name, value.lower_ascii()))
-}
-
-// Reads a property that's on or off. The guess for a variable is that it changes nothing.
-fn Style.switch(
-  self,
-  name: Str,
-  inherited: Reading<Bool>,
-  parse: fn(Str) -> Bool?,
-) -> Reading<Bool> {
-  is_guess = @strongest(name, given => {
-    value = given.lower_ascii()
-    if has_variable(value) { some(true) } else { parse(value).map(_ => false) }
-  }) else return inherited
-
-  Reading {
-    value: @strongest(name, value => parse(value.lower_ascii())) else inherited.value,
-    is_guess,
-  }
+  @strongest(name, value => parse_is_zero(name, value))
 }
 
 pub table parse_visibility(value: Str) -> Bool? {
@@ -160,12 +180,9 @@ fn parse_fill_rule(value: Str) -> FillRule? {
   if value == "initial" { :nonzero } else { FillRule.from_name(value) }
 }
 
-pub fn Style.fill_rule(self) -> FillRule? {
-  @strongest("fill-rule", value => parse_fill_rule(value.lower_ascii()))
-}
+pub fn Style.fill_rule(self) -> FillRule? { @strongest("fill-rule", parse_fill_rule) }
 
 fn parse_transform(value: Str) -> Outcome<Transform>? {
-  if is_inherited(value) { return :followed(Transform {}) }
   if has_variable(value) { return :unsupported }
 
   outcome = css_transforms.parse(value)
@@ -174,12 +191,18 @@ fn parse_transform(value: Str) -> Outcome<Transform>? {
 
 // Returns the element's own transform, which CSS and the attribute each spell in their own way.
 pub fn Style.transform(self) -> Transform {
-  winner = @winner("transform", value => parse_transform(value.lower_ascii())) else {
+  winner = @winner_in_css("transform", parse_transform)
+  if winner.strength < attribute_strength {
     attribute = (@tag.get("transform") else "").trim()
-    return if is_inherited(attribute) { Transform {} } else { transforms.read(attribute) }
+    return if is_inherited(attribute.lower_ascii()) {
+      Transform {}
+    } else {
+      transforms.read(attribute)
+    }
   }
 
-  if parse_transform(winner.value.lower_ascii()) is some(:followed(transform)) { return transform }
+  outcome = winner.value else return Transform {}
+  if outcome is :followed(transform) { return transform }
   fail refusal(
     "a transform in CSS has to be 2D, with lengths in px, pt, pc, mm, cm or in, "
       + "and angles in deg, grad, rad or turn"
@@ -250,7 +273,7 @@ fn parse_paint(name: Str, given: Str) -> Reading<Paint>? {
 }
 
 pub fn Style.paint(self, name: Str) -> Reading<Paint>? {
-  @strongest(name, value => parse_paint(name, value.lower_ascii()))
+  @strongest(name, value => parse_paint(name, value))
 }
 
 const layer_separators = ascii_set(" \t\r\n,/")
@@ -275,7 +298,7 @@ fn parse_background_word(word: Str) -> BackgroundWord? {
 }
 
 fn parse_background(name: Str, value: Str) -> List<BackgroundWord>? {
-  if value == "initial" or is_inherited(value) { return [] }
+  if value == "initial" { return [] }
 
   var words = List<BackgroundWord>()
   for word in split_outside(value, layer_separators) {
@@ -293,12 +316,9 @@ fn parse_background(name: Str, value: Str) -> List<BackgroundWord>? {
 
 // `background` sets each of its parts, and no attribute sets any.
 fn Style.background(self, part: Str) -> List<BackgroundWord> {
-  declared = ["background", part].filter_map(name => {
-    winner = try @winner(name, value => parse_background(name, value.lower_ascii()))
-    (winner.strength(), try parse_background(name, winner.value.lower_ascii()))
-  })
-
-  declared.max_by(((strength, _)) => strength)?.1 else []
+  whole = @winner_in_css("background", value => parse_background("background", value))
+  own = @winner_in_css(part, value => parse_background(part, value))
+  (if own.strength > whole.strength { own.value } else { whole.value }) else []
 }
 
 // A picture or a variable is taken to be dark. `color` is what `currentColor` stands for.
