@@ -8,6 +8,7 @@ import ./hidden { HiddenCheck, Undrawable }
 import ./ignored
 import ./looks { Look, is_rendered }
 import ./page
+import ./paints
 import ./shapes { Shape }
 import ./sheet { Sheet }
 import ./style { Style, known }
@@ -83,7 +84,7 @@ fn Reader.read_element(edit self, edit element: Element, tag: Tag) {
   element.look = inherited.child(style, may_be_hidden: rendered.is_guess)
   if @open.is_empty() {
     element.look.page = page.of(tag, element.look.transform)
-    if style.has_dark_background(element.look.color.value) { @draft.darken_page() }
+    if paints.has_dark_background(style, element.look.color.value) { @draft.darken_page() }
   }
 
   @draft.warn_all(ignored.in_group_or_shape(tag, style))

@@ -2,7 +2,8 @@
 import ../covering { FillRule }
 import ../curves { Form, Outline }
 import ./page { Overlap, Page }
-import ./style { Paint, Reading, Style, known }
+import ./paints { Paint }
+import ./style { Reading, Style, known }
 import ./transforms { Transform }
 
 // How an element is placed and painted, which is also what its children inherit.
@@ -39,7 +40,7 @@ pub fn is_rendered(style: Style) -> Reading<Bool> {
 }
 
 pub fn Look.child(self, style: Style, may_be_hidden: Bool) -> Look {
-  own_stroke = style.paint("stroke")
+  own_stroke = paints.read(style, "stroke")
   Look {
     page: @page,
     transform: @transform.after(style.transform()),
@@ -47,9 +48,9 @@ pub fn Look.child(self, style: Style, may_be_hidden: Bool) -> Look {
     is_visible: style.is_visible(@is_visible),
     stroke: own_stroke else @stroke,
     is_stroke_assumed: @is_stroke_assumed and own_stroke is none,
-    fill: style.paint("fill") else @fill,
+    fill: paints.read(style, "fill") else @fill,
     fill_rule: style.fill_rule() else @fill_rule,
-    color: style.paint("color") else @color,
+    color: paints.read(style, "color") else @color,
     is_stroke_clear: style.is_zero("stroke-opacity") else @is_stroke_clear,
     is_width_zero: style.is_zero("stroke-width") else @is_width_zero,
     is_fill_clear: style.is_zero("fill-opacity") else @is_fill_clear,
