@@ -1,8 +1,9 @@
 // Photos, text and copies can't be drawn. Each is refused unless it's hidden, so that the puzzle
 // doesn't silently lack a part of the drawing.
 import ./errors { refusal }
+import ./properties { parse_visibility }
 import ./sheet
-import ./style { Reading, Style, has_variable, known, parse_visibility }
+import ./style { Reading, Style, has_variable, known }
 
 // An element that isn't made of lines and arcs.
 pub type Undrawable = photo | text | text_part | use_copy | container
@@ -48,9 +49,9 @@ pub fn HiddenCheck.refuse_unless_hidden(
   is_parent_visible: Reading<Bool>,
 ) {
   // A container's children aren't read, and any of them could make itself visible.
-  if kind is :container or style.is_visible(is_parent_visible) != known(false) {
+  if kind is :container or properties.is_visible(style, is_parent_visible) != known(false) {
     // A mistake in the transform is named first. A part of a text can't have a transform.
-    if kind is not :text_part { _ = style.transform() }
+    if kind is not :text_part { _ = properties.transform(style) }
     fail refusal(not_made_of_lines)
   }
 

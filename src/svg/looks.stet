@@ -3,6 +3,7 @@ import ../covering { FillRule }
 import ../curves { Form, Outline }
 import ./page { Overlap, Page }
 import ./paints { Paint }
+import ./properties
 import ./style { Reading, Style, known }
 import ./transforms { Transform }
 
@@ -31,8 +32,8 @@ pub fn Look.of_document(has_ignored_rules: Bool) -> Look {
 
 // `display` and `opacity` hide all that's inside an element, whatever that says for itself.
 pub fn is_rendered(style: Style) -> Reading<Bool> {
-  is_displayed = style.is_displayed() else known(true)
-  is_clear = style.is_zero("opacity") else known(false)
+  is_displayed = properties.is_displayed(style) else known(true)
+  is_clear = properties.is_zero(style, "opacity") else known(false)
   Reading {
     value: is_displayed.value and not is_clear.value,
     is_guess: is_displayed.is_guess or is_clear.is_guess,
@@ -43,18 +44,18 @@ pub fn Look.child(self, style: Style, may_be_hidden: Bool) -> Look {
   own_stroke = paints.read(style, "stroke")
   Look {
     page: @page,
-    transform: @transform.after(style.transform()),
+    transform: @transform.after(properties.transform(style)),
     may_be_hidden: @may_be_hidden or may_be_hidden,
-    is_visible: style.is_visible(@is_visible),
+    is_visible: properties.is_visible(style, @is_visible),
     stroke: own_stroke else @stroke,
     is_stroke_assumed: @is_stroke_assumed and own_stroke is none,
     fill: paints.read(style, "fill") else @fill,
-    fill_rule: style.fill_rule() else @fill_rule,
+    fill_rule: properties.fill_rule(style) else @fill_rule,
     color: paints.read(style, "color") else @color,
-    is_stroke_clear: style.is_zero("stroke-opacity") else @is_stroke_clear,
-    is_width_zero: style.is_zero("stroke-width") else @is_width_zero,
-    is_fill_clear: style.is_zero("fill-opacity") else @is_fill_clear,
-    has_cap: style.has_cap(@has_cap),
+    is_stroke_clear: properties.is_zero(style, "stroke-opacity") else @is_stroke_clear,
+    is_width_zero: properties.is_zero(style, "stroke-width") else @is_width_zero,
+    is_fill_clear: properties.is_zero(style, "fill-opacity") else @is_fill_clear,
+    has_cap: properties.has_cap(style, @has_cap),
   }
 }
 

@@ -2,7 +2,8 @@
 import colors
 import html/css_syntax { cut_outside, split_outside }
 import ./numbers { starts_with_number }
-import ./style { Reading, Style, guessed, has_variable, is_function, known }
+import ./properties { is_function }
+import ./style { Reading, Style, guessed, has_variable, known }
 
 // `current` stands for the `color` property.
 pub type Paint = clear | white | ink | current
