@@ -101,13 +101,8 @@ fn parse_transform(value: Str) -> Outcome<Transform>? {
 // Returns the element's own transform, which CSS and the attribute each spell in their own way.
 pub fn transform(style: Style) -> Transform {
   winner = style.winner_in_css("transform", parse_transform)
-  if not winner.is_given() {
-    attribute = (style.tag.get("transform") else "").trim()
-    return if is_inherited(attribute.lower_ascii()) {
-      Transform {}
-    } else {
-      transforms.read(attribute)
-    }
+  if not winner.is_given() and style.tag.get("transform")?.trim() is some(attribute) {
+    if not is_inherited(attribute.lower_ascii()) { return transforms.read(attribute) }
   }
 
   outcome = winner.value else return Transform {}

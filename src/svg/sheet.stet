@@ -27,37 +27,37 @@ pub fn Declaration.strength(self) -> Strength {
 // All that one selector or one `style` attribute declares, by property, with the strongest last.
 pub type Block = Map<Text, List<Declaration>>
 
-// One declaration as it's written, and its parts in lower case. With no colon, it has no value.
-data Parsed { written: Str, property: Text, value: Text?, is_important: Bool }
+// One declaration and its parts, all in lower case. `given` is all that follows the colon, if any.
+data Parsed { whole: Str, property: Str, given: Str?, position: Int }
 
-fn parse_declaration(written: Str) -> Parsed {
-  (key, given) = written.cut(':')
-  (before_mark, mark) = (given else "").cut_last('!')
-  is_important = mark?.trim().equals_no_case_ascii("important") == true
-  value = if is_important { some(before_mark) } else { given }
-  Parsed {
-    written,
-    property: key.trim().lower_ascii(),
-    value: value?.trim().lower_ascii(),
-    is_important,
+// Returns the value without any `!important`, and whether it had one.
+fn Parsed.value(self) -> (Str, Bool)? {
+  given = try @given
+  (before_mark, mark) = given.cut_last('!')
+  if mark?.trim() == "important" { (before_mark.trim(), true) } else { (given.trim(), false) }
+}
+
+fn each_declaration(css: Str, ends: AsciiSet, visit: fn(Parsed)) {
+  lowered = css.lower_ascii()
+  for position, whole in split_outside(lowered, ends) {
+    (property, given) = whole.cut(':')
+    visit(Parsed { whole, property: property.trim(), given, position })
   }
 }
 
-fn parse_declarations(css: Str, ends: AsciiSet = ";") -> List<Parsed> {
-  from css
-
-  var parsed = List<Parsed>()
-  for written in split_outside(css, ends) { parsed.push(parse_declaration(written)) }
-  parsed
-}
-
-fn declare(edit block: Block, take declarations: List<Parsed>, reach: Reach, rule_number: Int) {
-  for position, parsed in take declarations {
-    Parsed { property, value: some(value), is_important, .. } = take parsed else continue
-    edit rivals = block.get_or_insert(property, [])
+fn declare(edit block: Block, declarations: Str, reach: Reach, rule_number: Int) {
+  each_declaration(declarations, ";", parsed => {
+    (value, is_important) = parsed.value() else return
+    edit rivals = block.get_or_insert(parsed.property, [])
     place = rivals.partition_point(rival => is_important or not rival.is_important)
-    rivals.insert(place, Declaration { value, is_important, reach, rule_number, position })
-  }
+    rivals.insert(place, Declaration {
+      value,
+      is_important,
+      reach,
+      rule_number,
+      position: parsed.position,
+    })
+  })
 }
 
 // All of a drawing's style sheets, as one.
@@ -74,8 +74,7 @@ pub fn Sheet.blocks_for(self, name: Str, tag: Tag) -> List<Frozen<Block>> {
   if tag.get("id") is some(id) { selectors.push((:id, id)) }
 
   var own: Block = Map()
-  css = strip_comments(tag.get("style") else "")
-  declare(edit own, parse_declarations(css), :own_style, 0)
+  if tag.get("style") is some(css) { declare(edit own, strip_comments(css), :own_style, 0) }
   selectors.filter_map(selector => @blocks.get(selector)) + [Frozen.of(own)]
 }
 
@@ -102,7 +101,7 @@ const quotes_and_bracket = ascii_set(`"'(`)
 // Escapes aren't decoded, and `all` isn't obeyed, though either could make a shape show. An escape
 // in a string, an address or a font's name can't.
 fn Parsed.is_obscure(self) -> Bool {
-  bare = @written[..(@written.find_in(quotes_and_bracket) else @written.size)]
+  bare = @whole[..(@whole.find_in(quotes_and_bracket) else @whole.size)]
   @property == "all" or (bare.has('\\') and not @property.contains("font"))
 }
 
@@ -113,17 +112,18 @@ fn has_false_comment(css: Str) -> Bool {
   })
 }
 
-fn Sheet.add_rule(edit self, selector_list: Str, body: Str) {
+fn Sheet.add_rule(edit self, selector_list: Str, declarations: Str) {
   parts = selector_list.split(',').list()
   selectors = parts.filter_map(part => parse_selector(part.trim()))
-  has_nested_rule = cut_outside(body, "\{").1 is not none
+  has_nested_rule = cut_outside(declarations, "\{").1 is not none
   if selectors.size < parts.size or has_nested_rule {
     @has_ignored_rules = true
     return
   }
 
-  declarations = parse_declarations(body)
-  if declarations.any(parsed => parsed.is_obscure()) { @has_ignored_rules = true }
+  each_declaration(declarations, ";", parsed => {
+    if parsed.is_obscure() { @has_ignored_rules = true }
+  })
 
   @rule_count += 1
   rule_number = @rule_count
@@ -157,8 +157,8 @@ fn Sheet.add_rules(edit self, css: Str) {
       continue
     }
 
-    (body, after_rule) = cut_outside(after_head, "}")
-    @add_rule(head, body)
+    (declarations, after_rule) = cut_outside(after_head, "}")
+    @add_rule(head, declarations)
     rest = (after_rule else "").trim()
   }
 }
@@ -220,10 +220,13 @@ const declaration_ends = ascii_set(";\{}")
 
 // A value counts here whatever mark follows it, even one that isn't `!important`.
 fn values_in(css: Str, property: Str) -> List<Text> {
-  parse_declarations(strip_comments(css), declaration_ends).filter_map(parsed => {
-    if parsed.property != property and parsed.property != "all" { return none }
-    copy (try parsed.value).cut('!').0.trim()
+  var values = List<Text>()
+  each_declaration(strip_comments(css), declaration_ends, parsed => {
+    if parsed.property != property and parsed.property != "all" { return }
+    if parsed.value() is some((value, _)) { values.push(value.cut('!').0.trim()) }
   })
+
+  values
 }
 
 // Returns every value that an SVG file gives a property, in lower case. That includes those of

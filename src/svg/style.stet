@@ -27,20 +27,16 @@ pub fn has_variable(value: Str) -> Bool {
 pub data Winner<T: Owned> {
   value: T? = none,  // none leaves the property to the element's parent
   strength: Strength = inherited_strength,
-  variable_strength: Strength = inherited_strength,  // of the strongest one that was passed over
 }
 
 // Returns whether any value was valid, even if it's only `inherit`.
 pub fn Winner.is_given(self) -> Bool { @strength > inherited_strength }
 
-// Returns whether the value is valid. As in a viewer, one that isn't is passed over.
+// Returns whether the value is valid. As in a viewer, one that isn't can't win.
 fn Winner.offer(edit self, given: Str, strength: Strength, parse: fn(Str) -> T?) -> Bool {
-  value = if given.is_empty() or is_inherited(given) { none } else { parse(given) }
-  if value is none and not is_inherited(given) {
-    if strength > @variable_strength and has_variable(given) { @variable_strength = strength }
-    return false
-  }
+  if given.is_empty() { return false }
 
+  value = if is_inherited(given) { none } else { some(parse(given) else return false) }
   if strength > @strength {
     @value = value
     @strength = strength
@@ -49,24 +45,38 @@ fn Winner.offer(edit self, given: Str, strength: Strength, parse: fn(Str) -> T?)
   true
 }
 
+pub fn do_nothing(_given: Str, _strength: Strength) {}
+
 // Leaves out the attribute. Here and below, `parse` gets each value in lower case, and returns none
-// if it isn't valid.
-pub fn Style.winner_in_css<T: Owned>(self, name: Str, parse: fn(Str) -> T?) -> Winner<T> {
+// if it isn't valid. `pass_over` is told of every such value that would have won, and maybe others.
+pub fn Style.winner_in_css<T: Owned>(
+  self,
+  name: Str,
+  parse: fn(Str) -> T?,
+  pass_over: fn(Str, Strength) = do_nothing,
+) -> Winner<T> {
   var winner = Winner<T> {}
   for block in @blocks {
     rivals = block.value.get(name) else continue
     for rival in reverse rivals {
       if winner.offer(rival.value, rival.strength(), parse) { break }
+      pass_over(rival.value, rival.strength())
     }
   }
 
   winner
 }
 
-fn Style.winner<T: Owned>(self, name: Str, parse: fn(Str) -> T?) -> Winner<T> {
-  var winner = @winner_in_css(name, parse)
-  if not winner.is_given() and @tag.get(name) is some(given) {
-    _ = winner.offer(given.trim().lower_ascii(), attribute_strength, parse)
+fn Style.winner<T: Owned>(
+  self,
+  name: Str,
+  parse: fn(Str) -> T?,
+  pass_over: fn(Str, Strength) = do_nothing,
+) -> Winner<T> {
+  var winner = @winner_in_css(name, parse, pass_over)
+  if @tag.get(name) is some(attribute) and not winner.is_given() {
+    given = attribute.trim().lower_ascii()
+    if not winner.offer(given, attribute_strength, parse) { pass_over(given, attribute_strength) }
   }
 
   winner
@@ -91,7 +101,11 @@ pub fn Style.switch(
   inherited: Reading<Bool>,
   parse: fn(Str) -> Bool?,
 ) -> Reading<Bool> {
-  winner = @winner(name, parse)
+  var strongest_variable = inherited_strength
+  winner = @winner(name, parse, (given, strength) => {
+    if strength > strongest_variable and has_variable(given) { strongest_variable = strength }
+  })
+
   reading = winner.value.map(value => known(value)) else inherited
-  if winner.variable_strength > winner.strength { guessed(reading.value) } else { reading }
+  if strongest_variable > winner.strength { guessed(reading.value) } else { reading }
 }
