@@ -48,6 +48,15 @@ type Failure =
   | cannot_write(Text)
   | cannot_write_answer(Text)
 
+// The teacher's drawing as it was read, which no save may replace. Standard input has no path.
+data Original { path: Path?, bytes: List<u8> }
+
+// The puzzle, with the file that it's saved in unless it's printed.
+data Handout { svg: Text, file: Path? }
+
+// The answer page, with the file that `--answer` names.
+data AnswerKey { svg: Text, file: Path }
+
 // Only one function can change a file, and it replaces a file whole or not at all. It's called only
 // once that very file is known not to hold the drawing that was read.
 claim never uses files except [files.read, io.save_or_print]
@@ -63,28 +72,28 @@ fn warn(messages: [Text]) {
 }
 
 // This goes by contents, so it also knows the drawing behind a link or on standard input.
-fn would_overwrite(out: Path?, source: [u8]) -> Bool {
+fn would_overwrite(out: Path?, bytes: [u8]) -> Bool {
   target = out else return false
   existing = io.stat(target) else return false
-  existing.kind is :file and existing.size == source.size and io.read(target) == source
+  existing.kind is :file and existing.size == bytes.size and io.read(target) == bytes
 }
 
-fn refuse_if_drawing(option: Str, out: Path?, original: Path?, source: [u8]) {
-  if would_overwrite(out, source) { fail Failure.would_overwrite(option) }
+fn refuse_if_original(option: Str, out: Path?, original: Original) {
+  if would_overwrite(out, original.bytes) { fail Failure.would_overwrite(option) }
 
   // The drawing may have been edited since it was read.
-  if out is some(target) and original is some(input) and io.is_same_file(target, input) {
+  if out is some(target) and original.path is some(input) and io.is_same_file(target, input) {
     fail Failure.would_overwrite(option)
   }
 }
 
-fn save(svg: Str, out: Path?, original: Path?, source: [u8]) {
+fn save(handout: Handout, original: Original) {
   // Nothing is written until the output is known not to be the drawing.
   claim before io.save_or_print(_, _) { would_overwrite returned false }
 
   {
-    refuse_if_drawing("--out", out, original, source)
-    io.save_or_print(out, add => add(svg))
+    refuse_if_original("--out", handout.file, original)
+    io.save_or_print(handout.file, add => add(handout.svg))
   } catch io.Error(e) {
     fail Failure.cannot_write("{e}")
   }
@@ -96,36 +105,37 @@ fn is_one_file(first: Path, second: Path) -> Bool {
   io.is_within(first, second) and io.is_within(second, first)
 }
 
-// The puzzle is saved inside the answer's save. So a wrong name for either leaves both as they
-// were, and the old answer still matches the old tiles.
-fn save_with_answer(
-  svg: Str,
-  out: Path?,
-  answer_svg: Str,
-  answer_file: Path,
-  original: Path?,
-  source: [u8],
-) {
+// The answer's file has been begun, so a path that fails here is the puzzle's.
+fn refuse_one_file_for_both(out: Path?, answer_file: Path) {
+  target = out else return
+  is_shared = is_one_file(target, answer_file) catch e { fail Failure.cannot_write("{e}") }
+  if is_shared { fail Failure.one_file_for_both }
+}
+
+// Only writing shows that the shell's >, or a link to a missing file, leads to the same place.
+fn refuse_if_changed(answer_file: Path, earlier: io.Stat?) {
+  if io.stat(answer_file) is some(now) and now.kind is :file and earlier != now {
+    fail Failure.cannot_write_answer(
+      "its file changed as the puzzle was written, so choose another name"
+    )
+  }
+}
+
+fn save_apart_from(answer_file: Path, handout: Handout, original: Original) {
+  refuse_one_file_for_both(handout.file, answer_file)
+  earlier = io.stat(answer_file)
+  save(handout, original)
+  refuse_if_changed(answer_file, earlier)
+}
+
+// The answer's file is begun before the puzzle is saved, and finished after it. So a wrong name for
+// either leaves both as they were, and the old answer still matches the old tiles.
+fn save_with_answer(handout: Handout, key: AnswerKey, original: Original) {
   {
-    refuse_if_drawing("--answer", answer_file, original, source)
-    io.save_or_print(answer_file, add => {
-      // The answer's file has been begun, so a path that fails here is the puzzle's.
-      if out is some(target) {
-        is_shared = is_one_file(target, answer_file) catch e { fail Failure.cannot_write("{e}") }
-        if is_shared { fail Failure.one_file_for_both }
-      }
-
-      // Only writing shows that the shell's >, or a link to a missing file, leads to the same
-      // place.
-      earlier = io.stat(answer_file)
-      save(svg, out, original, source)
-      if io.stat(answer_file) is some(now) and now.kind is :file and earlier != now {
-        fail Failure.cannot_write_answer(
-          "its file changed as the puzzle was written, so choose another name"
-        )
-      }
-
-      add(answer_svg)
+    refuse_if_original("--answer", key.file, original)
+    io.save_or_print(key.file, add => {
+      save_apart_from(key.file, handout, original)
+      add(key.svg)
     })
   } catch io.Error(e) {
     fail Failure.cannot_write_answer("{e}")
@@ -159,8 +169,8 @@ fn run(options: Options) {
 
   // The file that the drawing is named by is never written, whatever it holds by then.
   claim before io.save_or_print(target, _) {
-    if target is some(out) and options.drawing.path() is some(original) {
-      last io.is_same_file(out, original) returned false
+    if target is some(out) and options.drawing.path() is some(input) {
+      last io.is_same_file(out, input) returned false
     }
   }
 
@@ -168,24 +178,26 @@ fn run(options: Options) {
   // teacher's has nothing else.
   claim puzzle.make.calls.size <= 1
   claim before pages.render(drawn, _) { puzzle.make returned drawn }
-  claim before save(svg, _, _, _) {
+  claim before save(handout, _) {
     any pages.render(_, shown) returned text {
-      text == svg and (options.answer is none or not shown.has(:answer))
+      text == handout.svg and (options.answer is none or not shown.has(:answer))
     }
   }
 
-  claim before save_with_answer(_, _, answer_svg, _, _, _) {
-    any pages.render(_, shown) returned text { text == answer_svg and shown == [:answer] }
+  claim before save_with_answer(_, key, _) {
+    any pages.render(_, shown) returned text { text == key.svg and shown == [:answer] }
   }
 
   if options.answer is not none and options.pages.has(:answer) { fail Failure.answer_asked_twice }
 
-  source = io.reader_or_stdin(options.drawing.path()).read_all() catch e {
+  bytes = io.reader_or_stdin(options.drawing.path()).read_all() catch e {
     fail Failure.cannot_read("{e}")
   }
 
+  original = Original { path: options.drawing.path(), bytes }
+
   // Only comments and titles are likely to be in another encoding, and neither is drawn.
-  found = drawing.read(source.utf8_lossy()) catch e {
+  found = drawing.read(original.bytes.utf8_lossy()) catch e {
     fail Failure.bad_drawing("line {e.line}: {e.message}")
   }
 
@@ -205,12 +217,12 @@ fn run(options: Options) {
   chosen = puzzle_pages(options.pages, options.answer is not none)
   if options.size is not none { check_paper(made, chosen) }
 
-  svg = pages.render(made, chosen)
-  (out, original) = (options.out?.path(), options.drawing.path())
+  handout = Handout { svg: pages.render(made, chosen), file: options.out?.path() }
   if options.answer is some(file) {
-    save_with_answer(svg, out, pages.render(made, [:answer]), file.path(), original, source)
+    key = AnswerKey { svg: pages.render(made, [:answer]), file: file.path() }
+    save_with_answer(handout, key, original)
   } else {
-    save(svg, out, original, source)
+    save(handout, original)
   }
 }
 
