@@ -149,12 +149,9 @@ fn puzzle_pages(named: [Page], is_answer_apart: Bool) -> List<Page> {
   if is_answer_apart { [:tiles, :grid] } else { Page.all }
 }
 
-// Says how much paper a chosen size takes, unless these pages take too much.
-fn check_paper(made: Puzzle, chosen: [Page]) {
+fn refuse_too_many_sheets(made: Puzzle, chosen: [Page]) {
   count = chosen.sum(page => pages.sheet_count(made, page))
   if count > max_sheets { fail Failure.too_many_sheets(count) }
-
-  io.print_error("scramble: {made.paper_needed()}")
 }
 
 fn run(options: Options) {
@@ -215,7 +212,10 @@ fn run(options: Options) {
   warn(made.warnings())
 
   chosen = puzzle_pages(options.pages, options.answer is not none)
-  if options.size is not none { check_paper(made, chosen) }
+  if options.size is not none {
+    refuse_too_many_sheets(made, chosen)
+    io.print_error("scramble: {made.paper_needed()}")
+  }
 
   handout = Handout { svg: pages.render(made, chosen), file: options.out?.path() }
   if options.answer is some(file) {
