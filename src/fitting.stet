@@ -73,9 +73,9 @@ pub fn straighten(outlines: [Outline]) -> (List<List<Vector>>, Bounds) {
 
 // Returns the drawing pushed into the grid's top left corner. Its longer side is one square shorter
 // than the grid's, which leaves room to slide it. Ink that's drawn twice is kept once.
-pub fn fit(outlines: [Outline], size: GridSize) -> List<Stroke> {
+pub fn fit(outlines: [Outline], squares: GridSize) -> List<Stroke> {
   (paths, bounds) = straighten(outlines)
-  span = (size - 1) * side
+  span = (squares - 1) * side
   overlaps.remove(paths.map(path => to_stroke(path, bounds, span)))
 }
 

@@ -37,11 +37,11 @@ test "a drawing that can't be scaled is refused" {
 
 test "any curves are refused, or span all but one square" (
   outlines: List<Outline>,
-  size: GridSize,
+  squares: GridSize,
 ) {
-  strokes = fit(outlines, size) catch _ { return }
+  strokes = fit(outlines, squares) catch _ { return }
   points = strokes.flat_map(stroke => stroke)
-  expect points.map(point => max(point.x, point.y)).max() == (size - 1) * side
+  expect points.map(point => max(point.x, point.y)).max() == (squares - 1) * side
 }
 
 // With so few positions, lines often run along each other.

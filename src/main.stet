@@ -14,14 +14,14 @@ import ./turning { Percent }
 // standard input.
 data Options {
   drawing: cli.FileOrDash,
-  out: cli.File?,         // where to save the puzzle, in place of printing it
-  answer: cli.File?,      // where to save the answer page, which is then left out of the puzzle
-  squares: GridSize = 6,  // how many squares along the grid's longer side
-  size: SquareSize?,      // each square's side in millimeters, on as many sheets as that takes
-  turn: Percent = 0,      // what percentage of the tiles to turn, for older pupils
-  pages: List<Page>,      // make only this page, and repeat it for more
-  paper: Paper = :a4,     // the size of the pages
-  seed: Int = 1,          // another number gives another shuffle
+  out: cli.File?,            // where to save the puzzle, in place of printing it
+  answer: cli.File?,         // where to save the answer page, which is then left out of the puzzle
+  squares: GridSize = 6,     // how many squares along the grid's longer side
+  square_size: SquareSize?,  // each square's side in millimeters, on as many sheets as that takes
+  turn: Percent = 0,         // what percentage of the tiles to turn, for older pupils
+  pages: List<Page>,         // make only this page, and repeat it for more
+  paper: Paper = :a4,        // the size of the pages
+  seed: Int = 1,             // another number gives another shuffle
 }
 
 Options is cli.Cli {
@@ -29,7 +29,7 @@ Options is cli.Cli {
   out as "-o --out FILE",
   answer as "--answer FILE",
   squares as "-n --squares N",
-  size as "--size MM",
+  square_size as "--size MM",
   turn as "-t --turn PERCENT",
   pages as "-p --page",
   paper as "--paper"
@@ -201,8 +201,8 @@ fn run(options: Options) {
   warn(found.warnings)
 
   settings = Settings {
-    size: options.squares,
-    square_size: options.size,
+    squares: options.squares,
+    square_size: options.square_size,
     paper: options.paper,
     seed: options.seed,
     turned: options.turn,
@@ -212,7 +212,7 @@ fn run(options: Options) {
   warn(made.warnings())
 
   chosen = puzzle_pages(options.pages, options.answer is not none)
-  if options.size is not none {
+  if options.square_size is not none {
     refuse_too_many_sheets(made, chosen)
     io.print_error("scramble: {made.paper_needed()}")
   }

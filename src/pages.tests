@@ -98,12 +98,12 @@ test "that holds at any size of square, over several sheets" (
 }
 
 test "that holds on the smallest grid and the largest" {
-  expect_pupil_rebuilds(flag, Settings { size: each(2, 26), turned: each(0, 50, 100) })
+  expect_pupil_rebuilds(flag, Settings { squares: each(2, 26), turned: each(0, 50, 100) })
 }
 
 test "that holds with the smallest squares and the largest" {
   expect_pupil_rebuilds(flag, Settings {
-    size: each(2, 26),
+    squares: each(2, 26),
     square_size: each(10, 100),
     turned: 50,
   })
@@ -111,7 +111,7 @@ test "that holds with the smallest squares and the largest" {
 
 test "that holds for a line that's drawn there and back" {
   doodles: Doodles = [[(7, 0), (0, 2)], [(2, 0), (5, 10)], [(6, 6), (0, 0), (6, 6)]]
-  expect_pupil_rebuilds(doodles, Settings { size: 19 })
+  expect_pupil_rebuilds(doodles, Settings { squares: 19 })
 }
 
 test "the pupil notices a tile with the wrong label" {
@@ -124,7 +124,7 @@ type PageChoice = List<Page> where 1 <= it.size <= 5
 
 test "each page has a sheet to itself, whichever are chosen" (pages: PageChoice, paper: Paper) {
   made = puzzle.make(flag.map(outline_of), Settings {
-    size: 3,
+    squares: 3,
     square_size: each(none, some(70)),
     paper,
     turned: 100,
@@ -136,7 +136,7 @@ test "each page has a sheet to itself, whichever are chosen" (pages: PageChoice,
 test "the fullest sheet still fits its paper, and is legible" {
   dots = List.filled_by(26 * 26, i => outline_of_dot(i % 26, i / 26))
   paper = each(Paper.all)
-  svg = render(puzzle.make(dots, Settings { size: 26, paper, turned: 100 }), Page.all)
+  svg = render(puzzle.make(dots, Settings { squares: 26, paper, turned: 100 }), Page.all)
   expect_a_sheet_for_each(Page.all, svg, paper)
   expect pupil.look_at(svg, "tiles").frames.size == 26 * 26
   expect pupil.are_tiles_apart(pupil.look_at(svg, "tiles"))
@@ -153,7 +153,7 @@ fn scribble(seed: Int) -> List<Outline> {
 }
 
 test "the warnings name just the flawed tiles, all over the grid" {
-  made = puzzle.make(scribble(each(1..4)), Settings { size: 5, turned: 50 })
+  made = puzzle.make(scribble(each(1..4)), Settings { squares: 5, turned: 50 })
   warnings = made.warnings()
   teacher.expect_warnings_match(render(made, Page.all), warnings)
 
@@ -264,7 +264,7 @@ test "that holds for the largest grid, with an exact fit and with just one turne
   expect_sheets(
     10,
     10,
-    Settings { size: 26, paper: each(Paper.all), turned: each(1, 100) },
+    Settings { squares: 26, paper: each(Paper.all), turned: each(1, 100) },
     each(10, 19, 30, 83, 84, 100),
   )
 }

@@ -5,8 +5,8 @@ const owl: Str = embed "../drawings/owl.svg"
 const sailboat: Str = embed "../drawings/sailboat.svg"
 const middle = Shift { across: side / 2, down: side / 2 }
 
-fn strokes_of(svg: Str, size: fitting.GridSize) -> List<Stroke> {
-  fitting.fit(drawing.read(svg).outlines, size)
+fn strokes_of(svg: Str, squares: fitting.GridSize) -> List<Stroke> {
+  fitting.fit(drawing.read(svg).outlines, squares)
 }
 
 test "the positions are a 25th of a square apart, over the whole square" {

@@ -11,8 +11,9 @@ import ./trouble
 import ./turning { Card, Percent }
 
 pub data Settings {
-  size: GridSize = 6,
-  square_size: SquareSize? = none,  // with none, the squares shrink to fit one sheet
+  squares: GridSize = 6,  // along the grid's longer side
+  // in millimeters. With none, the squares shrink to fit one sheet
+  square_size: SquareSize? = none,
   paper: Paper = :a4,
   seed: Int = 1,
   turned: Percent = 0,
@@ -82,7 +83,7 @@ pub fn make(outlines: [Outline], settings: Settings) -> Puzzle {
 
   // Once the marks are followed, the cards have all of the drawing's ink and no other, as the grid
   // cuts it at a position that makes the least trouble.
-  claim if fitting.fit(outlines, settings.size) returns scaled {
+  claim if fitting.fit(outlines, settings.squares) returns scaled {
     succeeds and any shift in shifts {
       tiles.are_tiles_of(result.upright_tiles(), tiles.pieces_of(moved(scaled, shift)))
         and every other in shifts { trouble_at(scaled, shift) <= trouble_at(scaled, other) }
@@ -91,7 +92,7 @@ pub fn make(outlines: [Outline], settings: Settings) -> Puzzle {
 
   // The cuts depend on the drawing and the number of squares alone, and the answer has the same
   // tiles.
-  claim if fitting.fit(outlines, settings.size) returns scaled {
+  claim if fitting.fit(outlines, settings.squares) returns scaled {
     succeeds and is_permutation(result.upright_tiles(), placement.clip_at_best_position(scaled))
   }
 
@@ -107,7 +108,7 @@ pub fn make(outlines: [Outline], settings: Settings) -> Puzzle {
     }
   }
 
-  strokes = fitting.fit(outlines, settings.size)
+  strokes = fitting.fit(outlines, settings.squares)
   inked = placement.clip_at_best_position(strokes)
   one_page = plan_layout(inked, settings.paper)
   answer = Answer { layout: one_page, cards: deal(inked, one_page.tiles_per_sheet, settings) }
@@ -118,8 +119,8 @@ pub fn make(outlines: [Outline], settings: Settings) -> Puzzle {
     answer,
   }
 
-  if settings.square_size is some(size) {
-    made.layout = one_page.resized(size)
+  if settings.square_size is some(square_size) {
+    made.layout = one_page.resized(square_size)
     made.cards = deal(inked, made.layout.tiles_per_sheet, settings)
   }
 
@@ -162,11 +163,11 @@ fn neighbors_warning(first: Square, second: Square) -> Text {
 // Returns what the teacher should know before she prints.
 pub fn Puzzle.warnings(self) -> List<Text> {
   // Neighbors that are side by side are always named.
-  spec sheet = @cards.map(card => card.printed.square)
-  claim every second in 0..sheet.size {
+  spec dealt = @cards.map(card => card.printed.square)
+  claim every second in 0..dealt.size {
     every first in 0..second {
-      if shuffling.gives_a_hint(sheet, @layout.tiles_per_sheet, first, second) {
-        result.has(neighbors_warning(sheet[first], sheet[second]))
+      if shuffling.gives_a_hint(dealt, @layout.tiles_per_sheet, first, second) {
+        result.has(neighbors_warning(dealt[first], dealt[second]))
       }
     }
   }

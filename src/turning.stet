@@ -85,11 +85,11 @@ fn choose_marks(count: Size, share: Percent, edit rng: Rng) -> List<Edge> {
   marks
 }
 
-pub fn turn_some(sheet: [Tile], share: Percent, edit rng: Rng) -> List<Card> {
+pub fn turn_some(shuffled: [Tile], share: Percent, edit rng: Rng) -> List<Card> {
   // Following the marks gives back every tile, in the same place.
-  claim result.size == sheet.size
-  claim every i in 0..sheet.size { result[i].upright() == sheet[i] }
+  claim result.size == shuffled.size
+  claim every i in 0..shuffled.size { result[i].upright() == shuffled[i] }
 
-  marks = choose_marks(sheet.size, share, edit rng)
-  List.filled_by(sheet.size, i => turn(sheet[i], marks[i]))
+  marks = choose_marks(shuffled.size, share, edit rng)
+  List.filled_by(shuffled.size, i => turn(shuffled[i], marks[i]))
 }
