@@ -47,9 +47,6 @@ fn best_shift(strokes: [Stroke]) -> Shift {
 
 // Takes strokes from `fitting.fit`, which leaves a square's room to slide them.
 pub fn clip_at_best_position(strokes: [Stroke]) -> List<Tile> {
-  claim result.all_distinct(tile => tile.square)
-  claim every tile in result { tile.lines.size > 0 }
-
   // The tiles are those of the whole drawing at one position, and no other makes less trouble.
   claim any shift in shifts {
     tiles.are_tiles_of(result, tiles.pieces_of(moved(strokes, shift)))

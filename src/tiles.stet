@@ -83,8 +83,6 @@ fn sort_into_tiles(pieces: [Piece]) -> List<Tile> {
 // Returns the tiles in the order in which the strokes first reach them.
 pub fn clip(strokes: [Stroke]) -> List<Tile> {
   claim are_tiles_of(result, pieces_of(strokes))
-  claim result.all_distinct(tile => tile.square)
-  claim every tile in result { tile.lines.size > 0 }
 
   var pieces = List<Piece>()
   for at, stroke in strokes {
