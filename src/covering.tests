@@ -86,7 +86,7 @@ test "there's a warning just when ink passes through a later fill" (seed: Int) {
 // This makes the drawing's longer side 1,000.
 const ruler = "<path d='M0 0h1000'/>"
 
-test "that's right to a thousandth of the drawing, however large the fill" (
+test "covered ink is found to a thousandth of the drawing, however large the fill" (
   x: u8,
   y: u8,
   turn: Hours,
@@ -125,7 +125,7 @@ test "a fill of any color covers, even if its outline is left out" {
   expect is_warned_of("{dash}<path d='{cover}' {paint}/>", each("", "viewBox='40 40 20 20'"))
 }
 
-test "one that doesn't show covers nothing" {
+test "a fill that doesn't show covers nothing" {
   unseen = each(
     "display='none'",
     "visibility='hidden'",
@@ -138,7 +138,7 @@ test "one that doesn't show covers nothing" {
   expect not is_warned_of("{dash}<path d='{cover}' fill='red' {unseen}/>")
 }
 
-test "nor does one with no area, or one that's under the ink" {
+test "a fill covers nothing if it has no area, or is under the ink" {
   expect not is_warned_of("{dash}<path d='M0 50h100v9v-9z M50 0v100' fill='red'/>")
   expect not is_warned_of("<path d='{cover} M45 45h9' fill='red'/>{dash}")
 }

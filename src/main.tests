@@ -46,7 +46,7 @@ test "a pupil rebuilds arcs and curves, however they're transformed" (
   with_tool(() => expect_pupil_rebuilds(sketch, "--squares {squares} --turn {turn}"))
 }
 
-test "that holds for every kind of figure, under every kind of transform" with scenarios {
+test "a pupil rebuilds every kind of figure, under every kind of transform" with scenarios {
   oval = Oval { center: (1, 2), radii: (7, 3), tilt: 1 }
   figure = each(
     Figure.circle((2, 1), 4),
@@ -73,7 +73,7 @@ test "that holds for every kind of figure, under every kind of transform" with s
   with_tool(() => expect_pupil_rebuilds(sketch, "--turn 50"))
 }
 
-test "that holds for a narrow ellipse, beside a curve that doubles back" with scenarios {
+test "a pupil rebuilds a narrow ellipse, beside a curve that doubles back" with scenarios {
   sketch: Sketch = [
     Part { figure: :quadratics([(-4, 0), (-4, 0), (-7, 0), (-4, 0)]) },
     Part { figure: :ellipse((0, 0), (2, 6)) },
@@ -170,7 +170,7 @@ test "--size says what it takes, and that's what is printed" with scenarios {
   })
 }
 
-test "that line comes after the warnings, whichever pages are made" with scenarios {
+test "the line about --size comes after the warnings, whichever pages are made" with scenarios {
   with_tool(() => {
     options = each("", "-p tiles", "-p answer -o p.svg", "-p grid -p grid")
     expect run_command("- -n 2 --size 10 {options}", input: dash).stderr
@@ -201,7 +201,7 @@ test "with --size, a file may have 60 sheets, counting repeats" with scenarios {
   })
 }
 
-test "only the pages that are asked for count, and warnings come before the refusal"
+test "only the chosen pages count toward 60 sheets, and warnings precede the refusal"
     with scenarios {
   with_tool(() => {
     masked = kite.replace("<polygon", "<polygon mask='url(#a)'")
@@ -376,7 +376,8 @@ test "a scrap beside the page leaves the puzzle as it was" with scenarios {
   })
 }
 
-test "so does a subpath there, a ring around the page, or a line past its corner" with scenarios {
+test "a subpath off the page, a ring around it or a line past its corner is left out"
+    with scenarios {
   with_tool(() => {
     expect answer_for([
       stroked("<path d='M10 20L90 35L45 90Z M900 10l10 10'/>"),
@@ -401,7 +402,7 @@ test "a stray click leaves the puzzle as it was" with scenarios {
   })
 }
 
-test "so do flattened shapes and unstroked lines, but a round dot is drawn" with scenarios {
+test "flattened shapes and unstroked lines are left out, but a round dot is drawn" with scenarios {
   with_tool(() => {
     dot = "<g stroke-linecap='round'><path d='M40 42h0'/></g>"
     plain = answer_for([stroked(triangle + dot)])
@@ -431,7 +432,7 @@ test "a beak under a white circle is kept, with a warning" with scenarios {
   })
 }
 
-test "so is a line that only passes under a shape" with scenarios {
+test "a line that only passes under a shape is kept, with a warning" with scenarios {
   with_tool(() => {
     box = "rect x='40' y='15' width='20' height='25'"
     expect answer_for([stroked("{triangle}<{box} fill='white'/>")])
@@ -514,7 +515,7 @@ test "a moon on a navy page is left out, with a warning" with scenarios {
   })
 }
 
-test "so is a moon on a sky that reaches past every edge" with scenarios {
+test "a moon on a sky that reaches past every edge is left out, with a warning" with scenarios {
   with_tool(() => {
     sky = "<rect x='-5' y='-5' width='110' height='110' fill='navy'/>"
     plain = answer_for([stroked(triangle)])
@@ -692,7 +693,7 @@ test "--answer makes what two runs with --page do, and says each thing once" wit
   })
 }
 
-test "that holds for any drawing and settings" (
+test "--answer matches two runs with --page, for any drawing and settings" (
   sketch: Sketch,
   squares: GridSize,
   size: SquareSize?,

@@ -89,7 +89,7 @@ test "a pupil who follows the sheet rebuilds the drawing" (doodles: Doodles, set
   expect_pupil_rebuilds(doodles, Settings { ..settings, square_size: none })
 }
 
-test "that holds at any size of square, over several sheets" (
+test "a pupil rebuilds the drawing at any size of square, over several sheets" (
   doodles: Doodles,
   settings: Settings,
   size: SquareSize,
@@ -97,11 +97,11 @@ test "that holds at any size of square, over several sheets" (
   expect_pupil_rebuilds(doodles, Settings { ..settings, square_size: size })
 }
 
-test "that holds on the smallest grid and the largest" {
+test "a pupil rebuilds the drawing on the smallest grid and the largest" {
   expect_pupil_rebuilds(flag, Settings { squares: each(2, 26), turned: each(0, 50, 100) })
 }
 
-test "that holds with the smallest squares and the largest" {
+test "a pupil rebuilds the drawing with the smallest squares and the largest" {
   expect_pupil_rebuilds(flag, Settings {
     squares: each(2, 26),
     square_size: each(10, 100),
@@ -109,7 +109,7 @@ test "that holds with the smallest squares and the largest" {
   })
 }
 
-test "that holds for a line that's drawn there and back" {
+test "a pupil rebuilds a line that's drawn there and back" {
   doodles: Doodles = [[(7, 0), (0, 2)], [(2, 0), (5, 10)], [(6, 6), (0, 0), (6, 6)]]
   expect_pupil_rebuilds(doodles, Settings { squares: 19 })
 }
@@ -260,7 +260,7 @@ test "sheets of a chosen size are filled, headed and joined" (
   expect_sheets(width, height, settings, size)
 }
 
-test "that holds for the largest grid, with an exact fit and with just one turned tile" {
+test "the largest grid's sheets are right, even with an exact fit or just one turned tile" {
   expect_sheets(
     10,
     10,

@@ -51,7 +51,7 @@ test "the tiles hold as much ink as the strokes" (strokes: List<Stroke>) {
   expect_same_length(strokes)
 }
 
-test "that holds when every cut is one unit from a line's end" {
+test "the tiles keep all the ink when every cut is one unit from a line's end" {
   steep: Stroke = [Point { x: 1, y: 0 }, Point { x: 0, y: side + 1 }]
   expect_same_length([steep, steep, steep, steep])
 }

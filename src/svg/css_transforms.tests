@@ -133,7 +133,7 @@ test "a missing unit or comma, or a wrong count, passes the whole value over" (s
     == corners("transform='scale(3)'")
 }
 
-test "anything else is refused with its line, unless it loses to a stronger value" {
+test "a transform that can't be followed is refused with its line, unless a stronger one wins" {
   other = each(
     "translate(50%, 0)",
     "scale(50%)",

@@ -73,7 +73,7 @@ test "a stroke that doesn't show adds no line, however that's spelled" {
   ) == ""
 }
 
-test "nor does a fill that's white or clear" {
+test "a fill that's white or clear adds no line, however that's spelled" {
   fill = each("White", "#ffffffff", "rgb(100%, 100%, 100%)", "rgb(255 255 255)", "rgba(9,9,9,0)")
   expect starts("<circle r='9' fill='{fill}'/>") == ""
 }
@@ -268,7 +268,7 @@ test "white eyes on a black face aren't lost without a warning" {
     == ["white shapes on top of others are ignored, so check the answer page"]
 }
 
-test "nor does a white line turn black without one" {
+test "a white line doesn't turn black without a warning" {
   expect warnings_of("<rect width='9' height='9' fill='white' stroke='white'/>")
     == ["white lines are drawn in black, so check the answer page"]
 }

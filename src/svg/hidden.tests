@@ -47,7 +47,7 @@ test "text is refused if any part of it would show" {
   expect complaint("{rule}<{name} visibility='hidden'>{parts}</{name}>") == refusal_if(shows, name)
 }
 
-test "nothing else about a hidden one is drawn, warned of or refused" {
+test "nothing else about a hidden photo, text or copy is drawn, warned of or refused" {
   name = each("image", "text", "use")
   other = each("clip-path='url(#a)'", "style='transform: translate(50%)'", "opacity='var(--a)'")
   expect complaint("<{name} visibility='hidden' {other}><tspan {other}/></{name}>") == ""
@@ -84,7 +84,7 @@ test "a hidden copy is refused even for a declaration whose mark isn't valid" {
     == refusal_if(true, "use")
 }
 
-test "words that only look like that don't count" {
+test "a hidden copy isn't refused for words that only look as if they set visibility" {
   words = each(
     "<!-- <g visibility='visible'/> -->",
     "<desc>visibility: visible</desc>",
@@ -95,7 +95,7 @@ test "words that only look like that don't count" {
   expect complaint("{words}<use visibility='hidden'/>") == ""
 }
 
-test "what may still show is still refused" {
+test "what may show in spite of its hidden group is refused" {
   (name, own) = each(
     ("svg", ""),
     ("switch", ""),

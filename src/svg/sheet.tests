@@ -137,7 +137,7 @@ fn expect_ignored(sheets: Str) {
   expect found.outlines.size == 1 and found.warnings == [ignored_warning]
 }
 
-test "any other rule is ignored with a warning, and shapes are taken to be stroked" {
+test "a rule that isn't simple is ignored with a warning, and shapes are taken to be stroked" {
   other = each(
     `*{display:none}`,
     `g .a{display:none}`,
@@ -159,7 +159,7 @@ test "any other rule is ignored with a warning, and shapes are taken to be strok
   expect_ignored("<style>{other} .b \{display: none}</style>")
 }
 
-test "so is a sheet that's linked, is for some media, or isn't CSS" {
+test "a sheet that's linked, is for some media, or isn't CSS is ignored with a warning" {
   other = each(
     `<style media="all">.a{display:none}</style>`,
     `<style type="text/less">.a{display:none}</style>`,

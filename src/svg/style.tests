@@ -163,7 +163,7 @@ test "there's a warning just when a variable could change what shows" (seed: Int
   expect found.outlines == drawing.read(page.replace("CSS", css(taken))).outlines
 }
 
-test "any other value that isn't worked out gets that warning, once" {
+test "every kind of value that isn't worked out gets the var() warning, once" {
   doubt = each(
     "fill='url(#a) red'",
     "fill='color-mix(in srgb, white, white)'",
@@ -182,14 +182,14 @@ test "any other value that isn't worked out gets that warning, once" {
     == [guess_warning, "lines that a filled shape covers are kept, so check the answer page"]
 }
 
-test "a group's variable gets none if the shape has a value of its own" {
+test "a group's variable gets no warning if the shape has a value of its own" {
   property = each(Property.all)
   lines = "<path d='M1 1z M1 1h5v5' stroke='currentColor' style='{property.key}: {property.on}'/>"
   found = drawing_of("<g style='{property.key}: var(--a)'>{lines}</g>")
   expect found.warnings.has(guess_warning) == (property is :display | :opacity)
 }
 
-test "a variable that could bring back a mark that's left out is warned of too" {
+test "a variable that could bring back a mark that's left out is warned of" {
   found = drawing_of(
     each(
       "<g visibility='hidden'><circle r='9' style='visibility: var(--a)'/></g>",

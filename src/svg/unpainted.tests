@@ -47,7 +47,7 @@ test "a subpath is left out, with a warning, just when it isn't painted" (
   expect_painted_or_left_out(points, is_stroked, cap, :inherit)
 }
 
-test "that holds for a dot and for a slanting line, with every cap" {
+test "a dot or a slanting line is left out just when it isn't painted, with every cap" {
   points: Points = each([(1, 1), (1, 1), (1, 1), (1, 1)], [(1, 1), (0, 0), (2, 2), (1, 1)])
   expect_painted_or_left_out(points, each(false, true), each(Cap.all), each(Cap.all))
 }
