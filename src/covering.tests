@@ -2,14 +2,11 @@ import random { Rng }
 import vectors { vec2 }
 import ./artist { Hours }
 import ./printer { Position, Segment }
-import ./svg/drawing
-
-const warning = "lines that a filled shape covers are kept, so check the answer page"
+import ./svg/fixtures { covered_warning, drawing_of }
 
 fn is_warned_of(body: Str, page: Str = "") -> Bool {
-  drawing.read(
-    "<svg {page} fill='none' stroke='black' stroke-linecap='round'>{body}</svg>"
-  ).warnings.has(warning)
+  root = "{page} fill='none' stroke='black' stroke-linecap='round'"
+  drawing_of(body, root).warnings.has(covered_warning)
 }
 
 type Filling = hollow | nonzero | evenodd

@@ -7,6 +7,10 @@ import ./artist { Figure, Oval, Part, Sketch }
 import ./printer
 import ./pupil
 import ./teacher
+import ./svg/fixtures {
+  all_warning, covered_warning, guess_warning, partly_off_warning, sheets_warning,
+  unpainted_warning, white_line_warning, white_shape_warning, wholly_off_warning,
+}
 
 const owl: Str = embed "../drawings/owl.svg"
 const kite = "<svg><polygon points='0,3 3,0 6,3 3,9'/></svg>"
@@ -321,7 +325,7 @@ fn stroked(shapes: Str) -> Text { "<g fill='none' stroke='black'>{shapes}</g>" }
 const triangle = "<path d='M10 20L90 35L45 90Z'/>"
 
 fn with_warning(warning: Str, plain: CommandResult) -> CommandResult {
-  CommandResult { ..plain, stderr: "scramble: {warning}, so check the answer page\n{plain.stderr}" }
+  CommandResult { ..plain, stderr: "scramble: {warning}\n{plain.stderr}" }
 }
 
 test "a layer that a style sheet hides stays out of the puzzle" with scenarios {
@@ -364,15 +368,13 @@ test "simple rules still apply beside those that are ignored" with scenarios {
       `<style>@media print { .a{display:none} } g > .a{stroke:black} .b{display:none}</style>`,
       "<g fill='none'><path class='a' d='M10 20L90 35L45 90Z'/>",
       "<path class='b' stroke='black' d='M0 0L100 100'/></g>",
-    ]) == with_warning("style sheets are ignored", answer_for([stroked(triangle)]))
+    ]) == with_warning(sheets_warning, answer_for([stroked(triangle)]))
   })
 }
 
-const scrap_warning = "ink that lies wholly off the page is left out"
-
 test "a scrap beside the page leaves the puzzle as it was" with scenarios {
   with_tool(() => {
-    expect owl_with("<path d='M900 100l10 10'/>") == with_warning(scrap_warning, owl_with(""))
+    expect owl_with("<path d='M900 100l10 10'/>") == with_warning(wholly_off_warning, owl_with(""))
   })
 }
 
@@ -382,7 +384,7 @@ test "a subpath off the page, a ring around it or a line past its corner is left
     expect answer_for([
       stroked("<path d='M10 20L90 35L45 90Z M900 10l10 10'/>"),
       stroked("<circle cx='50' cy='50' r='200'/><path d='M-40 20L20 -40'/>"),
-    ]) == with_warning(scrap_warning, answer_for([stroked(triangle)]))
+    ]) == with_warning(wholly_off_warning, answer_for([stroked(triangle)]))
   })
 }
 
@@ -390,11 +392,9 @@ test "a line that only cuts the page's corner is kept whole" with scenarios {
   with_tool(() => {
     shapes = stroked("{triangle}<path d='M-10 14L390 -386'/>")
     with_no_page = run_command("- -n 3 -p answer", input: "<svg>{shapes}</svg>")
-    expect answer_for([shapes]) == with_warning("ink that lies off the page is kept", with_no_page)
+    expect answer_for([shapes]) == with_warning(partly_off_warning, with_no_page)
   })
 }
-
-const unpainted_warning = "marks that a viewer doesn't paint are left out"
 
 test "a stray click leaves the puzzle as it was" with scenarios {
   with_tool(() => {
@@ -421,8 +421,6 @@ test "a drawing with only unpainted marks has no lines" with scenarios {
       == with_warning(unpainted_warning, refusal(1, "the drawing has no lines"))
   })
 }
-
-const covered_warning = "lines that a filled shape covers are kept"
 
 test "a beak under a white circle is kept, with a warning" with scenarios {
   with_tool(() => {
@@ -474,8 +472,6 @@ test "a negative opacity hides a shape, and a display that isn't valid shows non
   })
 }
 
-const guess_warning = "values such as var() and url() are taken to show ink"
-
 test "a background that var() paints is framed, with a warning" with scenarios {
   with_tool(() => {
     rules = `<style>svg{--paper:white} rect{fill:var(--paper);stroke:none}</style>`
@@ -490,7 +486,7 @@ test "a circle that may be unseen is drawn, with a warning" with scenarios {
     (doubt, warning) = each(
       ("stroke='url(#gone)'", guess_warning),
       ("style='--show:none;display:var(--show)'", guess_warning),
-      ("style='all:unset'", "all is ignored"),
+      ("style='all:unset'", all_warning),
     )
 
     circle = "circle cx='20' cy='20' r='9'"
@@ -502,11 +498,10 @@ test "a hidden circle that `all` would show stays out, with a warning" with scen
   with_tool(() => {
     circle = "<circle cx='10' cy='85' r='6' display='none' style='ALL:unset'/>"
     expect answer_for([stroked(triangle + circle)])
-      == with_warning("all is ignored", answer_for([stroked(triangle)]))
+      == with_warning(all_warning, answer_for([stroked(triangle)]))
   })
 }
 
-const white_shape_warning = "white shapes on top of others are ignored"
 const moon = "<circle cx='25' cy='25' r='15' fill='white' stroke='none'/>"
 
 test "a moon on a navy page is left out, with a warning" with scenarios {
@@ -520,7 +515,7 @@ test "a moon on a sky that reaches past every edge is left out, with a warning" 
     sky = "<rect x='-5' y='-5' width='110' height='110' fill='navy'/>"
     plain = answer_for([stroked(triangle)])
     expect answer_for([sky, moon, stroked(triangle)])
-      == with_warning(scrap_warning, with_warning(white_shape_warning, plain))
+      == with_warning(wholly_off_warning, with_warning(white_shape_warning, plain))
   })
 }
 
@@ -529,7 +524,7 @@ test "a white line with the default fill is drawn in black, with a warning" with
     line = "line x1='10' y1='8' x2='90' y2='12'"
     black = answer_for([stroked(triangle), "<{line} stroke='black'/>"])
     expect answer_for([stroked(triangle), "<{line} stroke='white'/>"])
-      == with_warning("white lines are drawn in black", black)
+      == with_warning(white_line_warning, black)
   })
 }
 

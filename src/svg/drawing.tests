@@ -1,5 +1,9 @@
 import tasks
 import ../fitting
+import ./fixtures {
+  all_warning, covered_warning, drawing_of, guess_warning, partly_off_warning, sheets_warning,
+  unpainted_warning, white_line_warning, white_shape_warning, wholly_off_warning,
+}
 
 // Lists where each outline starts.
 fn starts(body: Str) -> Text {
@@ -163,13 +167,11 @@ test "the last valid value wins, unless an earlier one is more important" (
     "<circle r='9' {switch.property}='{attribute.spelled(switch)}' style='{style.join(";")}'/>"
   can_overrule_parent = switch is not :opacity | :display
   shows = (winner is :on and can_overrule_parent) or (winner is not :off and is_parent_on)
-  expect outlines_in("<g {parent}>{circle}</g>").size == if shows { 1 } else { 0 }
+  expect drawing_of("<g {parent}>{circle}</g>").outlines.size == if shows { 1 } else { 0 }
 }
 
 type Sketchy = List<(u8, u8)> where 2 <= it.size <= 4
 type Command = line | arc | curve | move | close
-
-fn outlines_in(body: Str) -> List<Outline> { read("<svg>{body}</svg>").outlines }
 
 fn is_bent(outline: Outline) -> Bool {
   start = outline[0].point_at(0.0)
@@ -194,10 +196,10 @@ test "a fill is outlined all the way around, and a stroke just where it goes" (
   }
 
   shape = each("path d='{path}'", "polyline points='{list}'") + " stroke-linecap='round'"
-  stroked = outlines_in("<{shape} fill='none' stroke='red'/>")
-  expect outlines_in("<{shape} fill='blue' stroke='red'/>") == stroked
+  stroked = drawing_of("<{shape} fill='none' stroke='red'/>").outlines
+  expect drawing_of("<{shape} fill='blue' stroke='red'/>").outlines == stroked
 
-  filled = outlines_in("<{shape} fill='blue'/>")
+  filled = drawing_of("<{shape} fill='blue'/>").outlines
   bent = stroked.filter(outline => is_bent(outline))
   expect filled.size == bent.size
   for i, outline in filled {
@@ -222,33 +224,29 @@ test "what's ignored is warned of, once" {
     <line x2='9' class='a' clip-path='url(#b)'/><line x2='9' clip-path='url(#b)' mask='none'/></svg>
     """)
   expect drawing.outlines.size == 2
-  expect drawing.warnings == [
-    "style sheets are ignored, so check the answer page",
-    "clip-path is ignored, so check the answer page",
-  ]
+  expect drawing.warnings == [sheets_warning, "clip-path is ignored, so check the answer page"]
 }
 
 test "one shape's warnings come in a fixed order" {
   style = "all: unset; r: 5px; opacity: var(--a); mask: url(#a); stroke: white; fill: white"
   shapes = "<path d='M2 2h1' stroke='red'/><path d='M0 0H20V5H0z M90 0z' style='{style}'/>"
-  warnings = read("<svg viewBox='0 0 9 9'>{shapes}</svg>").warnings
-  expect warnings.map(warning => "{warning.trim_suffix(", so check the answer page")}") == [
-    "all is ignored",
-    "mask is ignored",
-    "values such as var() and url() are taken to show ink",
-    "white lines are drawn in black",
-    "r in a style is ignored",
-    "ink that lies off the page is kept",
-    "ink that lies wholly off the page is left out",
-    "marks that a viewer doesn't paint are left out",
-    "lines that a filled shape covers are kept",
+  expect drawing_of(shapes, "viewBox='0 0 9 9'").warnings == [
+    all_warning,
+    "mask is ignored, so check the answer page",
+    guess_warning,
+    white_line_warning,
+    "r in a style is ignored, so check the answer page",
+    partly_off_warning,
+    wholly_off_warning,
+    unpainted_warning,
+    covered_warning,
   ]
 }
 
 test "a style sheet in another file could stroke a shape too" {
   drawing = read("<?xml-stylesheet href='a.css'?><svg fill='none'><line x2='9' class='a'/></svg>")
   expect drawing.outlines.size == 1
-  expect drawing.warnings == ["style sheets are ignored, so check the answer page"]
+  expect drawing.warnings == [sheets_warning]
 }
 
 test "no line is lost or moved without a warning" {
@@ -261,16 +259,14 @@ test "no line is lost or moved without a warning" {
   expect read(text).warnings == ["{warning} ignored, so check the answer page"]
 }
 
-fn warnings_of(body: Str) -> List<Text> { read("<svg>{body}</svg>").warnings }
-
 test "white eyes on a black face aren't lost without a warning" {
-  expect warnings_of("<circle r='9'/><circle cx='3' r='1' fill='white'/>")
-    == ["white shapes on top of others are ignored, so check the answer page"]
+  expect drawing_of("<circle r='9'/><circle cx='3' r='1' fill='white'/>").warnings
+    == [white_shape_warning]
 }
 
 test "a white line doesn't turn black without a warning" {
-  expect warnings_of("<rect width='9' height='9' fill='white' stroke='white'/>")
-    == ["white lines are drawn in black, so check the answer page"]
+  expect drawing_of("<rect width='9' height='9' fill='white' stroke='white'/>").warnings
+    == [white_line_warning]
 }
 
 type Shade = clear | white | black
@@ -288,7 +284,7 @@ test "the teacher is warned just when white makes the puzzle differ from the dra
     body.add(shape)
 
     // White may show against earlier ink or rub it out, but it never shows as a black line does.
-    is_outlined = not outlines_in(shape).is_empty()
+    is_outlined = not drawing_of(shape).outlines.is_empty()
     if fill is :black or stroke is :black {
       expect is_outlined
       is_paper_inked = true
@@ -297,16 +293,13 @@ test "the teacher is warned just when white makes the puzzle differ from the dra
     }
   }
 
-  expect warnings_of(body).is_empty() == not differs
+  expect drawing_of(body).warnings.is_empty() == not differs
 }
-
-const off_page_warning = "ink that lies off the page is kept, so check the answer page"
-const scrap_warning = "ink that lies wholly off the page is left out, so check the answer page"
 
 test "a scrap that was left beside the page is warned of" {
   drawing =
     read("<svg viewBox='0 0 99 99'><circle cx='50' cy='50' r='9'/><path d='M900 9h5v5'/></svg>")
-  expect drawing.outlines.size == 1 and drawing.warnings == [scrap_warning]
+  expect drawing.outlines.size == 1 and drawing.warnings == [wholly_off_warning]
 }
 
 type Place = Int where -30 <= it <= 126
@@ -329,16 +322,22 @@ test "there's a warning just when ink is off the page, however that's sized" (x:
   across = max(F64((x - left - 48).abs()) - 48.48, 0.0)
   down = max(F64((y - top - 24).abs()) - 24.24, 0.0)
   gap = if shape.starts_with("<circle") { across.hypot(down) } else { max(across, down) }
-  warning = if is_on_page { "" } else if gap <= 5.0 { off_page_warning } else { scrap_warning }
+  warning = if is_on_page {
+    ""
+  } else if gap <= 5.0 {
+    partly_off_warning
+  } else {
+    wholly_off_warning
+  }
+
   expect read("<svg {page}>{shape}</svg>").warnings.join("\n") == warning
   expect read("<svg width='100%' height='100%'>{shape}</svg>").warnings.is_empty()
 }
 
 test "hatching, and whatever else a viewer adds, moves or hides, is warned of" {
-  expect warnings_of("<pattern id='a'><circle r='9'/></pattern><circle r='1' fill='url(#a)'/>") == [
-    "<pattern> is ignored, so check the answer page",
-    "values such as var() and url() are taken to show ink, so check the answer page",
-  ]
+  expect drawing_of(
+    "<pattern id='a'><circle r='9'/></pattern><circle r='1' fill='url(#a)'/>"
+  ).warnings == ["<pattern> is ignored, so check the answer page", guess_warning]
 
   (text, warning) = each(
     (
@@ -374,7 +373,7 @@ const other_elements = """
   """
 
 fn is_passed_in_silence(body: Str) -> Bool {
-  warnings_of(body).is_empty() catch _ { false }
+  drawing_of(body).warnings.is_empty() catch _ { false }
 }
 
 test "every element of SVG is drawn, refused or warned of, unless it shows nothing" {

@@ -1,12 +1,10 @@
 import ../artist { Figure, Move, Part, Pin }
 import ../printer { Position }
 import ./drawing { Drawing }
+import ./fixtures { drawing_of, partly_off_warning, wholly_off_warning }
 
-const left_out = "ink that lies wholly off the page is left out, so check the answer page"
-const kept = "ink that lies off the page is kept, so check the answer page"
-
-fn drawing_of(page: Str, body: Str) -> Drawing {
-  drawing.read("<svg {page} fill='none' stroke='black'>{body}</svg>")
+fn stroked_on(page: Str, body: Str) -> Drawing {
+  drawing_of(body, "{page} fill='none' stroke='black'")
 }
 
 // Walks along the line in small steps, and returns the half side of the smallest square around the
@@ -30,12 +28,12 @@ test "a figure is kept whole if it touches the page, and else is left out with a
   center: Pin,
 ) {
   part = Part { figure, own: [move] }
-  found = drawing_of("viewBox='{center.0 - 5} {center.1 - 5} 10 10'", part.svg())
-  is_left_out = found.warnings.has(left_out)
+  found = stroked_on("viewBox='{center.0 - 5} {center.1 - 5} 10 10'", part.svg())
+  is_left_out = found.warnings.has(wholly_off_warning)
   if is_left_out {
-    expect found.outlines.is_empty() and not found.warnings.has(kept)
+    expect found.outlines.is_empty() and not found.warnings.has(partly_off_warning)
   } else {
-    expect found.outlines == drawing_of("", part.svg()).outlines
+    expect found.outlines == stroked_on("", part.svg()).outlines
   }
 
   // With its leeway, the page reaches 5.05 from its center. The walk is good to 0.01.
@@ -56,37 +54,39 @@ test "a huge curve that only just reaches the page is kept" {
     "<path d='M-99950 {y - 1e5}q150000 3e5 3e5 -3e5'/>",
   )
 
-  expect drawing_of(square_page, shape).warnings == [if reaches { kept } else { left_out }]
+  expect stroked_on(square_page, shape).warnings
+    == [if reaches { partly_off_warning } else { wholly_off_warning }]
 }
 
 test "a curve that doubles back onto the page isn't said to be off it" {
   flat = "<circle cy='1' r='1' transform='matrix(0 0 .25 .5 0 1)'/>"
-  expect not drawing_of("viewBox='-5 2 10 10'", flat).warnings.has(left_out)
+  expect not stroked_on("viewBox='-5 2 10 10'", flat).warnings.has(wholly_off_warning)
 }
 
 test "the side that closes a fill counts as part of its line" {
-  expect drawing_of(square_page, "<path d='M-9 -9H109V109' fill='red' stroke='none'/>").warnings
-    == [kept]
+  expect stroked_on(square_page, "<path d='M-9 -9H109V109' fill='red' stroke='none'/>").warnings
+    == [partly_off_warning]
 }
 
 test "a transform of the whole drawing takes the page with it" {
   moved = "transform='{each("rotate(90)", "matrix(-1 0 0 1 0 0)", "translate(500) scale(3 9)")}'"
   circle = "<circle cx='50' cy='50' r='9'/>"
-  expect drawing_of("{square_page} {moved}", "{circle}<path d='M900 9h5'/>")
-    == Drawing { outlines: drawing_of(moved, circle).outlines, warnings: [left_out] }
+  expect stroked_on("{square_page} {moved}", "{circle}<path d='M900 9h5'/>")
+    == Drawing { outlines: stroked_on(moved, circle).outlines, warnings: [wholly_off_warning] }
 }
 
 test "nothing is off a page that has no size" {
   page = each("", "width='9'", "width='9%' height='9%'", "viewBox='0 0 0 0'", "viewBox='0 0 9 -9'")
-  found = drawing_of(page, "<path d='M900 9h5'/>")
+  found = stroked_on(page, "<path d='M900 9h5'/>")
   expect found.outlines.size == 1 and found.warnings.is_empty()
 }
 
 test "what wouldn't show on the page gets no warning for being off it" {
   unseen = each("display='none'", "stroke='none'", "stroke='none' fill='white'")
-  expect drawing_of(square_page, "<circle cx='900' r='5' {unseen}/>{white_spot}") == Drawing {}
+  expect stroked_on(square_page, "<circle cx='900' r='5' {unseen}/>{white_spot}") == Drawing {}
 }
 
 test "a white scrap isn't said to be drawn in black" {
-  expect drawing_of(square_page, "<path d='M900 9h5' stroke='white'/>").warnings == [left_out]
+  expect stroked_on(square_page, "<path d='M900 9h5' stroke='white'/>").warnings
+    == [wholly_off_warning]
 }

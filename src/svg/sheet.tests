@@ -1,8 +1,5 @@
 import ./drawing { Drawing }
-
-const ignored_warning = "style sheets are ignored, so check the answer page"
-
-fn drawing_of(body: Str) -> Drawing { drawing.read("<svg>{body}</svg>") }
+import ./fixtures { drawing_of, sheets_warning }
 
 type Outcome = drawn(Drawing) | refused(Text)
 
@@ -134,7 +131,7 @@ test "an empty sheet gets no warning, and strokes nothing" {
 
 fn expect_ignored(sheets: Str) {
   found = drawing_of("{sheets}<g><circle class='a' r='1' fill='none'/><image class='b'/></g>")
-  expect found.outlines.size == 1 and found.warnings == [ignored_warning]
+  expect found.outlines.size == 1 and found.warnings == [sheets_warning]
 }
 
 test "a rule that isn't simple is ignored with a warning, and shapes are taken to be stroked" {

@@ -1,7 +1,6 @@
 import random
 import ./drawing { Drawing }
-
-fn drawing_of(body: Str) -> Drawing { drawing.read("<svg>{body}</svg>") }
+import ./fixtures { all_warning, covered_warning, drawing_of, guess_warning }
 
 test "an opacity hides a shape just when it isn't above zero" (percent: i8) {
   value = each("{percent}%", "{F64(percent) / 100.0}", "{percent}e-2")
@@ -55,9 +54,6 @@ test "a display overrules a weaker one just when it's valid" {
   circle = "<circle r='9' display='none' style='display: {words.join("  ").upper_ascii()}'/>"
   expect drawing_of(circle) == drawing_of(if shows { "<circle r='9'/>" } else { "" })
 }
-
-const guess_warning =
-  "values such as var() and url() are taken to show ink, so check the answer page"
 
 // These are all the properties that decide whether a shape shows.
 table Property   | key: Str         | on: Str   | off: Str      | pale: Str {
@@ -179,7 +175,7 @@ test "every kind of value that isn't worked out gets the var() warning, once" {
   expect drawing_of("<circle r='9' {doubt}/>".repeat(2))
     == Drawing { ..drawing_of("<circle r='9'/>".repeat(2)), warnings: [guess_warning] }
   expect drawing_of("<circle r='1'/><circle r='9' {doubt}/>").warnings
-    == [guess_warning, "lines that a filled shape covers are kept, so check the answer page"]
+    == [guess_warning, covered_warning]
 }
 
 test "a group's variable gets no warning if the shape has a value of its own" {
@@ -204,6 +200,6 @@ test "a variable that could bring back a mark that's left out is warned of" {
 test "all in a style is warned of wherever it could change what shows" {
   value = each("unset", "initial", "revert !important")
   element = "<{each("g", "circle r='9'")} {each("", "display='none'", "opacity='0'")} style='ALL: {value}'/>"
-  expect drawing_of(element + element).warnings == ["all is ignored, so check the answer page"]
+  expect drawing_of(element + element).warnings == [all_warning]
   expect drawing_of("<g display='none'>{element}</g><defs>{element}</defs>") == Drawing {}
 }

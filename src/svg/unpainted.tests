@@ -1,10 +1,7 @@
 // Tests which marks a viewer paints. Whole numbers say what's right, so rounding can't hide a slip.
 import ../artist { Hours, Pin }
 import ./drawing { Drawing }
-
-const left_out = "marks that a viewer doesn't paint are left out, so check the answer page"
-
-fn drawing_of(body: Str) -> Drawing { drawing.read("<svg>{body}</svg>") }
+import ./fixtures { drawing_of, unpainted_warning }
 
 // With so few places, points often coincide or line up.
 type Step = Int where 0 <= it <= 2
@@ -35,7 +32,7 @@ fn expect_painted_or_left_out(points: Points, is_stroked: Bool, group_cap: Cap, 
   if is_painted {
     expect found.outlines.size == 2 and found.warnings.is_empty()
   } else {
-    expect found.outlines == without.outlines and found.warnings == [left_out]
+    expect found.outlines == without.outlines and found.warnings == [unpainted_warning]
   }
 }
 
@@ -64,7 +61,7 @@ test "a shape is left out just when its transforms flatten it" (
     each("circle r='5'", "line x2='5' stroke='red'", "line stroke='red' stroke-linecap='round'")
   found = drawing_of("<g transform='{matrix}'><{shape} transform='rotate({15 * turns.1})'/></g>")
   if a * d == b * c {
-    expect found == Drawing { warnings: [left_out] }
+    expect found == Drawing { warnings: [unpainted_warning] }
   } else {
     expect found.outlines.size == 1 and found.warnings.is_empty()
   }
@@ -83,7 +80,7 @@ test "every kind of element can be a dot or a bare line" {
     "<line stroke='red' stroke-width='0' stroke-linecap='round'/>",
   )
 
-  expect drawing_of(shape + shape) == Drawing { warnings: [left_out] }
+  expect drawing_of(shape + shape) == Drawing { warnings: [unpainted_warning] }
 }
 
 test "a mark that's only small or thin is kept" {

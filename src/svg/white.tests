@@ -1,11 +1,11 @@
 // Tests that white never makes the puzzle differ from the drawing without a warning.
 import ./drawing { Drawing }
+import ./fixtures { drawing_of, white_line_warning, white_shape_warning }
 
-const shape_warning = "white shapes on top of others are ignored, so check the answer page"
 const moon = "<circle r='2' fill='white'/>"
 
-fn drawing_of(body: Str, root: Str = "") -> Drawing {
-  drawing.read("<svg viewBox='-5 -5 10 10' {root}>{body}</svg>")
+fn on_small_page(body: Str, root: Str = "") -> Drawing {
+  drawing_of(body, "viewBox='-5 -5 10 10' {root}")
 }
 
 // What a declaration does to the page's color, or to the picture that lies over it.
@@ -37,21 +37,21 @@ fn ends_dark(effects: [Effect]) -> Bool {
 test "a white shape is warned of just when CSS leaves the page darker than white" {
   (weaker, stronger) = (each(Background.all), each(Background.all))
   found = each(
-    drawing_of(moon, "style='{weaker.css}; {stronger.css}'"),
-    drawing_of("{moon}<style>svg\{{weaker.css}} svg\{{stronger.css}}</style>"),
-    drawing_of("{moon}<style>svg\{{stronger.css} !important}</style>", "style='{weaker.css}'"),
+    on_small_page(moon, "style='{weaker.css}; {stronger.css}'"),
+    on_small_page("{moon}<style>svg\{{weaker.css}} svg\{{stronger.css}}</style>"),
+    on_small_page("{moon}<style>svg\{{stronger.css} !important}</style>", "style='{weaker.css}'"),
   )
 
   is_dark =
     ends_dark([weaker.color, stronger.color]) or ends_dark([weaker.picture, stronger.picture])
   expect found.outlines.is_empty()
-  expect found.warnings.join("\n") == if is_dark { shape_warning } else { "" }
+  expect found.warnings.join("\n") == if is_dark { white_shape_warning } else { "" }
 }
 
 test "a background needs no warning if it isn't painted, or has no white shape on it" {
-  expect drawing_of("<g style='background: navy'>{moon}</g>", "background='navy'").warnings
+  expect on_small_page("<g style='background: navy'>{moon}</g>", "background='navy'").warnings
     .is_empty()
-  expect drawing_of("<g opacity='0'>{moon}</g>", "style='background: navy'").warnings.is_empty()
+  expect on_small_page("<g opacity='0'>{moon}</g>", "style='background: navy'").warnings.is_empty()
 }
 
 // No line of any of these is on the page, but a fill's edge also joins a path's ends.
@@ -80,15 +80,14 @@ test "a white shape is warned of just when an earlier, darker fill covers the pa
 
   sky = "<path d='{rings.map(ring => ring.path).join("")}' {paint}/>"
   root = each("", "transform='translate(500) rotate(30)'")
-  expect drawing_of(sky + moon, root).warnings.has(shape_warning) == covers
-  expect not drawing_of(moon + sky, root).warnings.has(shape_warning)
+  expect on_small_page(sky + moon, root).warnings.has(white_shape_warning) == covers
+  expect not on_small_page(moon + sky, root).warnings.has(white_shape_warning)
 }
 
 test "a fill that covers half of the page counts too, though its stroke is off it" {
-  expect drawing_of("<path d='M-9 0V-9H9V-1' stroke='red'/>{moon}").warnings.has(shape_warning)
+  expect on_small_page("<path d='M-9 0V-9H9V-1' stroke='red'/>{moon}").warnings
+    .has(white_shape_warning)
 }
-
-const line_warning = "white lines are drawn in black, so check the answer page"
 
 table Subpath | path: Str {
   dot         | "M1 1z"
@@ -105,7 +104,7 @@ test "a white stroke is warned of just when it adds a line to the puzzle" (subpa
   fill = each("", "fill='navy'", "fill='url(#a)'", "fill='white'", "fill='none'")
   cap = each("butt", "round")
   path = "path d='{subpaths.map(subpath => subpath.path).join("")}' {fill} stroke-linecap='{cap}'"
-  found = drawing_of("<{path} stroke='white'/>")
-  adds_line = found.outlines.size > drawing_of("<{path}/>").outlines.size
-  expect found.warnings.has(line_warning) == adds_line
+  found = on_small_page("<{path} stroke='white'/>")
+  adds_line = found.outlines.size > on_small_page("<{path}/>").outlines.size
+  expect found.warnings.has(white_line_warning) == adds_line
 }
