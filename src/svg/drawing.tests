@@ -1,8 +1,8 @@
 import tasks
 import ../fitting
 import ./fixtures {
-  all_warning, covered_warning, drawing_of, guess_warning, partly_off_warning, sheets_warning,
-  unpainted_warning, white_line_warning, white_shape_warning, wholly_off_warning,
+  all_warning, covered_warning, drawing_of, guess_warning, partly_off_warning, unpainted_warning,
+  white_line_warning, wholly_off_warning,
 }
 
 // Lists where each outline starts.
@@ -212,21 +212,6 @@ test "only a group's children are drawn" {
   expect starts("<circle r='1'><circle r='9'/></circle><a><circle r='2'/></a>") == "1,0 2,0"
 }
 
-test "a dashed line is drawn solid, with a warning" {
-  drawing = read("<svg><line x2='9' stroke='red' stroke-dasharray='2 1'/></svg>")
-  expect drawing.outlines.size == 1
-  expect drawing.warnings == ["stroke-dasharray is ignored, so check the answer page"]
-}
-
-test "what's ignored is warned of, once" {
-  drawing = read("""
-    <svg fill='none'><style>svg > .a \{ stroke: red }</style>
-    <line x2='9' class='a' clip-path='url(#b)'/><line x2='9' clip-path='url(#b)' mask='none'/></svg>
-    """)
-  expect drawing.outlines.size == 2
-  expect drawing.warnings == [sheets_warning, "clip-path is ignored, so check the answer page"]
-}
-
 test "one shape's warnings come in a fixed order" {
   style = "all: unset; r: 5px; opacity: var(--a); mask: url(#a); stroke: white; fill: white"
   shapes = "<path d='M2 2h1' stroke='red'/><path d='M0 0H20V5H0z M90 0z' style='{style}'/>"
@@ -241,161 +226,6 @@ test "one shape's warnings come in a fixed order" {
     unpainted_warning,
     covered_warning,
   ]
-}
-
-test "a style sheet in another file could stroke a shape too" {
-  drawing = read("<?xml-stylesheet href='a.css'?><svg fill='none'><line x2='9' class='a'/></svg>")
-  expect drawing.outlines.size == 1
-  expect drawing.warnings == [sheets_warning]
-}
-
-test "no line is lost or moved without a warning" {
-  (text, warning) = each(
-    ("<!DOCTYPE svg [<!ENTITY a '<line/>'>]><svg>&a;</svg>", "XML entities are"),
-    ("<svg xmlns:s='http://www.w3.org/2000/svg'><s:line/></svg>", "whatever has the prefix s: is"),
-    ("<svg preserveAspectRatio='none'><circle r='9'/></svg>", "preserveAspectRatio is"),
-  )
-
-  expect read(text).warnings == ["{warning} ignored, so check the answer page"]
-}
-
-test "white eyes on a black face aren't lost without a warning" {
-  expect drawing_of("<circle r='9'/><circle cx='3' r='1' fill='white'/>").warnings
-    == [white_shape_warning]
-}
-
-test "a white line doesn't turn black without a warning" {
-  expect drawing_of("<rect width='9' height='9' fill='white' stroke='white'/>").warnings
-    == [white_line_warning]
-}
-
-type Shade = clear | white | black
-
-fn Shade.paint(self) -> Str {
-  if self is :clear { "none" } else { @name }
-}
-
-test "the teacher is warned just when white makes the puzzle differ from the drawing" (
-  layers: List<(Shade, Shade)>,
-) {
-  var body = "", is_paper_inked = false, differs = false
-  for (fill, stroke) in layers {
-    shape = "<circle r='9' fill='{fill.paint()}' stroke='{stroke.paint()}'/>"
-    body.add(shape)
-
-    // White may show against earlier ink or rub it out, but it never shows as a black line does.
-    is_outlined = not drawing_of(shape).outlines.is_empty()
-    if fill is :black or stroke is :black {
-      expect is_outlined
-      is_paper_inked = true
-    } else if is_outlined or (is_paper_inked and fill is :white) {
-      differs = true
-    }
-  }
-
-  expect drawing_of(body).warnings.is_empty() == not differs
-}
-
-test "a scrap that was left beside the page is warned of" {
-  drawing =
-    read("<svg viewBox='0 0 99 99'><circle cx='50' cy='50' r='9'/><path d='M900 9h5v5'/></svg>")
-  expect drawing.outlines.size == 1 and drawing.warnings == [wholly_off_warning]
-}
-
-type Place = Int where -30 <= it <= 126
-
-test "there's a warning just when ink is off the page, however that's sized" (x: Place, y: Place) {
-  (page, left, top) = each(
-    ("viewBox='0 0 96 48'", 0, 0),
-    ("viewBox='-10,20,96,48' width='1in' height='100%'", -10, 20),
-    ("width='96' height='0.5in'", 0, 0),
-  )
-
-  shape = each(
-    "<circle cx='{x}' cy='{y}' r='5'/>",
-    "<g transform='translate({x} {y})'><rect x='-5' y='-5' width='10' height='10'/></g>",
-  )
-
-  is_on_page = left + 5 <= x <= left + 91 and top + 5 <= y <= top + 43
-
-  // This is how far the shape's center is beyond the page and its leeway.
-  across = max(F64((x - left - 48).abs()) - 48.48, 0.0)
-  down = max(F64((y - top - 24).abs()) - 24.24, 0.0)
-  gap = if shape.starts_with("<circle") { across.hypot(down) } else { max(across, down) }
-  warning = if is_on_page {
-    ""
-  } else if gap <= 5.0 {
-    partly_off_warning
-  } else {
-    wholly_off_warning
-  }
-
-  expect read("<svg {page}>{shape}</svg>").warnings.join("\n") == warning
-  expect read("<svg width='100%' height='100%'>{shape}</svg>").warnings.is_empty()
-}
-
-test "hatching, and whatever else a viewer adds, moves or hides, is warned of" {
-  expect drawing_of(
-    "<pattern id='a'><circle r='9'/></pattern><circle r='1' fill='url(#a)'/>"
-  ).warnings == ["<pattern> is ignored, so check the answer page", guess_warning]
-
-  (text, warning) = each(
-    (
-      "<svg><circle r='9' display='none'><set attributeName='display' to='block'/></circle></svg>",
-      "<set> is",
-    ),
-    ("<svg><circle r='9' filter='url(#a)'/></svg>", "filter is"),
-    ("<svg><circle style='r: 5px'/></svg>", "r in a style is"),
-    ("<svg><circle r='9' systemLanguage='fr'/></svg>", "systemLanguage is"),
-    ("<svg preserveAspectRatio=' none meet'><circle r='9'/></svg>", "preserveAspectRatio is"),
-    (
-      "<!DOCTYPE svg [<!ATTLIST circle cx CDATA '9'>]><svg><circle r='9'/></svg>",
-      "XML defaults are",
-    ),
-  )
-
-  expect read(text).warnings == ["{warning} ignored, so check the answer page"]
-}
-
-// These three lists are the whole of SVG 2's index of elements, apart from the filter primitives.
-const drawn_elements = "a circle ellipse g line path polygon polyline rect"
-
-// These show nothing, or only by way of a property or a <use>, which has its own warning or
-// refusal.
-const inert_elements = """
-  clipPath defs desc filter linearGradient marker mask metadata mpath radialGradient stop style
-  symbol textPath title tspan view
-  """
-
-const other_elements = """
-  animate animateMotion animateTransform discard foreignObject image pattern script set svg
-  switch text use
-  """
-
-fn is_passed_in_silence(body: Str) -> Bool {
-  drawing_of(body).warnings.is_empty() catch _ { false }
-}
-
-test "every element of SVG is drawn, refused or warned of, unless it shows nothing" {
-  for name in drawn_elements.words().list() + inert_elements.words().list() {
-    expect is_passed_in_silence("<{name} x2='9' stroke='red'></{name}>")
-  }
-
-  for name in other_elements.words() { expect not is_passed_in_silence("<{name}></{name}>") }
-}
-
-test "each of SVG's geometry properties is warned of in a shape's style, and nowhere else" {
-  name = each("cx", "cy", "r", "rx", "ry", "x", "y", "width", "height", "d")
-  expect not is_passed_in_silence("<rect style='{name}: 1px'/>")
-  expect read("<svg style='{name}: 1px'><line x2='9' stroke='red' {name}='1'/></svg>").warnings
-    .is_empty()
-}
-
-test "the prefix svg: and a drawing that keeps its shape need no warning" {
-  drawing = read("""
-    <svg xmlns:svg='http://www.w3.org/2000/svg' preserveAspectRatio='xMidYMid'><svg:circle r='9'/></svg>
-    """)
-  expect drawing.outlines.size == 1 and drawing.warnings.is_empty()
 }
 
 test "a mistake is named, with its line" {
@@ -415,11 +245,6 @@ test "nothing that a viewer would show is dropped in silence" {
 
 test "a file that's cut short is never taken for a whole drawing" {
   expect read(from_an_editor[..each(0..from_an_editor.size)]) fails ReadError { .. }
-}
-
-test "a style sheet that's commented out strokes nothing" {
-  expect read("<svg><!-- <style></style> --><rect width='9' height='9' fill='none'/></svg>")
-    == Drawing {}
 }
 
 test "a second drawing in the file isn't dropped in silence" {

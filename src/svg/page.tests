@@ -90,3 +90,42 @@ test "a white scrap isn't said to be drawn in black" {
   expect stroked_on(square_page, "<path d='M900 9h5' stroke='white'/>").warnings
     == [wholly_off_warning]
 }
+
+test "a scrap that was left beside the page is warned of" {
+  found = drawing.read(
+    "<svg viewBox='0 0 99 99'><circle cx='50' cy='50' r='9'/><path d='M900 9h5v5'/></svg>"
+  )
+  expect found.outlines.size == 1 and found.warnings == [wholly_off_warning]
+}
+
+type Place = Int where -30 <= it <= 126
+
+test "there's a warning just when ink is off the page, however that's sized" (x: Place, y: Place) {
+  (page, left, top) = each(
+    ("viewBox='0 0 96 48'", 0, 0),
+    ("viewBox='-10,20,96,48' width='1in' height='100%'", -10, 20),
+    ("width='96' height='0.5in'", 0, 0),
+  )
+
+  shape = each(
+    "<circle cx='{x}' cy='{y}' r='5'/>",
+    "<g transform='translate({x} {y})'><rect x='-5' y='-5' width='10' height='10'/></g>",
+  )
+
+  is_on_page = left + 5 <= x <= left + 91 and top + 5 <= y <= top + 43
+
+  // This is how far the shape's center is beyond the page and its leeway.
+  across = max(F64((x - left - 48).abs()) - 48.48, 0.0)
+  down = max(F64((y - top - 24).abs()) - 24.24, 0.0)
+  gap = if shape.starts_with("<circle") { across.hypot(down) } else { max(across, down) }
+  warning = if is_on_page {
+    ""
+  } else if gap <= 5.0 {
+    partly_off_warning
+  } else {
+    wholly_off_warning
+  }
+
+  expect drawing.read("<svg {page}>{shape}</svg>").warnings.join("\n") == warning
+  expect drawing.read("<svg width='100%' height='100%'>{shape}</svg>").warnings.is_empty()
+}

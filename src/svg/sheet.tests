@@ -194,3 +194,15 @@ test "a title or a harmless escape gets no warning" {
   sheet = `<style title="a">.a{fill:none;font-family:\5fae;content:"\22";cursor:url(a\ b)}</style>`
   expect drawing_of("{sheet}{sheet}<circle class='a' r='1'/>") == Drawing {}
 }
+
+test "a style sheet in another file could stroke a shape too" {
+  found =
+    drawing.read("<?xml-stylesheet href='a.css'?><svg fill='none'><line x2='9' class='a'/></svg>")
+  expect found.outlines.size == 1
+  expect found.warnings == [sheets_warning]
+}
+
+test "a style sheet that's commented out strokes nothing" {
+  expect drawing.read("<svg><!-- <style></style> --><rect width='9' height='9' fill='none'/></svg>")
+    == Drawing {}
+}

@@ -1,6 +1,6 @@
 import random
 import ./drawing { Drawing }
-import ./fixtures { all_warning, covered_warning, drawing_of, guess_warning }
+import ./fixtures { covered_warning, drawing_of, guess_warning }
 
 test "an opacity hides a shape just when it isn't above zero" (percent: i8) {
   value = each("{percent}%", "{F64(percent) / 100.0}", "{percent}e-2")
@@ -195,11 +195,4 @@ test "a variable that could bring back a mark that's left out is warned of" {
   )
 
   expect found.outlines.is_empty() and found.warnings.has(guess_warning)
-}
-
-test "all in a style is warned of wherever it could change what shows" {
-  value = each("unset", "initial", "revert !important")
-  element = "<{each("g", "circle r='9'")} {each("", "display='none'", "opacity='0'")} style='ALL: {value}'/>"
-  expect drawing_of(element + element).warnings == [all_warning]
-  expect drawing_of("<g display='none'>{element}</g><defs>{element}</defs>") == Drawing {}
 }

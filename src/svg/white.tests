@@ -108,3 +108,40 @@ test "a white stroke is warned of just when it adds a line to the puzzle" (subpa
   adds_line = found.outlines.size > on_small_page("<{path}/>").outlines.size
   expect found.warnings.has(white_line_warning) == adds_line
 }
+
+test "white eyes on a black face aren't lost without a warning" {
+  expect drawing_of("<circle r='9'/><circle cx='3' r='1' fill='white'/>").warnings
+    == [white_shape_warning]
+}
+
+test "a white line doesn't turn black without a warning" {
+  expect drawing_of("<rect width='9' height='9' fill='white' stroke='white'/>").warnings
+    == [white_line_warning]
+}
+
+type Shade = clear | white | black
+
+fn Shade.paint(self) -> Str {
+  if self is :clear { "none" } else { @name }
+}
+
+test "the teacher is warned just when white makes the puzzle differ from the drawing" (
+  layers: List<(Shade, Shade)>,
+) {
+  var body = "", is_paper_inked = false, differs = false
+  for (fill, stroke) in layers {
+    shape = "<circle r='9' fill='{fill.paint()}' stroke='{stroke.paint()}'/>"
+    body.add(shape)
+
+    // White may show against earlier ink or rub it out, but it never shows as a black line does.
+    is_outlined = not drawing_of(shape).outlines.is_empty()
+    if fill is :black or stroke is :black {
+      expect is_outlined
+      is_paper_inked = true
+    } else if is_outlined or (is_paper_inked and fill is :white) {
+      differs = true
+    }
+  }
+
+  expect drawing_of(body).warnings.is_empty() == not differs
+}
