@@ -25,7 +25,7 @@ test "the tiles and the grid stay within the margins" (
   expect is_within_margins(layout, layout.square_corner(whole, Square { column, row }))
 }
 
-// These are the ticket's figures, in hundredths of a millimeter so that nothing is rounded.
+// These are the figures in NOTES.md, in hundredths of a millimeter so that nothing is rounded.
 test "at every size, a sheet has as many columns and rows as fit, within its margins" {
   (paper, tile_room, grid_room) =
     each((Paper.a4, (18200, 23900), (16600, 22300)), (Paper.letter, (18790, 22140), (17190, 20540)))

@@ -4,6 +4,12 @@ import ./drawing { Drawing }
 // `root` has the attributes of the <svg>.
 pub fn drawing_of(body: Str, root: Str = "") -> Drawing { drawing.read("<svg {root}>{body}</svg>") }
 
+// Lists where each outline starts.
+pub fn starts(body: Str) -> Text {
+  points = drawing_of(body).outlines.map(outline => outline[0].point_at(0.0))
+  points.map(point => "{point.x},{point.y}").join(" ")
+}
+
 // These are spelled out, and not taken from warnings.stet, so that a slip there fails a test.
 pub const sheets_warning = "style sheets are ignored, so check the answer page"
 pub const all_warning = "all is ignored, so check the answer page"

@@ -45,46 +45,6 @@ test "simple rules give the lines, warnings and refusals that attributes do" (
   expect outcome_of("<style>{css}</style>{bodies[0]}") == outcome_of(bodies[1])
 }
 
-// These go from the weakest to the strongest, and the two classes are equal.
-table Source   | selector: Str | rank: Int {
-  element      | "circle"      | 1
-  first_class  | ".a"          | 2
-  second_class | ".b"          | 2
-  id           | "#c"          | 3
-  list         | "#c, circle"  | 3
-  own_style    | ""            | 4
-}
-
-type Verdict = visible | hidden | inherit | nonsense
-type Verdicts = List<(Source, Verdict, Bool)> where it.size <= 6
-
-test "the strongest valid declaration wins, and the later of two equals" (
-  attribute: Verdict,
-  declarations: Verdicts,
-) {
-  var winner = attribute, best_rank = 0, sheets = "", own_style = ""
-  for (source, verdict, is_important) in declarations {
-    declaration = "visibility: {verdict.name}{if is_important { " !important" } else { "" }};"
-    if source is :own_style {
-      own_style.add(declaration)
-    } else {
-      sheets.add("<style>{source.selector} \{{declaration}}</style>")
-    }
-
-    rank = source.rank + (if is_important { 10 } else { 0 })
-    if verdict is not :nonsense and rank >= best_rank {
-      winner = verdict
-      best_rank = rank
-    }
-  }
-
-  parent = each(Verdict.visible, :hidden)
-  circle = "<circle r='1' class='b\n a' id='c' visibility='{attribute.name}' style='{own_style}'/>"
-  found = drawing_of("<g visibility='{parent.name}'>{circle}</g>{sheets}")
-  shows = winner is :visible or (winner is not :hidden and parent is :visible)
-  expect found.outlines.is_empty() == not shows and found.warnings.is_empty()
-}
-
 test "a sheet is applied wherever it stands, and however it's wrapped" {
   css = each(
     `.a{display:none}`,

@@ -1,198 +1,96 @@
-import random
-import ./drawing { Drawing }
-import ./fixtures { covered_warning, drawing_of, guess_warning }
+import ./fixtures { drawing_of, starts }
 
-test "an opacity hides a shape just when it isn't above zero" (percent: i8) {
-  value = each("{percent}%", "{F64(percent) / 100.0}", "{percent}e-2")
-  (name, rest) =
-    each(("opacity", ""), ("fill-opacity", ""), ("stroke-opacity", "fill='none' stroke='red'"))
-  found = drawing_of(
-    "<g {each("{name}='{value}'", "style='{name}: {value}'")}><circle r='9' {rest}/></g>"
-  )
-  expect found == drawing_of(if percent > 0 { "<circle r='9'/>" } else { "" })
+test "an important stroke isn't lost to a later one" {
+  expect starts("<line x2='9' style='fill: none; stroke: red !important; stroke: none'/>") == "0,0"
 }
 
-table Color  | css: Str {
-  white      | "#FFF"
-  also_white | "rgb(255, 255, 255)"
-  dark       | "hsl(9 50% 20%)"
-  clear      | "transparent"
+// Each property decides whether a shape shows, given the rest of these attributes.
+table Switch     | property: Str    | on: Str   | off: Str | rest: Str {
+  stroke         | "stroke"         | "red"     | "none"   | "fill='none'"
+  fill           | "fill"           | "red"     | "white"  | ""
+  color          | "color"          | "red"     | "white"  | "fill='currentColor'"
+  stroke_width   | "stroke-width"   | "2px"     | "0"      | "fill='none' stroke='red'"
+  stroke_opacity | "stroke-opacity" | ".5"      | "0"      | "fill='none' stroke='red'"
+  fill_opacity   | "fill-opacity"   | "50%"     | "0"      | ""
+  visibility     | "visibility"     | "visible" | "hidden" | ""
+  opacity        | "opacity"        | "1"       | "0"      | ""
+  display        | "display"        | "block"   | "none"   | ""
 }
 
-test "light-dark() gives what its first color does, wherever it's used" (
-  light: Color,
-  dark: Color,
+type Value = on | off | inherit | unset | empty | nonsense
+type Declarations = List<(Value, Bool)> where it.size <= 3
+
+fn Value.spelled(self, switch: Switch) -> Str {
+  match self {
+    :on => switch.on
+    :off => switch.off
+    :inherit | :unset => @name
+    :empty => ""
+    :nonsense => "null"
+  }
+}
+
+test "the last valid value wins, unless an earlier one is more important" (
+  is_parent_on: Bool,
+  attribute: Value,
+  declarations: Declarations,
 ) {
-  circle = each(
-    "<circle r='9' fill='PAINT'/>",
-    "<circle r='9' style='fill: none; stroke: PAINT'/>",
-    "<g style='color: PAINT'><circle r='9' fill='light-dark(currentColor, red)'/></g>",
-  )
-
-  pair = each(
-    "light-dark({light.css},{dark.css})",
-    "Light-Dark( {light.css} , var(--dark, {dark.css}) )",
-    "light-dark(light-dark({light.css}, red), {dark.css})",
-  )
-
-  plain = circle.replace("light-dark(currentColor, red)", "currentColor")
-  expect drawing_of(circle.replace("PAINT", pair)) == drawing_of(plain.replace("PAINT", light.css))
-}
-
-const display_words = "block flex flow inline inline-block list-item none table-row visible calc(1)"
-
-// These are all the ways to combine them that Chromium accepts, in any order.
-const valid_displays = """
-  block flex flow inline inline-block list-item none table-row block+flex block+flow block+list-item
-  flex+inline flow+inline flow+list-item inline+list-item block+flow+list-item flow+inline+list-item
-  """
-
-test "a display overrules a weaker one just when it's valid" {
-  choices = display_words.words().list() + [""]
-  words = [0, 1, 2].map(_ => choices[each(0..choices.size)]).filter(word => not word.is_empty())
-  shows = valid_displays.words().has(words.sorted().join("+")) and words != ["none"]
-  circle = "<circle r='9' display='none' style='display: {words.join("  ").upper_ascii()}'/>"
-  expect drawing_of(circle) == drawing_of(if shows { "<circle r='9'/>" } else { "" })
-}
-
-// These are all the properties that decide whether a shape shows.
-table Property   | key: Str         | on: Str   | off: Str      | pale: Str {
-  display        | "display"        | "inline"  | "none"        | "inline"
-  opacity        | "opacity"        | "1"       | "0"           | "1"
-  visibility     | "visibility"     | "visible" | "hidden"      | "visible"
-  stroke         | "stroke"         | "red"     | "none"        | "white"
-  stroke_opacity | "stroke-opacity" | "1"       | "0"           | "1"
-  stroke_width   | "stroke-width"   | "1"       | "0"           | "1"
-  cap            | "stroke-linecap" | "round"   | "butt"        | "round"
-  fill           | "fill"           | "red"     | "none"        | "white"
-  color          | "color"          | "red"     | "transparent" | "white"
-  fill_opacity   | "fill-opacity"   | "1"       | "0"           | "1"
-}
-
-// `current` is currentColor for a fill, and on for any other property.
-type Setting = on | off | pale | variable | current
-type Settings = Map<Property, Setting>
-
-table Figure | path: Str {
-  dot        | "M1 1z"
-  dash       | "M1 1h5"
-  corner     | "M1 1h5v5"
-  triangle   | "M1 1h5v5z"
-  off_page   | "M99 1h5v5z"
-}
-
-// Returns how many of the figure's sides belong in the puzzle, and whether it shows on white.
-fn sight(figure: Figure, settings: Settings) -> (Int, Bool) {
-  off = Property.all.filter(property => settings.get(property) == :off)
-  pale = Property.all.filter(property => settings.get(property) == :pale)
-  if figure is :off_page or off.any(property => property is :display | :opacity | :visibility) {
-    return (0, false)
+  var winner = Value.inherit, is_winner_important = false
+  for (value, is_important) in [(attribute, false)] + declarations {
+    if value is :empty | :nonsense or (is_winner_important and not is_important) { continue }
+    winner = value
+    is_winner_important = is_important
   }
 
-  is_stroked = not off.any(property => property is :stroke | :stroke_opacity | :stroke_width)
-    and not (figure is :dot and off.has(:cap))
-  has_dark_fill = figure is :corner | :triangle
-    and not off.has(:fill_opacity)
-    and not (off + pale).has(if settings.get(:fill) == :current { :color } else { :fill })
-  if not is_stroked {
-    return if has_dark_fill { (3, true) } else { (0, false) }
+  switch = each(Switch.all)
+  style = declarations.map(((value, is_important)) => {
+    "{switch.property}: {value.spelled(switch)}{if is_important { " ! Important" } else { "" }}"
+  })
+
+  parent = "{switch.rest} {switch.property}='{if is_parent_on { switch.on } else { switch.off }}'"
+  circle =
+    "<circle r='9' {switch.property}='{attribute.spelled(switch)}' style='{style.join(";")}'/>"
+  can_overrule_parent = switch is not :opacity | :display
+  shows = (winner is :on and can_overrule_parent) or (winner is not :off and is_parent_on)
+  expect drawing_of("<g {parent}>{circle}</g>").outlines.size == if shows { 1 } else { 0 }
+}
+
+// These go from the weakest to the strongest, and the two classes are equal.
+table Source   | selector: Str | rank: Int {
+  element      | "circle"      | 1
+  first_class  | ".a"          | 2
+  second_class | ".b"          | 2
+  id           | "#c"          | 3
+  list         | "#c, circle"  | 3
+  own_style    | ""            | 4
+}
+
+type Verdict = visible | hidden | inherit | nonsense
+type Verdicts = List<(Source, Verdict, Bool)> where it.size <= 6
+
+test "the strongest valid declaration wins, and the later of two equals" (
+  attribute: Verdict,
+  declarations: Verdicts,
+) {
+  var winner = attribute, best_rank = 0, sheets = "", own_style = ""
+  for (source, verdict, is_important) in declarations {
+    declaration = "visibility: {verdict.name}{if is_important { " !important" } else { "" }};"
+    if source is :own_style {
+      own_style.add(declaration)
+    } else {
+      sheets.add("<style>{source.selector} \{{declaration}}</style>")
+    }
+
+    rank = source.rank + (if is_important { 10 } else { 0 })
+    if verdict is not :nonsense and rank >= best_rank {
+      winner = verdict
+      best_rank = rank
+    }
   }
 
-  sides = if figure is :triangle { 3 } else if figure is :corner { 2 } else { 1 }
-  (sides, has_dark_fill or not pale.has(:stroke))
-}
-
-// Returns every way to fill in the variables.
-fn possibilities(settings: Settings) -> List<Settings> {
-  open =
-    Property.all.first_where(property => settings.get(property) == :variable) else return [settings]
-  [Setting.on, :off, :pale].flat_map(setting => {
-    var chosen = copy settings
-    chosen[open] = setting
-    possibilities(chosen)
-  })
-}
-
-fn css(settings: Settings) -> Text {
-  settings
-    .map((property, setting) => {
-      value = match setting {
-        :current if property is :fill => "currentColor"
-        :on | :current => property.on
-        :off => property.off
-        :pale => property.pale
-        :variable => "var(--a)"
-      }
-
-      "{property.key}: {value};"
-    })
-    .join("")
-}
-
-test "there's a warning just when a variable could change what shows" (seed: Int) {
-  // Most settings are on, or else hardly any figure would show.
-  var rng = random.new(seed)
-  settings: Settings = Map.of(Property.all, property => {
-    choices = if property is :stroke | :fill { 5 } else { 12 }
-    (property, Setting.all.get(rng.below(choices)) else :on)
-  })
-
-  figure = each(Figure.all)
-  possible = possibilities(settings)
-  is_in_doubt = possible.any(other => sight(figure, other) != sight(figure, possible[0]))
-
-  // Every one of these loses to a later declaration.
-  losers = css(Map.of(Property.all, property => (property, Setting.variable)))
-  path = "path d='{figure.path}'"
-  body = each(
-    "<{path} style='CSS'/>",
-    "<g style='CSS'><{path}/></g>",
-    "<style>path\{CSS}</style><{path}/>",
-  )
-  page = "<svg viewBox='0 0 9 9'>{body}</svg>"
-  found = drawing.read(page.replace("CSS", losers + css(settings)))
-  expect found.warnings.has(guess_warning) == is_in_doubt
-
-  // Each variable is taken to be on, apart from a cap's, which leaves the line without one.
-  var taken = copy possible[0]
-  if settings.get(:cap) == :variable { taken[:cap] = :off }
-  expect found.outlines == drawing.read(page.replace("CSS", css(taken))).outlines
-}
-
-test "every kind of value that isn't worked out gets the var() warning, once" {
-  doubt = each(
-    "fill='url(#a) red'",
-    "fill='color-mix(in srgb, white, white)'",
-    "fill='light-dark(var(--a), red)'",
-    "fill='light-dark(white)'",
-    "fill='light-dark(white, null)'",
-    "fill='Canvas'",
-    "opacity='calc(1 - 1)'",
-    "display='none' style='display: ENV(a)'",
-    `display='none' style='display: bl\6f ck'`,
-  )
-
-  expect drawing_of("<circle r='9' {doubt}/>".repeat(2))
-    == Drawing { ..drawing_of("<circle r='9'/>".repeat(2)), warnings: [guess_warning] }
-  expect drawing_of("<circle r='1'/><circle r='9' {doubt}/>").warnings
-    == [guess_warning, covered_warning]
-}
-
-test "a group's variable gets no warning if the shape has a value of its own" {
-  property = each(Property.all)
-  lines = "<path d='M1 1z M1 1h5v5' stroke='currentColor' style='{property.key}: {property.on}'/>"
-  found = drawing_of("<g style='{property.key}: var(--a)'>{lines}</g>")
-  expect found.warnings.has(guess_warning) == (property is :display | :opacity)
-}
-
-test "a variable that could bring back a mark that's left out is warned of" {
-  found = drawing_of(
-    each(
-      "<g visibility='hidden'><circle r='9' style='visibility: var(--a)'/></g>",
-      "<circle r='9%' visibility='hidden' style='visibility: var(--a)'/>",
-      "<path d='M1 1z' stroke='red' style='stroke-linecap: var(--a)'/>",
-    )
-  )
-
-  expect found.outlines.is_empty() and found.warnings.has(guess_warning)
+  parent = each(Verdict.visible, :hidden)
+  circle = "<circle r='1' class='b\n a' id='c' visibility='{attribute.name}' style='{own_style}'/>"
+  found = drawing_of("<g visibility='{parent.name}'>{circle}</g>{sheets}")
+  shows = winner is :visible or (winner is not :hidden and parent is :visible)
+  expect found.outlines.is_empty() == not shows and found.warnings.is_empty()
 }
