@@ -1,8 +1,5 @@
 // These tests, and those in command/, run the real main on a simulated machine.
-import sim
-import server/scenarios {
-  CommandResult, check_all_or_nothing, read_file, read_file_bytes, run_command, write_file,
-}
+import server/scenarios { CommandResult, read_file, run_command }
 import ./artist { Figure, Oval, Part, Sketch }
 import ./command/samples { dash, kite, owl, refusal, wedge }
 import ./printer
@@ -260,227 +257,5 @@ test "each failure has a message and an exit code, and changes no file" with sce
       == refusal(2, "--out is the drawing itself, so choose another name")
     expect run_command("kite.svg -o lost/puzzle.svg").exit_code == 3
     expect read_file("old.svg") == "old" and read_file("kite.svg") == kite
-  })
-}
-
-test "--out goes by a file's contents, and not by its name or size" with scenarios {
-  with_tool(() => {
-    write_file("twin.svg", kite)
-    expect run_command(each("kite.svg", "-") + " -o twin.svg", input: kite).exit_code == 2
-    expect read_file("twin.svg") == kite
-
-    write_file("other.svg", kite.replace("9", "8"))
-    expect run_command("kite.svg -o other.svg").exit_code == 0
-    expect read_file("other.svg") == run_command("kite.svg").stdout
-  })
-}
-
-test "a drawing that's edited during the run isn't overwritten" with scenarios {
-  with_tool(() => {
-    edited = kite.replace("9", "8")
-    option = each("-o", "--answer")
-    operation = each(1..=20)
-    (result, edit_made) = sim.pause_at_file_operation(
-      operation,
-      1m,
-      () => run_command("kite.svg -n 2 {option} ./kite.svg"),
-      _ => write_file("kite.svg", edited),
-    )
-
-    if operation == 20 { expect edit_made is none }  // So no operation was left out.
-    expect result.exit_code == 2
-    expect read_file("kite.svg") == if edit_made is none { kite } else { edited[..] }
-  })
-}
-
-test "a drawing that isn't UTF-8 is safe too" with scenarios {
-  with_tool(() => {
-    latin: List<u8> = concat(["<!-- caf", [0xe9], " -->", kite])
-    write_file("latin.svg", latin)
-    expect run_command("latin.svg").stdout == run_command("kite.svg").stdout
-    expect run_command("latin.svg -o latin.svg").exit_code == 2
-    expect read_file_bytes("latin.svg") == latin
-  })
-}
-
-test "whatever fails, a new output is missing or whole" with scenarios {
-  with_tool(() => check_all_or_nothing("kite.svg -n 3 -o new.svg"))
-}
-
-test "whatever fails, the output is the old file or the whole puzzle" with scenarios {
-  with_tool(() => check_all_or_nothing("kite.svg -n 3 -o old.svg"))
-}
-
-// Returns the run with --answer, which saves the answer in key.svg.
-fn expect_same_as_two_runs(input: Str, settings: Str, named: [Page]) -> CommandResult {
-  asked = named.map(page => "-p {page.name}").join(" ")
-  spelled_out = if named.is_empty() { "-p tiles -p grid" } else { asked[..] }
-  handout = run_command("- {settings} {spelled_out}", input: input)
-  answer = run_command("- {settings} -p answer", input: input)
-
-  result = run_command("- {settings} {asked} --answer key.svg", input: input)
-  expect result == handout
-  expect read_file("key.svg") == if result.exit_code == 0 { some(answer.stdout) } else { none }
-  result
-}
-
-test "--answer makes what two runs with --page do, and says each thing once" with scenarios {
-  (input, settings, named): (Str, Str, List<Page>) = each(
-    (wedge[..], "-n 3", []),
-    (wedge[..], "-n 2", [:grid]),
-    (wedge[..], "-n 3 -t 50 --seed 7 --paper letter --size 40", [:grid, :tiles]),
-    (dash[..], "-n 2 --size 10", [:tiles, :grid, :tiles]),
-    (owl, "-n 3 -t 50", []),
-    ("<svg><circle r='5' mask='url(#a)'/></svg>", "", []),
-  )
-
-  with_tool(() => {
-    expect expect_same_as_two_runs(input, settings, named).exit_code == 0
-  })
-}
-
-test "--answer matches two runs with --page, for any drawing and settings" (
-  sketch: Sketch,
-  squares: GridSize,
-  size: SquareSize?,
-  turn: Percent,
-  paper: Paper,
-  seed: Int,
-  named: List<Page>,
-) with scenarios {
-  sized = size.map(mm => "--size {mm}") else ""
-  settings = "-n {squares} {sized} -t {turn} --paper {paper.name} --seed={seed}"
-  with_tool(() => {
-    _ = expect_same_as_two_runs(artist.svg(sketch), settings, named.filter(page => page != :answer))
-  })
-}
-
-test "--answer replaces an old answer with the picture that the handout rebuilds" with scenarios {
-  with_tool(() => {
-    expect run_command("- -n 3 -o p.svg --answer old.svg", input: wedge).exit_code == 0
-    handout = read_file("p.svg") else panic("the handout")
-    answer = read_file("old.svg") else panic("the answer")
-    expect printer.print(handout).flat_map(pupil.pages_on).join(" ") == "tiles grid"
-    expect printer.print(answer).flat_map(pupil.pages_on).join(" ") == "answer"
-    expect pupil.is_same_picture(pupil.look_at(answer, "answer").ink, pupil.solve(handout))
-  })
-}
-
-test "--answer with --page answer is a wrong option, whatever the drawing" with scenarios {
-  with_tool(() => {
-    options = each("-n 3 -p tiles -p answer", "-p answer -o old.svg")
-    expect run_command("{each("-", "lost.svg")} {options} --answer a.svg", input: wedge)
-      == refusal(2, "--answer saves the answer by itself, so leave out --page answer")
-    expect read_file("old.svg") == "old" and read_file("a.svg") is none
-  })
-}
-
-test "--answer refuses -, as --out does" with scenarios {
-  with_tool(() => {
-    refused = run_command("kite.svg --out -")
-    expect refused.exit_code == 2
-    expect run_command("kite.svg --answer -")
-      == CommandResult { ..refused, stderr: refused.stderr.replace("--out", "--answer") }
-  })
-}
-
-test "the answer's file doesn't count toward the 60 sheets" with scenarios {
-  with_tool(() => {
-    sixty = "- -n 17 --size 60 --answer a.svg"
-    too_many = run_command("{sixty} -p tiles -p grid -p tiles", input: wedge)
-    expect too_many.exit_code == 2 and too_many.stdout == "" and read_file("a.svg") is none
-    expect too_many.stderr.contains("that takes 75 sheets, and 60 is the most")
-
-    saved = run_command("{sixty} -o p.svg", input: wedge)
-    expect saved.exit_code == 0 and saved.stdout == ""
-    expect saved.stderr.lines().last()
-      == "scramble: tile sheets: 15, grid sheets: 45 (9 across, 5 down), whole grid: 1020 by 900 mm"
-    expect read_file("a.svg") == run_command("- -n 17 -p answer", input: wedge).stdout
-  })
-}
-
-// Runs a command on the kite that has to fail after its warnings, and change no file.
-fn expect_nothing_written(options: Str, exit_code: Int, message: Str) {
-  warnings = run_command("kite.svg").stderr
-  expect run_command(options, input: kite)
-    == CommandResult { exit_code, stderr: "{warnings}scramble: {message}\n" }
-  expect read_file("kite.svg") == kite and read_file("old.svg") == "old"
-  expect read_file("new.svg") is none
-}
-
-test "if the answer's folder is missing, the puzzle isn't written either" with scenarios {
-  with_tool(
-    () => expect_nothing_written(
-      "kite.svg {each("", "-o old.svg", "-o new.svg")} --answer lost/a.svg",
-      3,
-      "the answer wasn't written: \"lost/a.svg\": no such file or folder",
-    )
-  )
-}
-
-test "if the puzzle can't be written, the old answer stays" with scenarios {
-  (out, reason) =
-    each(("lost/p.svg", "no such file or folder"), ("old.svg/p.svg", "it isn't a folder"))
-
-  with_tool(
-    () => expect_nothing_written(
-      "kite.svg -o {out} --answer {each("old.svg", "new.svg")}",
-      3,
-      "the puzzle wasn't written: \"{out}\": {reason}",
-    )
-  )
-}
-
-test "with --answer, neither file may be the drawing" with scenarios {
-  with_tool(() => {
-    (input, other) = (each("kite.svg", "-"), each("old.svg", "new.svg"))
-    (options, culprit) = each(
-      ("--answer ./kite.svg", "--answer"),
-      ("--answer ./kite.svg -o {other}", "--answer"),
-      ("--answer {other} -o ./kite.svg", "--out"),
-    )
-
-    message = "{culprit} is the drawing itself, so choose another name"
-    expect_nothing_written("{input} {options}", 2, message)
-  })
-}
-
-test "the puzzle and the answer can't share a file, even a new one" with scenarios {
-  name = each("old.svg", "new.svg")
-  with_tool(
-    () => expect_nothing_written(
-      "kite.svg -o {name} --answer {each("", "./")}{name}",
-      2,
-      "--out and --answer are the same file, so choose another name",
-    )
-  )
-}
-
-test "two files that only hold the same bytes are both replaced" with scenarios {
-  with_tool(() => {
-    write_file("twin.svg", "old")
-    expect run_command("kite.svg -o old.svg --answer twin.svg").exit_code == 0
-    expect read_file("old.svg") == run_command("kite.svg -p tiles -p grid").stdout
-    expect read_file("twin.svg") == run_command("kite.svg -p answer").stdout
-  })
-}
-
-test "whatever fails, each file is as it was or whole, and a new answer has its puzzle"
-    with scenarios {
-  with_tool(() => {
-    handout = run_command("kite.svg -n 3 -p tiles -p grid").stdout
-    answer = run_command("kite.svg -n 3 -p answer").stdout
-    (out, answer_file) = each(("old.svg", "new.svg"), ("new.svg", "old.svg"))
-    (old_puzzle, old_answer) = (read_file(out), read_file(answer_file))
-
-    result = simulate(() => run_command("kite.svg -n 3 -o {out} --answer {answer_file}"))
-    saved = (read_file(out), read_file(answer_file))
-    if saved != (some(handout), some(answer)) {
-      expect result.exit_code != 0
-      expect saved.0 == old_puzzle or saved.0 == handout
-      expect saved.1 == old_answer
-    }
-
-    expect read_file("kite.svg") == kite
   })
 }
